@@ -1,0 +1,131 @@
+// The hammers, the honey between them and the chalk on their strings. A hammer that reaches its
+// string is the only thing that makes a Note.
+import ./layout { Key, key_count }
+
+// A swing is timed from the kick. The hammer rises, stays against its string, and falls back.
+pub const strike_tick = 4
+pub const contact_ticks = 4
+const fall_ticks = 10
+const swing_ticks: Int = strike_tick + contact_ticks + fall_ticks
+
+// How far the ends of the strings are above the resting hammers.
+pub const string_height = 5.0
+
+// Glue and dust are both counted in the strikes that it takes to wear them off.
+pub const most_glue = 24
+const glue_per_tile = 6
+pub const most_dust = 12
+
+type Swing = Int where 0 <= it <= swing_ticks
+pub type Glue = Int where 0 <= it <= most_glue
+pub type Dust = Int where 0 <= it <= most_dust
+
+// Gap n is between hammers n and n + 1.
+pub type Gap = Int where 0 <= it < key_count - 1
+
+// Other files can read a Note, but they can't make one.
+pub type Note { pub readonly key: Key, pub readonly dust: Dust }
+
+// A few specks only dull a string.
+pub fn Note.is_muffled(self) -> Bool { @dust >= most_dust / 2 }
+
+pub data Hammer { swing: Swing = swing_ticks, dust: Dust = 0, is_pinned: Bool = false }
+
+pub fn Hammer.is_touching_string(self) -> Bool {
+  strike_tick <= @swing < strike_tick + contact_ticks
+}
+
+pub fn Hammer.is_striking(self) -> Bool { @swing == strike_tick and not @is_pinned }
+
+// A hammer can be kicked again as soon as it has left its string.
+pub fn Hammer.is_ready(self) -> Bool { @swing >= strike_tick + contact_ticks and not @is_pinned }
+
+// How far the hammer is above its rest.
+pub fn Hammer.lift(self) -> F64 {
+  claim if @is_touching_string() { result == string_height }
+
+  if @is_touching_string() { return string_height }
+  if @swing < strike_tick { return string_height * F64(@swing) / F64(strike_tick) }
+  string_height * F64(swing_ticks - @swing) / F64(fall_ticks + 1)
+}
+
+// Returns true if the hammer has just reached its string.
+fn Hammer.step(edit self) -> Bool {
+  is_blocked = @is_pinned and @swing < strike_tick
+  @swing = if is_blocked { swing_ticks } else { min(@swing + 1, swing_ticks) }
+  @swing == strike_tick
+}
+
+pub type Hammers {
+  pub readonly row: [Hammer; key_count] = [Hammer {}; key_count],
+  pub readonly glue: [Glue; key_count - 1] = [0; key_count - 1],
+}
+
+pub fn Hammers.new() -> Hammers { Hammers {} }
+
+// Whether there's honey in every gap between two hammers. Each is joined to itself.
+pub fn Hammers.are_joined(self, one: Key, other: Key) -> Bool {
+  @glue[min(one, other)..max(one, other)].all(glue => glue > 0)
+}
+
+// Starts a hammer swinging, along with all those that are glued to it.
+pub fn Hammers.kick(edit self, key: Key) {
+  claim every other: Key {
+    if old @are_joined(key, other) and old @row[other].is_ready() {
+      @row[other] == Hammer { ..old @row[other], swing: 0 }
+    } else {
+      @row[other] == old @row[other]
+    }
+  }
+
+  for other in 0..key_count {
+    if @are_joined(key, other) and @row[other].is_ready() { @row[other].swing = 0 }
+  }
+}
+
+// Moves every hammer on by a tick, and returns the notes of those that strike.
+pub fn Hammers.step(edit self) -> List<Note> {
+  claim every note in result { @row[note.key].is_striking() }
+  claim every key: Key {
+    if @row[key].swing == strike_tick {
+      any note in result { note.key == key }
+    }
+  }
+
+  // Nothing can pull a hammer off its string early.
+  claim every key: Key {
+    if old @row[key].is_touching_string() { @row[key].swing == old @row[key].swing + 1 }
+  }
+
+  var notes = List<Note>()
+  for key in 0..key_count {
+    invariant every note in notes { note.key < key and @row[note.key].is_striking() }
+
+    if not @row[key].step() { continue }
+    notes.push(Note { key, dust: @row[key].dust })
+    @row[key].dust = max(@row[key].dust - 1, 0)
+    if Gap.of(key) is some(gap) { @glue[gap] = max(@glue[gap] - 1, 0) }
+  }
+
+  notes
+}
+
+// A pinned hammer is held down, and can't reach its string.
+pub fn Hammers.pin(edit self, key: Key, is_pinned: Bool) { @row[key].is_pinned = is_pinned }
+
+// A string is at least as dusty as the heap of chalk that lies under it.
+pub fn Hammers.dust_string(edit self, key: Key, chalk_tiles: Size) {
+  @row[key].dust = max(@row[key].dust, min(chalk_tiles, most_dust))
+}
+
+// Lets a tile of honey into a gap. Returns false if there's no room for it.
+pub fn Hammers.soak_up_honey(edit self, gap: Gap) -> Bool {
+  if @glue[gap] + glue_per_tile > most_glue { return false }
+  @glue[gap] += glue_per_tile
+  true
+}
+
+pub fn Hammers.wipe_clean(edit self) {
+  @glue.fill(0)
+  for edit hammer in @row { hammer.dust = 0 }
+}

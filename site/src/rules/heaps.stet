@@ -1,0 +1,85 @@
+// The tiles that are lying on the floor, stacked in columns.
+import ./dice { Dice }
+import ./layout { Column, Key, first_column, floor_width, key_width }
+
+// A heap slumps where it's more than `steepness` tiles higher than the next column.
+pub table Stuff | steepness: Int | slump_chance: F64 {
+  seed          | 1              | 0.6
+  honey         | 1              | 0.06
+  chalk         | 2              | 0.3
+}
+
+// Honey and chalk that land on a column this high spill down the back of the piano. Seeds never do.
+pub const spilling_height = 14
+
+// Each column lists its tiles from the bottom.
+pub type Heaps { pub readonly columns: List<List<Stuff>> }
+  claim @columns.size == floor_width
+
+pub fn Heaps.new() -> Heaps {
+  claim result.seed_count() == 0
+
+  Heaps { columns: List.filled(floor_width, List<Stuff>()) }
+}
+
+pub fn Stuff.seed_count(self) -> Int {
+  if self == :seed { 1 } else { 0 }
+}
+
+pub fn seeds_among(tiles: [Stuff]) -> Size { tiles.count(tile => tile == :seed) }
+
+pub fn Heaps.seed_count(self) -> Int { @columns.sum(tiles => seeds_among(tiles)) }
+
+pub fn Heaps.height(self, column: Column) -> Size { @columns[column].size }
+
+pub fn Heaps.has(self, column: Column, stuff: Stuff) -> Bool { @columns[column].has(stuff) }
+
+pub fn Heaps.count(self, column: Column, stuff: Stuff) -> Size {
+  @columns[column].count(tile => tile == stuff)
+}
+
+pub fn Heaps.count_on(self, key: Key, stuff: Stuff) -> Int {
+  first = first_column(key)
+  @columns[first..first + key_width].sum(tiles => tiles.count(tile => tile == stuff))
+}
+
+// Honey sinks to the bottom of a column, and anything else stays on top.
+pub fn Heaps.add(edit self, column: Column, stuff: Stuff) {
+  claim @seed_count() == old @seed_count() + stuff.seed_count()
+
+  if stuff != :seed and @height(column) >= spilling_height { return }
+  if stuff == :honey { @columns[column].insert(0, stuff) } else { @columns[column].push(stuff) }
+}
+
+// Takes out the column's highest tile of this stuff. Returns false if it has none.
+pub fn Heaps.remove(edit self, column: Column, stuff: Stuff) -> Bool {
+  claim @seed_count() == old @seed_count() - (if result { stuff.seed_count() } else { 0 })
+
+  level = @columns[column].find_last_where(tile => tile == stuff) else return false
+  _ = @columns[column].remove(level)
+  true
+}
+
+pub fn Heaps.remove_all(edit self, column: Column) -> List<Stuff> {
+  claim @seed_count() + seeds_among(result) == old @seed_count()
+
+  replace(edit @columns[column], [])
+}
+
+// Lets the top tile of each column slide to one side, if the slope there is too steep for it.
+pub fn Heaps.slump(edit self, edit dice: Dice) {
+  claim @seed_count() == old @seed_count()
+
+  for column in 0..floor_width {
+    top = @columns[column].last() else continue
+    beside = Column.of(if dice.chance(0.5) { column - 1 } else { column + 1 }) else continue
+    is_steep = @height(column) - @height(beside) > top.steepness
+    if is_steep and dice.chance(top.slump_chance) { @move(top, column, beside) }
+  }
+}
+
+pub fn Heaps.move(edit self, stuff: Stuff, from: Column, to: Column) {
+  claim @seed_count() == old @seed_count()
+
+  if @remove(from, stuff) { @add(to, stuff) }
+}

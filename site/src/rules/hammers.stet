@@ -1,6 +1,6 @@
 // The hammers, the honey between them and the chalk on their strings. A hammer that reaches its
 // string is the only thing that makes a Note.
-import ./layout { Key, key_count }
+import ./layout { Column, Key, key_count, key_under }
 
 // A swing is timed from the kick. The hammer rises, stays against its string, and falls back.
 pub const strike_tick = 4
@@ -62,6 +62,10 @@ pub type Hammers {
 }
 
 pub fn Hammers.new() -> Hammers { Hammers {} }
+
+pub fn Hammers.lift_at(self, column: Column) -> F64 {
+  if key_under(column) is some(key) { @row[key].lift() } else { 0.0 }
+}
 
 // Whether there's honey in every gap between two hammers. Each is joined to itself.
 pub fn Hammers.are_joined(self, one: Key, other: Key) -> Bool {

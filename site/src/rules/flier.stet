@@ -1,0 +1,26 @@
+// A tile in the air. Its speeds are in tiles a tick.
+import ./heaps { Stuff }
+import ./layout { floor_width }
+
+pub const gravity = 0.028
+
+// Chalk is so light that it drifts down no faster than this.
+const chalk_fall_speed = 0.5
+
+// Only a sneezed seed flies hard enough to trip the hammer that it lands on.
+pub data Flier { stuff: Stuff, x: F64, y: F64, dx: F64, dy: F64, is_sneezed: Bool = false }
+
+pub fn Flier.fly(edit self) {
+  @dy -= gravity
+  if @stuff == :chalk { @dy = max(@dy, -chalk_fall_speed) }
+  @x += @dx
+  @y += @dy
+
+  inside = @x.clamp(0.5, F64(floor_width) - 0.5)
+  if @x != inside {
+    @x = inside
+    @dx *= -0.5
+  }
+}
+
+pub fn seeds_in(fliers: [Flier]) -> Size { fliers.count(flier => flier.stuff == :seed) }

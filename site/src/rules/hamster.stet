@@ -1,8 +1,10 @@
 // Gerald, the class hamster.
+import ./dice { Dice }
 import ./hammers { Hammers }
 import ./heaps { Heaps }
 import ./layout { Column, Key, column_at, floor_width, key_count, middle_of, ticks_per_second }
 import ./mess { Mess }
+import ./posture { Flight, FlightTicks, Posture, Trap, longest_flight, longest_struggle }
 
 // With this many seeds in his cheeks, no hammer can lift him.
 pub const heavy_load = 60
@@ -11,19 +13,22 @@ pub const heavy_load = 60
 const reach = 5.0
 const smelling_range = 36.0
 const seat_radius = 7.5
+const homing_range = 9.0
 
 const bed_x = 7.0
 pub const door_x: F64 = F64(floor_width) - reach
 
 const ticks_per_bite = 5
 const ticks_to_doze: Int = 12 * ticks_per_second
+const ticks_to_sulk = 100
+
+// After he's been stuck in honey, he tiptoes over it for this long.
+const ticks_to_tiptoe: Int = 6 * ticks_per_second
 
 pub table Facing | sign: F64 {
   bass           | -1.0
   treble         | 1.0
 }
-
-pub type Posture = asleep | afoot
 
 // What he's doing while he's on his feet.
 pub type Errand = waiting | walking | eating
@@ -34,28 +39,115 @@ pub type Hamster {
   pub readonly posture: Posture = :asleep,
   pub readonly errand: Errand = :waiting,
   pub readonly cheeks: Size = 0,
+  pub readonly bowl: Size = 0,
   footing: F64 = 0.0,
   errand_ticks: Int = 0,
+  sulk_ticks: Int = 0,
+  tiptoe_ticks: Int = 0,
 }
   // He never leaves the piano.
   claim reach <= @x <= door_x
 
 pub fn Hamster.new() -> Hamster { Hamster {} }
 
+pub fn Hamster.seed_count(self) -> Int { @cheeks + @bowl }
+
 pub fn Hamster.is_heavy(self) -> Bool { @cheeks >= heavy_load }
 
-// The height of his feet.
-pub fn Hamster.y(self) -> F64 { @footing }
+pub fn Hamster.is_sulking(self) -> Bool { @sulk_ticks > 0 }
 
-pub fn Hamster.sits_on(self, key: Key) -> Bool { (middle_of(key) - @x).abs() < seat_radius }
+// The height of his feet.
+pub fn Hamster.y(self) -> F64 {
+  if @posture is :flung(flight) { @footing + flight.height() } else { @footing }
+}
+
+pub fn Hamster.sits_on(self, key: Key) -> Bool {
+  @posture is not (:flung(_) | :home) and (middle_of(key) - @x).abs() < seat_radius
+}
+
+// The lighter he is, the higher he goes. He gains ground only if he was on his way somewhere.
+pub fn Hamster.fling(edit self, edit dice: Dice) {
+  strength = dice.between(0.8, 1.0) - 0.4 * F64(@cheeks) / F64(heavy_load)
+  dx = match @errand {
+    :walking => @facing.sign * dice.between(0.0, 0.17)
+    :eating => dice.between(-0.05, 0.05)
+    :waiting => dice.between(-0.14, 0.0)
+  }
+
+  @take_off((strength * F64(longest_flight)).to_int_clamped(1, longest_flight), dx)
+}
+
+// If he's in the air already, this only changes his course.
+fn Hamster.take_off(edit self, ticks: FlightTicks, dx: F64) {
+  @posture = match @posture {
+    :flung(flight) => :flung(Flight { ..flight, dx })
+    else => :flung(Flight { ticks, ticks_left: ticks, dx })
+  }
+}
 
 pub fn Hamster.step(edit self, edit mess: Mess, hammers: Hammers) {
-  claim @cheeks + mess.seed_count() == old (@cheeks + mess.seed_count())
+  claim @seed_count() + mess.seed_count() == old (@seed_count() + mess.seed_count())
+  claim if old @posture.ticks_to_freedom() > 0 {
+    @posture.ticks_to_freedom() < old @posture.ticks_to_freedom()
+  }
 
+  @sulk_ticks = max(@sulk_ticks - 1, 0)
+  @tiptoe_ticks = max(@tiptoe_ticks - 1, 0)
   @find_footing(mess.heaps, hammers)
   match @posture {
     :asleep => if @best_seed(mess.heaps) is not none { @posture = :afoot }
-    :afoot => @forage(edit mess.heaps)
+    :afoot => @potter(edit mess.heaps)
+    :flung(flight) => @fly(flight)
+    :stuck(trap, 1) => @break_free(trap)
+    :stuck(trap, ticks_left) => @posture = :stuck(trap, ticks_left - 1)
+    :home => {}
+  }
+}
+
+fn Hamster.fly(edit self, flight: Flight) {
+  @slide(flight.dx)
+  if flight.ticks_left > 1 {
+    @posture = :flung(Flight { ..flight, ticks_left: flight.ticks_left - 1 })
+  } else {
+    @posture = :afoot
+    @sulk_ticks = ticks_to_sulk
+  }
+}
+
+fn Hamster.break_free(edit self, trap: Trap) {
+  @sulk_ticks = ticks_to_sulk
+  match trap {
+    :honey => {
+      @posture = :afoot
+      @tiptoe_ticks = ticks_to_tiptoe
+    }
+    :doorway => @take_off(40, -0.18)
+  }
+}
+
+// Near his cage he forgets about seeds, unless he's too fat for the door.
+fn Hamster.potter(edit self, edit heaps: Heaps) {
+  is_homing = @x > door_x - homing_range
+    and (not @is_heavy() or (not @is_sulking() and @best_seed(heaps) is none))
+
+  if @tiptoe_ticks == 0 and heaps.has(column_at(@x), :honey) {
+    @posture = :stuck(:honey, longest_struggle)
+  } else if is_homing {
+    @head_home()
+  } else {
+    @forage(edit heaps)
+  }
+}
+
+fn Hamster.head_home(edit self) {
+  @facing = :treble
+  if @x < door_x {
+    @walk()
+  } else if @is_heavy() {
+    @posture = :stuck(:doorway, longest_struggle)
+  } else {
+    @posture = :home
+    @bowl += replace(edit @cheeks, 0)
   }
 }
 

@@ -57,3 +57,42 @@ test "he stays on top of a heap that's tipped over him" {
   bench.run(1)
   expect bench.hamster.y() == 10.0
 }
+
+test "he's flung less high with a load, and lands on his feet in a sulk" {
+  (cheeks, lowest, highest) = each((0, 18.0, 29.0), (59, 4.0, 11.0))
+  var bench = standing_at(60.0, cheeks: cheeks), dice = Dice(1), top = 0.0
+  bench.hamster.fling(edit dice)
+  for _ in 0..80 {
+    bench.run(1)
+    top = max(top, bench.hamster.y())
+  }
+
+  expect lowest < top < highest
+  expect bench.hamster.posture == :afoot and bench.hamster.is_sulking()
+}
+
+test "honey holds him for a while, and then he tiptoes across the rest" {
+  var bench = standing_at(40.0)
+  for column in 40..70 { bench.put(1, :honey, column) }
+  bench.put(1, :seed, 75)
+  bench.run(130)
+  expect bench.hamster.posture is :stuck(:honey, _) and bench.hamster.x == 40.0
+  bench.run(250)
+  expect bench.hamster.cheeks == 1
+}
+
+test "near his cage he goes in, and empties his cheeks into his bowl" {
+  var bench = standing_at(126.0, cheeks: 59)
+  bench.run(100)
+  expect bench.hamster.posture == :home
+  expect (bench.hamster.cheeks, bench.hamster.bowl) == (0, 59)
+}
+
+test "with full cheeks he jams in the doorway, pops out, and can be lured away" {
+  var bench = standing_at(door_x, cheeks: 60)
+  bench.run(100)
+  expect bench.hamster.posture is :stuck(:doorway, _)
+  bench.put(1, :seed, 100)
+  bench.run(500)
+  expect bench.hamster.cheeks == 61
+}

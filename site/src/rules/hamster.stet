@@ -2,9 +2,12 @@
 import ./dice { Dice }
 import ./hammers { Hammers }
 import ./heaps { Heaps }
-import ./layout { Column, Key, column_at, floor_width, key_count, middle_of, ticks_per_second }
+import ./layout {
+  Column, Key, Point, column_at, floor_width, key_count, middle_of, ticks_per_second,
+}
 import ./mess { Mess }
 import ./posture { Flight, FlightTicks, Posture, Trap, longest_flight, longest_struggle }
+import ./sneeze { Nose, aims_at_treble, spray }
 
 // With this many seeds in his cheeks, no hammer can lift him.
 pub const heavy_load = 60
@@ -14,6 +17,8 @@ const reach = 5.0
 const smelling_range = 36.0
 const seat_radius = 7.5
 const homing_range = 9.0
+const sniffing_range = 7.0
+const blast_range = 11.0
 
 const bed_x = 7.0
 pub const door_x: F64 = F64(floor_width) - reach
@@ -40,6 +45,7 @@ pub type Hamster {
   pub readonly errand: Errand = :waiting,
   pub readonly cheeks: Size = 0,
   pub readonly bowl: Size = 0,
+  pub readonly nose: Nose = Nose(),
   footing: F64 = 0.0,
   errand_ticks: Int = 0,
   sulk_ticks: Int = 0,
@@ -60,6 +66,8 @@ pub fn Hamster.is_sulking(self) -> Bool { @sulk_ticks > 0 }
 pub fn Hamster.y(self) -> F64 {
   if @posture is :flung(flight) { @footing + flight.height() } else { @footing }
 }
+
+pub fn Hamster.middle(self) -> Point { Point { x: @x, y: @y() + 4.0 } }
 
 pub fn Hamster.sits_on(self, key: Key) -> Bool {
   @posture is not (:flung(_) | :home) and (middle_of(key) - @x).abs() < seat_radius
@@ -85,6 +93,26 @@ fn Hamster.take_off(edit self, ticks: FlightTicks, dx: F64) {
   }
 }
 
+// If he sneezes on this tick, returns how many seeds came out.
+pub fn Hamster.sniff(edit self, edit mess: Mess, edit dice: Dice) -> Size? {
+  claim @seed_count() + mess.seed_count() == old (@seed_count() + mess.seed_count())
+  claim if result is some(seeds) { seeds == old @cheeks and @cheeks == 0 }
+
+  if @posture == :home { return none }
+  if @nose.is_winding_up() {
+    @facing = if aims_at_treble(@x) { :treble } else { :bass }
+  }
+
+  if not @nose.step(@cheeks > 0, mess.has_chalk_near(@middle(), sniffing_range)) { return none }
+
+  load = replace(edit @cheeks, 0)
+  mess.blow_chalk_away(@middle(), blast_range)
+  mess.fliers.append(spray(load, @middle(), edit dice))
+  recoil = 0.02 + 0.002 * F64(min(load, 100))
+  @take_off(45, -@facing.sign * recoil)
+  load
+}
+
 pub fn Hamster.step(edit self, edit mess: Mess, hammers: Hammers) {
   claim @seed_count() + mess.seed_count() == old (@seed_count() + mess.seed_count())
   claim if old @posture.ticks_to_freedom() > 0 {
@@ -96,7 +124,7 @@ pub fn Hamster.step(edit self, edit mess: Mess, hammers: Hammers) {
   @find_footing(mess.heaps, hammers)
   match @posture {
     :asleep => if @best_seed(mess.heaps) is not none { @posture = :afoot }
-    :afoot => @potter(edit mess.heaps)
+    :afoot => if not @nose.is_winding_up() { @potter(edit mess.heaps) }
     :flung(flight) => @fly(flight)
     :stuck(trap, 1) => @break_free(trap)
     :stuck(trap, ticks_left) => @posture = :stuck(trap, ticks_left - 1)

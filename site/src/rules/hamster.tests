@@ -1,6 +1,12 @@
 import ./heaps { Stuff }
 
-data Bench { hamster: Hamster = Hamster(), mess: Mess = Mess {}, hammers: Hammers = Hammers() }
+data Bench {
+  hamster: Hamster = Hamster(),
+  mess: Mess = Mess {},
+  hammers: Hammers = Hammers(),
+  dice: Dice = Dice(1),
+  sneezes: List<Int> = [],
+}
 
 fn standing_at(x: F64, cheeks: Size = 0) -> Bench {
   Bench { hamster: Hamster { x, cheeks, posture: :afoot } }
@@ -11,7 +17,10 @@ fn Bench.put(edit self, tiles: Int, stuff: Stuff, column: Column) {
 }
 
 fn Bench.run(edit self, ticks: Int) {
-  for _ in 0..ticks { @hamster.step(edit @mess, @hammers) }
+  for _ in 0..ticks {
+    if @hamster.sniff(edit @mess, edit @dice) is some(seeds) { @sneezes.push(seeds) }
+    @hamster.step(edit @mess, @hammers)
+  }
 }
 
 test "he sleeps until he can smell a seed" {
@@ -60,8 +69,8 @@ test "he stays on top of a heap that's tipped over him" {
 
 test "he's flung less high with a load, and lands on his feet in a sulk" {
   (cheeks, lowest, highest) = each((0, 18.0, 29.0), (59, 4.0, 11.0))
-  var bench = standing_at(60.0, cheeks: cheeks), dice = Dice(1), top = 0.0
-  bench.hamster.fling(edit dice)
+  var bench = standing_at(60.0, cheeks: cheeks), top = 0.0
+  bench.hamster.fling(edit bench.dice)
   for _ in 0..80 {
     bench.run(1)
     top = max(top, bench.hamster.y())
@@ -95,4 +104,36 @@ test "with full cheeks he jams in the doorway, pops out, and can be lured away" 
   bench.put(1, :seed, 100)
   bench.run(500)
   expect bench.hamster.cheeks == 61
+}
+
+test "one tile of chalk makes him sneeze his whole load, once" {
+  var bench = standing_at(100.0, cheeks: 70)
+  bench.put(1, :chalk, 106)
+  bench.run(1000)
+  expect bench.sneezes == [70]
+  expect bench.hamster.cheeks == 0 and bench.mess.seed_count() == 70
+
+  // He sneezed toward the bass, so the recoil took him toward his cage.
+  expect bench.hamster.x > 106.0
+}
+
+test "he can't sniff chalk that's out of reach" {
+  var bench = standing_at(100.0, cheeks: 70)
+  bench.put(5, :chalk, 108)
+  bench.run(1000)
+  expect bench.sneezes.is_empty()
+}
+
+test "with no chalk at all, he sneezes after carrying seeds for ninety seconds" {
+  var bench = standing_at(each(60.0, door_x), cheeks: 70)
+  bench.run(90 * 60 - 1)
+  expect bench.sneezes.is_empty()
+  bench.run(1)
+  expect bench.sneezes == [70]
+}
+
+test "with empty cheeks and no chalk, he never sneezes" {
+  var bench = Bench {}
+  bench.run(100 * 60)
+  expect bench.sneezes.is_empty()
 }

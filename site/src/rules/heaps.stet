@@ -60,6 +60,12 @@ pub fn Heaps.remove(edit self, column: Column, stuff: Stuff) -> Bool {
   true
 }
 
+pub fn Heaps.remove_chalk(edit self, column: Column) {
+  claim @seed_count() == old @seed_count()
+
+  @columns[column].retain(tile => tile != :chalk)
+}
+
 pub fn Heaps.remove_all(edit self, column: Column) -> List<Stuff> {
   claim @seed_count() + seeds_among(result) == old @seed_count()
 

@@ -18,6 +18,10 @@ pub type Column = Int where 0 <= it < floor_width
 
 pub data Point { x: F64, y: F64 }
 
+pub fn Point.is_near(self, x: F64, y: F64, range: F64) -> Bool {
+  (x - @x).abs() < range and (y - @y).abs() < range
+}
+
 // Beyond either end of the floor, this is the column at that end.
 pub fn column_at(x: F64) -> Column { x.floor().to_int_clamped(0, floor_width - 1) }
 

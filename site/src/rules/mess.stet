@@ -108,3 +108,23 @@ fn Mess.ooze(edit self, key: Key, edit hammers: Hammers, edit dice: Dice) {
     }
   }
 }
+
+pub fn Mess.has_chalk_near(self, place: Point, range: F64) -> Bool {
+  for column in column_at(place.x - range)..=column_at(place.x + range) {
+    if @heaps.has(column, :chalk) and @is_heap_near(column, place, range) { return true }
+  }
+
+  @fliers.any(tile => tile.stuff == :chalk and place.is_near(tile.x, tile.y, range))
+}
+
+pub fn Mess.blow_chalk_away(edit self, place: Point, range: F64) {
+  claim @seed_count() == old @seed_count()
+
+  for column in column_at(place.x - range)..=column_at(place.x + range) {
+    if @is_heap_near(column, place, range) { @heaps.remove_chalk(column) }
+  }
+}
+
+fn Mess.is_heap_near(self, column: Column, place: Point, range: F64) -> Bool {
+  place.is_near(F64(column) + 0.5, F64(@heaps.height(column)), range)
+}

@@ -72,6 +72,13 @@ pub fn Hammers.are_joined(self, one: Key, other: Key) -> Bool {
   @glue[min(one, other)..max(one, other)].all(glue => glue > 0)
 }
 
+// Every hammer that was against its string is still at the same point of its swing.
+pub spec fn Hammers.keep_contact_of(self, before: Hammers) -> Bool {
+  every key: Key {
+    if before.row[key].is_touching_string() { @row[key].swing == before.row[key].swing }
+  }
+}
+
 // Starts a hammer swinging, along with all those that are glued to it.
 pub fn Hammers.kick(edit self, key: Key) {
   claim every other: Key {

@@ -7,6 +7,7 @@ import ./layout {
 }
 import ./mess { Mess }
 import ./posture { Flight, FlightTicks, Posture, Trap, longest_flight, longest_struggle }
+import ./scent { best_seed }
 import ./sneeze { Nose, aims_at_treble, spray }
 
 // With this many seeds in his cheeks, no hammer can lift him.
@@ -14,7 +15,6 @@ pub const heavy_load = 60
 
 // These are measured from his middle.
 const reach = 5.0
-const smelling_range = 36.0
 const seat_radius = 7.5
 const homing_range = 9.0
 const sniffing_range = 7.0
@@ -26,6 +26,7 @@ pub const door_x: F64 = F64(floor_width) - reach
 const ticks_per_bite = 5
 const ticks_to_doze: Int = 12 * ticks_per_second
 const ticks_to_sulk = 100
+const shortest_fling = 30
 
 // After he's been stuck in honey, he tiptoes over it for this long.
 const ticks_to_tiptoe: Int = 6 * ticks_per_second
@@ -46,6 +47,7 @@ pub type Hamster {
   pub readonly cheeks: Size = 0,
   pub readonly bowl: Size = 0,
   pub readonly nose: Nose = Nose(),
+  goal: Column? = none,
   footing: F64 = 0.0,
   errand_ticks: Int = 0,
   sulk_ticks: Int = 0,
@@ -53,10 +55,15 @@ pub type Hamster {
 }
   // He never leaves the piano.
   claim reach <= @x <= door_x
+  claim if @posture is :home { @cheeks == 0 }
 
 pub fn Hamster.new() -> Hamster { Hamster {} }
 
-pub fn Hamster.seed_count(self) -> Int { @cheeks + @bowl }
+pub spec fn Hamster.seed_count(self) -> Int { @cheeks + @bowl }
+
+pub spec fn Hamster.is_nearer_empty_than(self, before: Hamster) -> Bool {
+  if before.cheeks > 0 { @cheeks == 0 or @nose.sneeze_in < before.nose.sneeze_in }
+}
 
 pub fn Hamster.is_heavy(self) -> Bool { @cheeks >= heavy_load }
 
@@ -73,16 +80,14 @@ pub fn Hamster.sits_on(self, key: Key) -> Bool {
   @posture is not (:flung(_) | :home) and (middle_of(key) - @x).abs() < seat_radius
 }
 
-// The lighter he is, the higher he goes. He gains ground only if he was on his way somewhere.
+pub fn Hamster.pins(self, key: Key) -> Bool { @is_heavy() and @sits_on(key) }
+
+// The lighter he is, the higher he goes. He gains ground only if he has a seed to aim for.
 pub fn Hamster.fling(edit self, edit dice: Dice) {
   strength = dice.between(0.8, 1.0) - 0.4 * F64(@cheeks) / F64(heavy_load)
-  dx = match @errand {
-    :walking => @facing.sign * dice.between(0.0, 0.17)
-    :eating => dice.between(-0.05, 0.05)
-    :waiting => dice.between(-0.14, 0.0)
-  }
-
-  @take_off((strength * F64(longest_flight)).to_int_clamped(1, longest_flight), dx)
+  aim = if @goal is some(column) { (@offset_to(column) / 80.0).clamp(-0.12, 0.12) } else { -0.06 }
+  dx = aim + dice.between(-0.05, 0.05)
+  @take_off((strength * F64(longest_flight)).to_int_clamped(shortest_fling, longest_flight), dx)
 }
 
 // If he's in the air already, this only changes his course.
@@ -97,6 +102,7 @@ fn Hamster.take_off(edit self, ticks: FlightTicks, dx: F64) {
 pub fn Hamster.sniff(edit self, edit mess: Mess, edit dice: Dice) -> Size? {
   claim @seed_count() + mess.seed_count() == old (@seed_count() + mess.seed_count())
   claim if result is some(seeds) { seeds == old @cheeks and @cheeks == 0 }
+  claim if old @cheeks > 0 and result is none { @nose.sneeze_in < old @nose.sneeze_in }
 
   if @posture == :home { return none }
   if @nose.is_winding_up() {
@@ -122,8 +128,9 @@ pub fn Hamster.step(edit self, edit mess: Mess, hammers: Hammers) {
   @sulk_ticks = max(@sulk_ticks - 1, 0)
   @tiptoe_ticks = max(@tiptoe_ticks - 1, 0)
   @find_footing(mess.heaps, hammers)
+  @goal = best_seed(mess, @x, @facing.sign)
   match @posture {
-    :asleep => if @best_seed(mess.heaps) is not none { @posture = :afoot }
+    :asleep => if @goal is not none { @posture = :afoot }
     :afoot => if not @nose.is_winding_up() { @potter(edit mess.heaps) }
     :flung(flight) => @fly(flight)
     :stuck(trap, 1) => @break_free(trap)
@@ -155,8 +162,8 @@ fn Hamster.break_free(edit self, trap: Trap) {
 
 // Near his cage he forgets about seeds, unless he's too fat for the door.
 fn Hamster.potter(edit self, edit heaps: Heaps) {
-  is_homing = @x > door_x - homing_range
-    and (not @is_heavy() or (not @is_sulking() and @best_seed(heaps) is none))
+  is_homing =
+    @x > door_x - homing_range and (not @is_heavy() or (not @is_sulking() and @goal is none))
 
   if @tiptoe_ticks == 0 and heaps.has(column_at(@x), :honey) {
     @posture = :stuck(:honey, longest_struggle)
@@ -192,9 +199,10 @@ fn Hamster.find_footing(edit self, heaps: Heaps, hammers: Hammers) {
 }
 
 fn Hamster.forage(edit self, edit heaps: Heaps) {
+  require @posture is :afoot
   claim @cheeks + heaps.seed_count() == old (@cheeks + heaps.seed_count())
 
-  column = @best_seed(heaps) else {
+  column = @goal else {
     @carry_on(:waiting)
     if @errand_ticks >= ticks_to_doze { @posture = :asleep }
     return
@@ -204,6 +212,8 @@ fn Hamster.forage(edit self, edit heaps: Heaps) {
   @facing = if offset < 0.0 { :bass } else { :treble }
   if offset.abs() > reach {
     @walk()
+  } else if not heaps.has(column, :seed) {
+    @carry_on(:waiting)
   } else {
     @carry_on(:eating)
     if @errand_ticks % ticks_per_bite == 1 and heaps.remove(column, :seed) { @cheeks += 1 }
@@ -226,19 +236,3 @@ fn Hamster.slide(edit self, distance: F64) {
 }
 
 fn Hamster.offset_to(self, column: Column) -> F64 { F64(column) + 0.5 - @x }
-
-// The nearest seed that he can smell. One that's behind him counts as further off, or he'd dither.
-fn Hamster.best_seed(self, heaps: Heaps) -> Column? {
-  var best: Column? = none, least_effort = 0.0
-  for column in column_at(@x - smelling_range)..=column_at(@x + smelling_range) {
-    if not heaps.has(column, :seed) { continue }
-    ahead = @offset_to(column) * @facing.sign
-    effort = if ahead >= 0.0 { ahead } else { 2.0 * reach - 3.0 * ahead }
-    if best is none or effort < least_effort {
-      best = column
-      least_effort = effort
-    }
-  }
-
-  best
-}

@@ -38,7 +38,7 @@ test "he follows a trail of seeds, pouches them all, and dozes off at its end" {
   var bench = Bench {}
   for column in [30, 60, 90] { bench.put(2, :seed, column) }
   bench.run(1500)
-  expect bench.hamster.cheeks == 6 and bench.mess.seed_count() == 0
+  expect bench.hamster.cheeks == 6 and bench.mess.loose_seeds() == 0
   expect 85.0 < bench.hamster.x < 86.0
   expect bench.hamster.posture == :asleep
 }
@@ -111,7 +111,7 @@ test "one tile of chalk makes him sneeze his whole load, once" {
   bench.put(1, :chalk, 106)
   bench.run(1000)
   expect bench.sneezes == [70]
-  expect bench.hamster.cheeks == 0 and bench.mess.seed_count() == 70
+  expect bench.hamster.cheeks == 0 and bench.mess.loose_seeds() == 70
 
   // He sneezed toward the bass, so the recoil took him toward his cage.
   expect bench.hamster.x > 106.0

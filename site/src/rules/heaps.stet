@@ -22,13 +22,13 @@ pub fn Heaps.new() -> Heaps {
   Heaps { columns: List.filled(floor_width, List<Stuff>()) }
 }
 
-pub fn Stuff.seed_count(self) -> Int {
+pub spec fn Stuff.seed_count(self) -> Int {
   if self == :seed { 1 } else { 0 }
 }
 
 pub fn seeds_among(tiles: [Stuff]) -> Size { tiles.count(tile => tile == :seed) }
 
-pub fn Heaps.seed_count(self) -> Int { @columns.sum(tiles => seeds_among(tiles)) }
+pub spec fn Heaps.seed_count(self) -> Int { @columns.sum(tiles => seeds_among(tiles)) }
 
 pub fn Heaps.height(self, column: Column) -> Size { @columns[column].size }
 

@@ -1,3 +1,5 @@
+fn tiles_in(heaps: Heaps) -> Int { heaps.columns.sum(tiles => tiles.size) }
+
 // Drops tiles on one column, slowly enough that they have time to slump.
 fn heap_of(stuff: Stuff, tiles: Int, column: Column) -> Heaps {
   var heaps = Heaps(), dice = Dice(1)
@@ -11,7 +13,7 @@ fn heap_of(stuff: Stuff, tiles: Int, column: Column) -> Heaps {
 
 test "seeds slump into a gentle heap" {
   heaps = heap_of(:seed, 25, 60)
-  expect heaps.seed_count() == 25
+  expect tiles_in(heaps) == 25
   for column in 1..floor_width {
     expect (heaps.height(column) - heaps.height(column - 1)).abs() <= 1
   }
@@ -22,7 +24,7 @@ test "chalk piles up higher than seeds do" {
 }
 
 test "no seed slides off either end of the floor" {
-  expect heap_of(:seed, 30, each(0, 137)).seed_count() == 30
+  expect tiles_in(heap_of(:seed, 30, each(0, 137))) == 30
 }
 
 test "honey sinks under the other tiles" {

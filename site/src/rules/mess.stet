@@ -2,7 +2,7 @@
 import ./dice { Dice }
 import ./flier { Flier, seeds_in }
 import ./hammers { Gap, Hammers, string_height }
-import ./heaps { Heaps, Stuff }
+import ./heaps { Heaps, Stuff, seeds_among }
 import ./layout { Column, Key, Point, column_at, first_column, key_count, key_under, key_width }
 
 const ooze_chance = 0.05
@@ -19,7 +19,13 @@ table fling_speed(stuff: Stuff) -> F64 {
 
 pub data Mess { heaps: Heaps = Heaps(), fliers: List<Flier> = [] }
 
-pub fn Mess.seed_count(self) -> Int { @heaps.seed_count() + seeds_in(@fliers) }
+pub spec fn Mess.seed_count(self) -> Int { @heaps.seed_count() + seeds_in(@fliers) }
+
+pub fn Mess.loose_seeds(self) -> Int {
+  claim result == @seed_count()
+
+  @heaps.columns.sum(tiles => seeds_among(tiles)) + seeds_in(@fliers)
+}
 
 pub fn Mess.pour(edit self, stuff: Stuff, from: Point, edit dice: Dice) {
   claim @seed_count() == old @seed_count() + stuff.seed_count()
@@ -29,11 +35,18 @@ pub fn Mess.pour(edit self, stuff: Stuff, from: Point, edit dice: Dice) {
   @fliers.push(Flier { stuff, x: from.x, y: from.y, dx, dy: dice.between(-0.25, -0.15) })
 }
 
+pub spec fn Mess.is_bare(self, key: Key) -> Bool {
+  every column: Column {
+    if key_under(column) == key { @heaps.height(column) == 0 }
+  }
+}
+
 // Throws all that lies on a hammer, which has just been stopped short by its string.
 pub fn Mess.fling(edit self, key: Key, edit dice: Dice) {
   claim @seed_count() == old @seed_count()
-  claim every column: Column {
-    if key_under(column) == key { @heaps.height(column) == 0 }
+  claim @is_bare(key)
+  claim every other: Key {
+    if old @is_bare(other) { @is_bare(other) }
   }
 
   first = first_column(key)
@@ -58,6 +71,7 @@ fn Mess.fling_column(edit self, column: Column, edit dice: Dice) {
 // Moves the tiles that are in the air, and heaps up those that land.
 pub fn Mess.fly(edit self, edit hammers: Hammers) {
   claim @seed_count() == old @seed_count()
+  claim hammers.keep_contact_of(old hammers)
 
   for before in replace(edit @fliers, []) {
     var tile = before
@@ -83,6 +97,7 @@ pub fn Mess.surface(self, column: Column, hammers: Hammers) -> F64 {
 // Lets heaps slump, honey ooze toward the edges of its hammer, and chalk rub off on the strings.
 pub fn Mess.settle(edit self, edit hammers: Hammers, edit dice: Dice) {
   claim @seed_count() == old @seed_count()
+  claim hammers.keep_contact_of(old hammers)
 
   @heaps.slump(edit dice)
   for key in 0..key_count {
@@ -93,6 +108,7 @@ pub fn Mess.settle(edit self, edit hammers: Hammers, edit dice: Dice) {
 
 fn Mess.ooze(edit self, key: Key, edit hammers: Hammers, edit dice: Dice) {
   claim @seed_count() == old @seed_count()
+  claim hammers.keep_contact_of(old hammers)
 
   for offset in 0..key_width {
     column = first_column(key) + offset

@@ -1,0 +1,160 @@
+// The whole piano. The page can change it only through the functions here, so these claims are the
+// ones that say what a player can rely on.
+import ./dice { Dice }
+import ./hammers { Hammers, Note, contact_ticks, strike_tick }
+import ./hamster { Hamster }
+import ./heaps { Stuff }
+import ./layout { Key, Point, key_count }
+import ./mess { Mess }
+import ./tune { TuneTick, keys_at, ticks_per_beat, tune_ticks }
+
+pub const all_seeds = 500
+
+// One frame never covers more ticks than a hammer spends against its string. So however slow the
+// screen is, a note's hammer is drawn striking in the frame that plays it.
+pub const most_ticks_per_frame: Int = contact_ticks
+pub type FrameTicks = Int where 0 <= it <= most_ticks_per_frame
+
+const key_down_ticks = 16
+
+pub type Piano {
+  pub readonly hammers: Hammers = Hammers(),
+  pub readonly mess: Mess = Mess {},
+  pub readonly hamster: Hamster = Hamster(),
+  pub readonly seeds_in_jar: Size = all_seeds,
+  tune_tick: TuneTick = 0,
+  dice: Dice,
+}
+  // Seeds are never lost, and none comes from nowhere.
+  claim @seeds_in_jar + @mess.seed_count() + @hamster.cheeks + @hamster.bowl == all_seeds
+
+pub fn Piano.new(seed: u16) -> Piano { Piano { dice: Dice(seed) } }
+
+// Drops one tile. Seeds run out, but honey and chalk don't.
+pub fn Piano.pour(edit self, stuff: Stuff, from: Point) {
+  if stuff == :seed {
+    if @seeds_in_jar == 0 { return }
+    @seeds_in_jar -= 1
+  }
+
+  @mess.pour(stuff, from, edit @dice)
+}
+
+// Puts the loose seeds back in the jar, and cleans off the honey and the chalk.
+pub fn Piano.sweep(edit self) {
+  @seeds_in_jar += @mess.loose_seeds()
+  @mess = Mess {}
+  @hammers.wipe_clean()
+}
+
+// The pianist stops in astonishment during a run.
+pub fn Piano.is_in_run(self) -> Bool { @mess.fliers.any(tile => tile.is_sneezed) }
+
+pub fn Piano.pressed_keys(self) -> List<Key> {
+  since_beat = @tune_tick % ticks_per_beat
+  if @is_in_run() or not (0 < since_beat <= key_down_ticks) { return [] }
+  keys_at(@tune_tick - since_beat)
+}
+
+// Runs the ticks of one frame, and returns the notes to play.
+pub fn Piano.advance(edit self, ticks: FrameTicks) -> List<Note> {
+  // Every note comes from a hammer that's against its string when the frame is drawn.
+  claim every note in result { @hammers.row[note.key].is_touching_string() }
+
+  var notes = List<Note>()
+  for done in 0..ticks {
+    invariant every note in notes {
+      strike_tick <= @hammers.row[note.key].swing < strike_tick + done
+    }
+
+    notes.append(@tick())
+  }
+
+  notes
+}
+
+fn Piano.tick(edit self) -> List<Note> {
+  // A note sounds exactly when its hammer strikes, and the hammer then stays at its string.
+  claim every note in result { @hammers.row[note.key].is_striking() }
+  claim every key: Key {
+    if @hammers.row[key].is_striking() {
+      any note in result { note.key == key }
+    }
+  }
+
+  claim every key: Key {
+    if old @hammers.row[key].is_touching_string() {
+      @hammers.row[key].swing == old @hammers.row[key].swing + 1
+    }
+  }
+
+  // A heavy hamster silences the notes that he sits on, and a light one is flung by them.
+  claim every note in result {
+    if (old @hamster).sits_on(note.key) {
+      not (old @hamster).is_heavy() and @hamster.posture is :flung(_)
+    }
+  }
+
+  // He's never stuck for good, since each tick of a mishap brings him nearer to its end.
+  claim if old @hamster.posture.ticks_to_freedom() > 0 {
+    @hamster.posture.ticks_to_freedom() < old @hamster.posture.ticks_to_freedom()
+  }
+
+  // Each tick either empties his cheeks, or brings him nearer to the sneeze that will.
+  claim @hamster.is_nearer_empty_than(old @hamster)
+
+  @play_tune()
+  @move_tiles()
+  notes = @swing_hammers()
+  @fling_tiles(notes)
+  @move_hamster(notes)
+  notes
+}
+
+fn Piano.play_tune(edit self) {
+  claim identical(@hamster, old @hamster) and @hammers.keep_contact_of(old @hammers)
+
+  if @is_in_run() { return }
+  for key in keys_at(@tune_tick) { @hammers.kick(key) }
+  @tune_tick = (@tune_tick + 1) % tune_ticks
+}
+
+fn Piano.move_tiles(edit self) {
+  claim identical(@hamster, old @hamster) and @hammers.keep_contact_of(old @hammers)
+
+  @mess.fly(edit @hammers)
+  @mess.settle(edit @hammers, edit @dice)
+}
+
+fn Piano.swing_hammers(edit self) -> List<Note> {
+  claim every note in result { not @hamster.pins(note.key) }
+  claim identical(@hamster, old @hamster)
+
+  for key in 0..key_count { @hammers.pin(key, @hamster.pins(key)) }
+  @hammers.step()
+}
+
+fn Piano.fling_tiles(edit self, notes: [Note]) {
+  // A hammer that strikes flings every tile that lies on it.
+  claim every note in notes { @mess.is_bare(note.key) }
+  claim identical(@hamster, old @hamster) and identical(@hammers, old @hammers)
+
+  for done, note in notes {
+    invariant every earlier in notes[..done] { @mess.is_bare(earlier.key) }
+
+    @mess.fling(note.key, edit @dice)
+  }
+}
+
+fn Piano.move_hamster(edit self, notes: [Note]) {
+  claim identical(@hammers, old @hammers)
+  claim every note in notes {
+    if (old @hamster).sits_on(note.key) { @hamster.posture is :flung(_) }
+  }
+
+  claim @hamster.is_nearer_empty_than(old @hamster)
+
+  if notes.any(note => @hamster.sits_on(note.key)) { @hamster.fling(edit @dice) }
+  _ = @hamster.sniff(edit @mess, edit @dice)
+  @hamster.step(edit @mess, @hammers)
+}

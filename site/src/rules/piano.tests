@@ -1,0 +1,116 @@
+import ./layout { Column, middle_of, ticks_per_second }
+
+fn Piano.run(edit self, ticks: Int) -> List<Note> {
+  var notes = List<Note>()
+  for _ in 0..ticks { notes.append(@advance(1)) }
+  notes
+}
+
+fn Piano.drop(edit self, tiles: Int, stuff: Stuff, x: F64) {
+  for _ in 0..tiles { @pour(stuff, Point { x, y: 2.0 }) }
+}
+
+// Plays as a patient child would. Returns false if he isn't home in time.
+fn Piano.lure_home(edit self, seconds: Int) -> Bool {
+  for second in 0..seconds {
+    if @hamster.posture == :home { return true }
+    if second % 10 == 9 { @sweep() }
+    @drop(1, :seed, @hamster.x + 15.0)
+    _ = @run(ticks_per_second)
+  }
+
+  false
+}
+
+fn keys_of(notes: [Note]) -> List<Int> { notes.map(note => Int(note.key)) }
+
+test "left alone, the piano plays its tune over and over, and he sleeps through it" {
+  var piano = Piano(1)
+  verse = piano.run(tune_ticks)
+  expect keys_of(verse[..10]) == [0, 14, 9, 11, 16, 9, 11, 18, 0, 21]
+  expect piano.run(tune_ticks) == verse
+  expect piano.hamster.posture == :asleep
+}
+
+test "honey on a hammer makes its neighbors play too" {
+  var piano = Piano(1)
+  piano.drop(15, :honey, middle_of(22))
+  _ = piano.run(6 * ticks_per_beat)
+  expect keys_of(piano.run(ticks_per_beat)) == [1, 21, 22, 23]
+}
+
+test "a heap of chalk muffles its own note" {
+  var piano = Piano(1)
+  piano.drop(10, :chalk, middle_of(22))
+  expect keys_of(piano.run(7 * ticks_per_beat).filter(note => note.is_muffled())) == [22]
+}
+
+test "the first note of a bar catapults a light hamster" {
+  var piano = Piano(1)
+  _ = piano.run(10)
+  piano.drop(1, :seed, middle_of(4))
+  _ = piano.run(3 * ticks_per_beat - 7)
+  expect piano.hamster.posture == :afoot and piano.hamster.sits_on(0)
+  expect keys_of(piano.run(1)) == [0, 21]
+  expect piano.hamster.posture is :flung(_)
+}
+
+test "a feast makes him heavy enough to silence the bass" {
+  var piano = Piano(1)
+  piano.drop(80, :seed, 7.0)
+  _ = piano.run(tune_ticks - 300)
+  piano.drop(1, :seed, middle_of(2))
+  _ = piano.run(300)
+  expect piano.hamster.is_heavy() and piano.hamster.sits_on(0)
+  expect keys_of(piano.run(8)) == [14]
+  expect piano.pressed_keys() == [0, 14]
+}
+
+test "the jar runs out, and sweeping fills it again" {
+  var piano = Piano(1)
+  piano.drop(600, :seed, 100.0)
+  _ = piano.run(100)
+  expect (piano.seeds_in_jar, piano.mess.loose_seeds()) == (0, 500)
+  piano.sweep()
+  expect (piano.seeds_in_jar, piano.mess.loose_seeds()) == (500, 0)
+}
+
+test "one lure isn't enough for the hammers to carry him home" {
+  var piano = Piano(each(1, 2, 3))
+  piano.drop(3, :seed, 40.0)
+  _ = piano.run(80 * ticks_per_second)
+  expect piano.hamster.posture != :home
+}
+
+type Prank = pour(Stuff, Column, u8) | wait(u8) | sweep
+
+fn Piano.suffer(edit self, prank: Prank) {
+  match prank {
+    :pour(stuff, column, tiles) => @drop(tiles, stuff, F64(column))
+    :wait(ticks) => _ = @run(ticks)
+    :sweep => @sweep()
+  }
+}
+
+test "he can be lured home after any mischief" (seed: u16, pranks: [Prank; 12]) {
+  set_time_limit(5m)
+  var piano = Piano(seed)
+  for prank in pranks { piano.suffer(prank) }
+  expect piano.lure_home(300)
+}
+
+test "he can be lured across a piano that's kept full of honey and chalk" {
+  var piano = Piano(each(1, 2, 3))
+  for _ in 0..60 {
+    // Without this he'd rightly go back for the seeds that he has sneezed, and ignore the lure.
+    piano.sweep()
+    for column in 0..138 {
+      piano.drop(4, :honey, F64(column))
+      piano.drop(4, :chalk, F64(column))
+    }
+
+    if piano.lure_home(5) { break }
+  }
+
+  expect piano.hamster.posture == :home
+}

@@ -7,6 +7,8 @@ pub const ivory = Glaze(42.0, 65.0, 90.0)
 pub const walnut = Glaze(16.0, 55.0, 30.0)
 pub const beech = Glaze(30.0, 58.0, 58.0)
 pub const crimson = Glaze(350.0, 78.0, 48.0)
+pub const honey = Glaze(38.0, 100.0, 52.0)
+pub const chalk = Glaze(300.0, 60.0, 96.0)
 pub const ebony = Glaze(262.0, 30.0, 18.0)
 
 // Each letter has its own color, like the stickers on a school's keys.

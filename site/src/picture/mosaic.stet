@@ -17,6 +17,10 @@ pub fn Glaze.lighter(self, amount: F64) -> Glaze { Glaze(@hue, @saturation, @lig
 
 pub fn Glaze.css(self) -> Text { "hsl({@hue.round()} {@saturation}% {@lightness.round()}%)" }
 
+pub fn Glaze.faded(self, opacity: F64) -> Text {
+  "hsl({@hue} {@saturation}% {@lightness}% / {opacity.to_fixed(2)})"
+}
+
 // A number from -1 to 1 that looks random, but is always the same for the same place.
 pub fn wobble(x: F64, y: F64) -> F64 {
   noise = (x * 12.9898 + y * 78.233).sin() * 43758.5453

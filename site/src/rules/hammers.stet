@@ -26,6 +26,9 @@ pub type Gap = Int where 0 <= it < key_count - 1
 // Other files can read a Note, but they can't make one.
 pub type Note { pub readonly key: Key, pub readonly dust: Dust }
 
+// From 1 for a clean string, down to nearly 0 for one that's caked in chalk.
+pub fn Note.clearness(self) -> F64 { 0.8.pow(F64(@dust)) }
+
 // A few specks only dull a string.
 pub fn Note.is_muffled(self) -> Bool { @dust >= most_dust / 2 }
 

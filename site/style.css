@@ -7,6 +7,7 @@
   --ink: #241537;
   --cream: #fdf3dc;
   --gold: #f9c440;
+  --lilac: #bfaed9;
 }
 
 html, body { background: var(--ink) }
@@ -24,4 +25,45 @@ main.dark {
 
 h1 { margin: 0; color: var(--gold); font-size: 1.6rem }
 
-canvas { display: block; width: 100%; height: auto; border-radius: 6px }
+canvas {
+  display: block;
+  width: 100%;
+  height: auto;
+  border-radius: 6px;
+  cursor: crosshair;
+  touch-action: none;
+  user-select: none;
+  -webkit-user-select: none;
+}
+
+.controls {
+  --gap: 0.4rem;
+  display: flex;
+  flex-wrap: wrap;
+  gap: 0.6rem 1rem;
+  align-items: center;
+  justify-content: space-between;
+}
+
+.controls button { min-height: 2.75rem; color: var(--cream) }
+.controls kbd { color: inherit; background: none; opacity: 0.8 }
+.controls [role="group"] button { border-color: #5c4580; background: #39265a; font-size: 1rem }
+.controls [role="group"] [aria-pressed="true"] { background: var(--cream); color: var(--ink) }
+
+/* A swatch is four tiles of what's in the jar. */
+.swatch {
+  width: 1.3rem;
+  height: 1.3rem;
+  border: 2px solid var(--ink);
+  border-radius: 3px;
+  background: repeating-conic-gradient(var(--one) 0 25%, var(--other) 0 50%);
+}
+
+.swatch.seed { --one: #f6dfae; --other: #6b4226 }
+.swatch.honey { --one: #ffa50a; --other: #ffcd57 }
+.swatch.chalk { --one: #fff; --other: #dccbee }
+
+.ledger { display: flex; gap: 1rem; margin: 0; text-align: center; line-height: 1.2 }
+.ledger div { display: flex; flex-direction: column-reverse }
+.ledger dt { color: var(--lilac); font-size: 0.75rem }
+.ledger dd { margin: 0; font-size: 1.15rem; font-weight: 700; font-variant-numeric: tabular-nums }

@@ -1,5 +1,7 @@
-// The page's state, and all the ways in which it changes.
+// The piano that's being played, and all the ways in which the page changes it.
+import ./jar { Grip }
 import ./rules/hammers { Note }
+import ./rules/heaps { Stuff }
 import ./rules/layout { ticks_per_second }
 import ./rules/piano { Piano, most_ticks_per_frame }
 
@@ -22,10 +24,29 @@ pub fn run_frame(milliseconds: F64) {
   due = @spare_ticks + milliseconds * F64(ticks_per_second) / 1000.0
   @spare_ticks = due - due.floor()
   ticks = due.floor().to_int_clamped(0, most_ticks_per_frame)
-  @clock += ticks
+  for _ in 0..ticks {
+    @clock += 1
+    if jar.grip is not none and @clock % ticks_per_tile(jar.stuff) == 0 { pour_tile() }
+  }
 
   notes = @piano.advance(ticks)
   for edit echo in @echoes { echo.age += ticks }
   @echoes.retain(echo => echo.age < echo_ticks)
   for note in notes { @echoes.push(Echo { note }) }
 }
+
+table ticks_per_tile(stuff: Stuff) -> Int {
+  :seed or :honey => 3
+  :chalk          => 2
+}
+
+fn pour_tile() { @piano.pour(jar.stuff, jar.spout) }
+
+// One tile falls at once, so that even the quickest tap pours something.
+pub fn start_pouring(grip: Grip) {
+  if jar.grip is not none { return }
+  jar.tip(grip)
+  pour_tile()
+}
+
+pub fn sweep() { @piano.sweep() }

@@ -1,9 +1,12 @@
-// The canvas, and the loop that runs the piano and draws it.
+// The canvas, with the loop that runs and draws the piano, and the handlers that pour into it.
 import browser
 import ./game
+import ./jar
 import ./picture/backdrop { stage }
 import ./picture/scene { Scene }
 import ./picture/sprite { pixels_in }
+
+const arrow_step = 2.5
 
 fn animate(canvas: HTMLCanvasElement) {
   pen = canvas.get_context("2d") else return
@@ -17,12 +20,45 @@ fn animate(canvas: HTMLCanvasElement) {
   }
 }
 
+fn follow(event: PointerEvent) {
+  if jar.grip is some(:pointer(id)) and id != event.id { return }
+  scale = stage.width / event.width
+  jar.move_to(stage.left + event.x * scale, -(stage.top + event.y * scale))
+}
+
+fn press_key(event: KeyEvent) {
+  if event.alt or event.ctrl or event.meta { return }
+  (x, y) = (jar.spout.x, jar.spout.y)
+  match event.key {
+    "ArrowLeft" => jar.move_to(x - arrow_step, y)
+    "ArrowRight" => jar.move_to(x + arrow_step, y)
+    "ArrowUp" => jar.move_to(x, y + arrow_step)
+    "ArrowDown" => jar.move_to(x, y - arrow_step)
+    " " => game.start_pouring(:space_bar)
+    else => return
+  }
+
+  event.prevent_default()
+}
+
 pub view PianoView() {
   <canvas
     width={pixels_in(stage.width)}
     height={pixels_in(stage.height)}
-    role="img"
-    aria-label="Inside the piano"
+    role="application"
+    aria-label="Inside the piano. The arrow keys move the jar, and the space bar pours."
+    tabindex="0"
+    on.pointerdown={
+      follow(event)
+      if event.button == 0 { game.start_pouring(:pointer(event.id)) }
+    }
+    on.pointermove={follow(event)}
+    on.pointerup={jar.let_go(:pointer(event.id))}
+    on.pointercancel={jar.let_go(:pointer(event.id))}
+    on.contextmenu={if jar.grip is not none { event.prevent_default() }}
+    on.keydown={press_key(event)}
+    on.keyup={if event.key == " " { jar.let_go(:space_bar) }}
+    on.blur={jar.let_go(:space_bar)}
     on.mount={await animate(element)}
   ></canvas>
 }

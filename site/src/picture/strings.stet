@@ -32,12 +32,14 @@ fn draw_glow(pen: CanvasRenderingContext2D, key: Key, strength: F64) {
   if strength == 0.0 { return }
 
   x = middle_of(key)
-  glaze = glazes.of_key(key).lighter(10.0)
+  glaze = glazes.of_key(key)
   glow = pen.create_linear_gradient(0, 0, 0, frame_edge(x))
-  glow.add_color_stop(0, glaze.faded(0.9 * strength))
-  glow.add_color_stop(1, glaze.faded(0.15 * strength))
+  glow.add_color_stop(0, glaze.faded(strength))
+  glow.add_color_stop(1, glaze.faded(0.3 * strength))
   pen.fill_style = glow
+  pen.global_composite_operation = :screen
   pen.fill_rect(x - 2.5, frame_edge(x), 5, -frame_edge(x))
+  pen.global_composite_operation = :source_over
 }
 
 // Bass strings are thicker, and shake in longer waves.
@@ -58,7 +60,7 @@ fn draw_string(pen: CanvasRenderingContext2D, key: Key, swing: F64) {
     pen.stroke()
   }
 
-  for y in [top, -string_height - 0.7] {
+  for y in [top, -string_height - 0.5] {
     fill_oval(pen, circle(x, y, 0.9), grout)
     fill_oval(pen, circle(x, y, 0.65), glazes.of_key(key).css())
   }

@@ -1,0 +1,67 @@
+// The buttons under the piano, and their shortcuts.
+import icons { Icon }
+import widgets/shortcuts { KeyCaps }
+import ./game
+import ./jar
+import ./rules/heaps { Stuff }
+
+pub table Command | label: Str | keys: shortcuts.Keys {
+  seeds           | "Seeds"    | "1"
+  honey           | "Honey"    | "2"
+  chalk           | "Chalk"    | "3"
+  sweep           | "Sweep up" | "s"
+}
+
+pub const commands = Command.all.map(id => shortcuts.Command { id, label: id.label, keys: id.keys })
+
+pub fn run(command: Command) {
+  match command {
+    :seeds => jar.choose(:seed)
+    :honey => jar.choose(:honey)
+    :chalk => jar.choose(:chalk)
+    :sweep => game.sweep()
+  }
+}
+
+pub view Controls() {
+  <div class="controls">
+    <div class="row" role="group" aria-label="What to pour">
+      for (command, stuff) in [(Command.seeds, Stuff.seed), (:honey, :honey), (:chalk, :chalk)]
+          key stuff {
+        <CommandButton command={command} aria-pressed={jar.stuff == stuff}>
+          <span class="swatch {stuff.name}"></span>
+        </CommandButton>
+      }
+    </div>
+    <SeedLedger/>
+    <div class="row">
+      <CommandButton command={:sweep} class="ghost">
+        <Icon name={icons.brush_cleaning}/>
+      </CommandButton>
+    </div>
+  </div>
+}
+
+view CommandButton(command: Command, children: view(), ...button) {
+  <button
+    type="button"
+    aria-label={command.label}
+    aria-keyshortcuts={command.keys}
+    on.click={run(command)}
+    ...
+  >
+    children()
+    {command.label}
+    <KeyCaps keys={command.keys}/>
+  </button>
+}
+
+// These four always add up to all the seeds there are.
+view SeedLedger() {
+  <dl class="ledger" aria-label="Where the seeds are">
+    <div><dt>"in the jar"</dt><dd>{game.piano.seeds_in_jar}</dd></div>
+    <div><dt>"in the piano"</dt><dd>{game.piano.mess.loose_seeds()}</dd></div>
+    <div><dt>"in his cheeks"</dt><dd>{game.piano.hamster.cheeks}</dd></div>
+    <div><dt>"in his bowl"</dt><dd>{game.piano.hamster.bowl}</dd></div>
+  </dl>
+}

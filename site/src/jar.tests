@@ -1,0 +1,111 @@
+import test_tabs { BrowserTab, css, wait }
+import ./helpers { color_at, ledger, open_piano, point_at, pour, striking_keys }
+
+with test_tabs
+
+fn is_pouring_seeds(tab: BrowserTab) -> Bool {
+  before = ledger(tab).jar
+  wait(300ms)
+  ledger(tab).jar < before
+}
+
+test "a click drops one seed, and holding pours twenty a second" {
+  tab = open_piano()
+  expect tab.texts(css(".ledger div"))
+    == ["in the jar 500", "in the piano 0", "in his cheeks 0", "in his bowl 0"]
+  pour(tab, "Seeds", 102.5, 0s)
+  expect (ledger(tab).jar, ledger(tab).loose) == (499, 1)
+  pour(tab, "Seeds", 102.5, 1s)
+  expect ledger(tab).loose is 21..=23
+  expect not is_pouring_seeds(tab)
+}
+
+test "chalk is drawn in a heap under where it was poured" {
+  tab = open_piano()
+  pour(tab, "Chalk", 132.5, 600ms)
+  wait(1500ms)
+  heap = color_at(tab, 132.5, 1.5)
+  expect min(heap.r, heap.b) > 225
+  expect color_at(tab, 102.5, 1.5).r < 120
+}
+
+test "honey is drawn between hammers, which then strike together until it's swept up" {
+  tab = open_piano()
+  pour(tab, "Honey", 127.5, 1s)
+  wait(2300ms)
+  expect striking_keys(tab) == [1, 21, 22, 23]
+  wait(400ms)
+  expect color_at(tab, 130.0, -6.5).r > 220
+  tab.click("Sweep up")
+  wait(100ms)
+  expect color_at(tab, 130.0, -6.5).r < 100
+}
+
+test "the number keys choose a jar, and S sweeps the seeds back into theirs" {
+  tab = open_piano()
+  pour(tab, "Seeds", 102.5, 300ms)
+  for (key, label) in [("2", "Honey"), ("3", "Chalk"), ("1", "Seeds")] {
+    tab.press(key)
+    expect tab.name_of(css("[role=group] [aria-pressed=true]")) == label
+  }
+
+  tab.press("s")
+  expect (ledger(tab).jar, ledger(tab).loose) == (500, 0)
+}
+
+test "the arrow keys move the jar, and the space bar pours" {
+  tab = open_piano()
+  tab.press("3")
+  for _ in 0..28 { tab.press_in(css("canvas"), "right") }
+  tab.press("left")
+  tab.key_down("space")
+  wait(1s)
+  tab.key_up("space")
+  wait(1800ms)
+  expect color_at(tab, 102.5, 0.5).r > 225
+}
+
+test "pouring by key stops when the focus moves on" {
+  tab = open_piano()
+  tab.focus(css("canvas"))
+  tab.key_down("space")
+  expect is_pouring_seeds(tab)
+  tab.press("tab")
+  expect not is_pouring_seeds(tab)
+}
+
+test "pouring stops when the button is let go outside the piano" {
+  tab = open_piano()
+  point_at(tab, 100.0, 20.0)
+  tab.pointer_down()
+  point_at(tab, 168.0, 62.0)
+  expect is_pouring_seeds(tab)
+  tab.pointer_up()
+  expect not is_pouring_seeds(tab)
+}
+
+test "pouring stops when the tab is hidden" {
+  tab = open_piano()
+  point_at(tab, 100.0, 20.0)
+  tab.pointer_down()
+  tab.hide()
+  wait(1m)
+  tab.show()
+  expect not is_pouring_seeds(tab)
+}
+
+test "a second finger doesn't stop the first, but an interruption does" {
+  tab = open_piano()
+  tab.finger_down(css("canvas"), 700.0, 200.0)
+  tab.finger_down(css("canvas"), 800.0, 200.0, finger: 2)
+  tab.finger_up(finger: 2)
+  expect is_pouring_seeds(tab)
+  tab.cancel_touch()
+  expect not is_pouring_seeds(tab)
+}
+
+test "a right click pours nothing" {
+  tab = open_piano()
+  tab.right_click(css("canvas"))
+  expect ledger(tab).jar == 500
+}

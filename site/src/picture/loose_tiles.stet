@@ -1,0 +1,115 @@
+// The seeds, honey and chalk that are lying or flying about, and what they're poured from.
+import browser
+import ../rules/hammers { Hammers }
+import ../rules/heaps { Stuff }
+import ../rules/layout { Point, floor_width }
+import ../rules/mess { Mess }
+import ./glazes { beech, crimson, ivory }
+import ./mosaic { Area, Glaze, Oval, fill_oval, grout, lay_block, lay_tile, wobble }
+import ./sprite { Sprite, placed }
+
+pub type LooseTiles { tiles: List<Sprite> }
+
+pub fn LooseTiles.new() -> LooseTiles {
+  LooseTiles {
+    tiles: Stuff.all.map(stuff => Sprite(Area(-1.0, -1.0, 2.0, 2.0), pen => lay(pen, stuff))),
+  }
+}
+
+fn lay(pen: CanvasRenderingContext2D, stuff: Stuff) {
+  match stuff {
+    :seed => {
+      for (across, down, color) in [
+        (0.92, 0.62, grout),
+        (0.76, 0.47, "#f6dfae"),
+        (0.7, 0.15, "#6b4226"),
+      ] {
+        fill_oval(pen, Oval { across, down }, color)
+      }
+    }
+    :honey => {
+      lay_tile(pen, 0.0, 0.0, 1.35, glazes.honey.lighter(-18.0))
+      lay_tile(pen, 0.0, 0.0, 1.1, glazes.honey)
+      lay_tile(pen, -0.2, -0.2, 0.35, glazes.honey.lighter(36.0))
+    }
+    :chalk => {
+      lay_tile(pen, 0.0, 0.0, 1.25, Glaze(270.0, 30.0, 62.0))
+      lay_tile(pen, 0.0, 0.0, 1.0, glazes.chalk.lighter(5.0))
+    }
+  }
+}
+
+pub fn LooseTiles.draw(self, pen: CanvasRenderingContext2D, mess: Mess, hammers: Hammers) {
+  for column in 0..floor_width {
+    (x, lift) = (F64(column) + 0.5, hammers.lift_at(column))
+    for level, stuff in mess.heaps.columns[column] {
+      tilt = if stuff == :seed { 0.6 * wobble(x, F64(level)) } else { 0.0 }
+      @draw_one(pen, stuff, x, -lift - F64(level) - 0.5, tilt)
+    }
+  }
+
+  for tile in mess.fliers {
+    if tile.is_sneezed { draw_streak(pen, tile.x, -tile.y, tile.dx, -tile.dy) }
+    spin = if tile.stuff == :honey { 0.0 } else { tile.x + 4.0 * tile.dy }
+    @draw_one(pen, tile.stuff, tile.x, -tile.y, spin)
+  }
+}
+
+pub fn LooseTiles.draw_one(
+  self,
+  pen: CanvasRenderingContext2D,
+  stuff: Stuff,
+  x: F64,
+  y: F64,
+  angle: F64,
+) {
+  sprite = @tiles[Int(stuff)]
+  if angle == 0.0 {
+    sprite.stamp(pen, x: x, y: y)
+  } else {
+    placed(pen, x, y, angle, () => sprite.stamp(pen))
+  }
+}
+
+fn draw_streak(pen: CanvasRenderingContext2D, x: F64, y: F64, dx: F64, dy: F64) {
+  pen.stroke_style = "#fff3b099"
+  pen.line_width = 0.45
+  pen.begin_path()
+  pen.move_to(x, y)
+  pen.line_to(x - 4.0 * dx, y - 4.0 * dy)
+  pen.stroke()
+}
+
+// A jar is drawn with its mouth at the spout. `fullness` is from 0 to 1.
+pub fn draw_jar(
+  pen: CanvasRenderingContext2D,
+  stuff: Stuff,
+  spout: Point,
+  tilt: F64,
+  fullness: F64,
+) {
+  placed(pen, spout.x, -spout.y, tilt, () => {
+    pen.fill_style = grout
+    pen.fill_rect(-2.75, -0.25, 5.5, 10.5)
+    pen.fill_rect(-3.75, 1.75, 7.5, 7.5)
+    lay_block(
+      pen,
+      Area(-3.5, 0.0, 7.0, 10.0),
+      (column, row) => jar_glaze(stuff, column, row, fullness),
+    )
+  })
+}
+
+fn jar_glaze(stuff: Stuff, column: Int, row: Int, fullness: F64) -> Glaze? {
+  if column is 0 | 6 and row is not 2..=8 { return none }
+  if row == 0 { return crimson }
+  if column is 0 | 6 or row is 1 | 9 or F64(8 - row) >= 7.0 * fullness {
+    return Glaze(186.0, 70.0, 80.0)
+  }
+
+  match stuff {
+    :seed => if (column + row) % 2 == 0 { ivory.lighter(-10.0) } else { beech.lighter(-26.0) }
+    :honey => glazes.honey
+    :chalk => glazes.chalk
+  }
+}

@@ -1,5 +1,5 @@
 import test_tabs { open_tab, wait }
-import ./helpers { color_at, striking_keys }
+import ./helpers { color_at, ledger, open_piano, pour, striking_keys }
 
 with test_tabs
 
@@ -19,4 +19,14 @@ test "the hammers are drawn playing the tune" {
   expect striking_keys(tab).is_empty()
   wait(233ms)
   expect striking_keys(tab) == [9, 11, 16]
+}
+
+test "he's drawn in his bed until seeds lure him out, and the page counts what he eats" {
+  tab = open_piano()
+  wait(500ms)
+  expect color_at(tab, 4.0, 6.0).r > 130
+  pour(tab, "Seeds", 36.0, 0s)
+  wait(8s)
+  expect color_at(tab, 4.0, 6.0).r < 100
+  expect (ledger(tab).loose, ledger(tab).cheeks) == (0, 1)
 }

@@ -56,7 +56,8 @@ test "the number keys choose a jar, and S sweeps the seeds back into theirs" {
 test "the arrow keys move the jar, and the space bar pours" {
   tab = open_piano()
   tab.press("3")
-  for _ in 0..28 { tab.press_in(css("canvas"), "right") }
+  point_at(tab, 90.0, 36.0)
+  for _ in 0..6 { tab.press_in(css("canvas"), "right") }
   tab.press("left")
   tab.key_down("space")
   wait(1s)

@@ -9,6 +9,7 @@ pub const beech = Glaze(30.0, 58.0, 58.0)
 pub const crimson = Glaze(350.0, 78.0, 48.0)
 pub const honey = Glaze(38.0, 100.0, 52.0)
 pub const chalk = Glaze(300.0, 60.0, 96.0)
+pub const fur = Glaze(27.0, 88.0, 58.0)
 pub const ebony = Glaze(262.0, 30.0, 18.0)
 
 // Each letter has its own color, like the stickers on a school's keys.

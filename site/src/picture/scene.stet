@@ -2,17 +2,33 @@
 import browser
 import ../game
 import ../jar
+import ../rules/hamster { Hamster }
+import ../rules/mood { remark_of }
 import ../rules/piano { all_seeds }
 import ./backdrop { lay_backdrop, lay_case, stage }
+import ./bubble { draw_bubble }
 import ./keyboard { Keyboard }
 import ./loose_tiles { LooseTiles, draw_jar }
+import ./portrait { Portrait }
 import ./sprite { Sprite, aim_at }
 import ./strings { draw_strings }
 
-pub type Scene { backdrop: Sprite, keyboard: Keyboard, tiles: LooseTiles, case: Sprite }
+pub type Scene {
+  backdrop: Sprite,
+  keyboard: Keyboard,
+  tiles: LooseTiles,
+  portrait: Portrait,
+  case: Sprite,
+}
 
 pub fn Scene.new() -> Scene {
-  Scene { backdrop: lay_backdrop(), keyboard: Keyboard(), tiles: LooseTiles(), case: lay_case() }
+  Scene {
+    backdrop: lay_backdrop(),
+    keyboard: Keyboard(),
+    tiles: LooseTiles(),
+    portrait: Portrait(),
+    case: lay_case(),
+  }
 }
 
 pub fn Scene.draw(self, pen: CanvasRenderingContext2D) {
@@ -20,10 +36,21 @@ pub fn Scene.draw(self, pen: CanvasRenderingContext2D) {
   aim_at(pen, stage)
   @backdrop.stamp(pen)
   draw_strings(pen, piano.hammers, game.echoes)
-  @keyboard.draw(pen, piano.hammers, piano.pressed_keys())
   @tiles.draw(pen, piano.mess, piano.hammers)
-  @case.stamp(pen)
+  @draw_hamster(pen, piano.hamster)
   draw_held_jar(pen)
+
+  // The hammers go in front of all that moves, so that nothing can hide one as it strikes.
+  @keyboard.draw(pen, piano.hammers, piano.pressed_keys())
+  @case.stamp(pen)
+}
+
+fn Scene.draw_hamster(self, pen: CanvasRenderingContext2D, hamster: Hamster) {
+  (x, y) = (hamster.x, -hamster.y())
+  @portrait.draw(pen, hamster, (x, y), game.clock)
+  if remark_of(hamster) is some(words) {
+    draw_bubble(pen, words, x + 3.0 * hamster.facing.sign, y - 15.5)
+  }
 }
 
 fn draw_held_jar(pen: CanvasRenderingContext2D) {

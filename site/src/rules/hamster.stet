@@ -20,6 +20,9 @@ const homing_range = 9.0
 const sniffing_range = 7.0
 const blast_range = 11.0
 
+// However he's thrown, he stops short of the lid.
+const headroom = 42.0
+
 const bed_x = 7.0
 pub const door_x: F64 = F64(floor_width) - reach
 
@@ -47,6 +50,7 @@ pub type Hamster {
   pub readonly cheeks: Size = 0,
   pub readonly bowl: Size = 0,
   pub readonly nose: Nose = Nose(),
+  pub readonly landings: Size = 0,
   goal: Column? = none,
   footing: F64 = 0.0,
   errand_ticks: Int = 0,
@@ -71,7 +75,8 @@ pub fn Hamster.is_sulking(self) -> Bool { @sulk_ticks > 0 }
 
 // The height of his feet.
 pub fn Hamster.y(self) -> F64 {
-  if @posture is :flung(flight) { @footing + flight.height() } else { @footing }
+  flown = if @posture is :flung(flight) { flight.height() } else { 0.0 }
+  min(@footing + flown, headroom)
 }
 
 pub fn Hamster.middle(self) -> Point { Point { x: @x, y: @y() + 4.0 } }
@@ -145,6 +150,7 @@ fn Hamster.fly(edit self, flight: Flight) {
     @posture = :flung(Flight { ..flight, ticks_left: flight.ticks_left - 1 })
   } else {
     @posture = :afoot
+    @landings += 1
     @sulk_ticks = ticks_to_sulk
   }
 }

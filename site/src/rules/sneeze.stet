@@ -26,6 +26,10 @@ pub fn Nose.new() -> Nose { Nose {} }
 
 pub fn Nose.is_winding_up(self) -> Bool { @sneeze_in <= wind_up_ticks }
 
+pub fn Nose.has_just_sneezed(self) -> Bool {
+  @breath_held_for > held_breath_ticks - ticks_per_second
+}
+
 // Returns true on the tick that he sneezes.
 pub fn Nose.step(edit self, has_seeds: Bool, is_near_chalk: Bool) -> Bool {
   claim if is_near_chalk and old @breath_held_for == 0 { result or @is_winding_up() }

@@ -1,5 +1,5 @@
 import test_tabs { open_tab, wait }
-import ./helpers { color_at, ledger, open_piano, pour, striking_keys }
+import ./helpers { color_at, ledger, lure_home, open_piano, pour, striking_keys }
 
 with test_tabs
 
@@ -29,4 +29,11 @@ test "he's drawn in his bed until seeds lure him out, and the page counts what h
   wait(8s)
   expect color_at(tab, 4.0, 6.0).r < 100
   expect (ledger(tab).loose, ledger(tab).cheeks) == (0, 1)
+}
+
+test "a trail of seeds leads him home, where they end up in his bowl" {
+  set_time_limit(3m)
+  tab = open_piano()
+  lure_home(tab)
+  expect (ledger(tab).jar, ledger(tab).cheeks) == (495, 0)
 }

@@ -1,5 +1,5 @@
 // Steps that the page tests share. Places are in the rules' tiles, with y up from the hammers.
-import test_tabs { BrowserTab, TestColor, css, open_tab, wait }
+import test_tabs { BrowserTab, TestColor, becomes_true, css, open_tab, wait }
 
 // Twenty frames a second is enough for the piano to keep time, and is quicker to test.
 pub fn open_piano() -> BrowserTab {
@@ -48,4 +48,10 @@ pub fn ledger(tab: BrowserTab) -> Ledger {
   counts = tab.texts(css(".ledger dd")).filter_map(text => text.to_int())
   expect counts.sum() == 500
   Ledger { jar: counts[0], loose: counts[1], cheeks: counts[2], bowl: counts[3] }
+}
+
+// Lays a trail of five seeds to the cage, and waits for him to follow it.
+pub fn lure_home(tab: BrowserTab) {
+  for x in [37.0, 62.0, 82.0, 102.0, 133.0] { pour(tab, "Seeds", x, 0s) }
+  expect becomes_true(60s, () => ledger(tab).bowl > 0)
 }

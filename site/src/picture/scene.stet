@@ -7,6 +7,7 @@ import ../rules/mood { remark_of }
 import ../rules/piano { all_seeds }
 import ./backdrop { lay_backdrop, lay_case, stage }
 import ./bubble { draw_bubble }
+import ./cage { Cage, feet_of }
 import ./keyboard { Keyboard }
 import ./loose_tiles { LooseTiles, draw_jar }
 import ./portrait { Portrait }
@@ -18,6 +19,7 @@ pub type Scene {
   keyboard: Keyboard,
   tiles: LooseTiles,
   portrait: Portrait,
+  cage: Cage,
   case: Sprite,
 }
 
@@ -27,6 +29,7 @@ pub fn Scene.new() -> Scene {
     keyboard: Keyboard(),
     tiles: LooseTiles(),
     portrait: Portrait(),
+    cage: Cage(),
     case: lay_case(),
   }
 }
@@ -35,9 +38,11 @@ pub fn Scene.draw(self, pen: CanvasRenderingContext2D) {
   piano = game.piano
   aim_at(pen, stage)
   @backdrop.stamp(pen)
+  @cage.draw(pen, piano.hamster, game.clock)
   draw_strings(pen, piano.hammers, game.echoes)
   @tiles.draw(pen, piano.mess, piano.hammers)
   @draw_hamster(pen, piano.hamster)
+  @cage.draw_bowl(pen, piano.hamster.bowl, @tiles)
   draw_held_jar(pen)
 
   // The hammers go in front of all that moves, so that nothing can hide one as it strikes.
@@ -46,7 +51,7 @@ pub fn Scene.draw(self, pen: CanvasRenderingContext2D) {
 }
 
 fn Scene.draw_hamster(self, pen: CanvasRenderingContext2D, hamster: Hamster) {
-  (x, y) = (hamster.x, -hamster.y())
+  (x, y) = feet_of(hamster)
   @portrait.draw(pen, hamster, (x, y), game.clock)
   if remark_of(hamster) is some(words) {
     draw_bubble(pen, words, x + 3.0 * hamster.facing.sign, y - 15.5)

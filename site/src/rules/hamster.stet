@@ -59,7 +59,7 @@ pub type Hamster {
 }
   // He never leaves the piano.
   claim reach <= @x <= door_x
-  claim if @posture is :home { @cheeks == 0 }
+  claim if @posture is :home(_) { @cheeks == 0 }
 
 pub fn Hamster.new() -> Hamster { Hamster {} }
 
@@ -70,6 +70,8 @@ pub spec fn Hamster.is_nearer_empty_than(self, before: Hamster) -> Bool {
 }
 
 pub fn Hamster.is_heavy(self) -> Bool { @cheeks >= heavy_load }
+
+pub fn Hamster.is_home(self) -> Bool { @posture is :home(_) }
 
 pub fn Hamster.is_sulking(self) -> Bool { @sulk_ticks > 0 }
 
@@ -82,7 +84,7 @@ pub fn Hamster.y(self) -> F64 {
 pub fn Hamster.middle(self) -> Point { Point { x: @x, y: @y() + 4.0 } }
 
 pub fn Hamster.sits_on(self, key: Key) -> Bool {
-  @posture is not (:flung(_) | :home) and (middle_of(key) - @x).abs() < seat_radius
+  @posture is not (:flung(_) | :home(_)) and (middle_of(key) - @x).abs() < seat_radius
 }
 
 pub fn Hamster.pins(self, key: Key) -> Bool { @is_heavy() and @sits_on(key) }
@@ -109,7 +111,7 @@ pub fn Hamster.sniff(edit self, edit mess: Mess, edit dice: Dice) -> Size? {
   claim if result is some(seeds) { seeds == old @cheeks and @cheeks == 0 }
   claim if old @cheeks > 0 and result is none { @nose.sneeze_in < old @nose.sneeze_in }
 
-  if @posture == :home { return none }
+  if @is_home() { return none }
   if @nose.is_winding_up() {
     @facing = if aims_at_treble(@x) { :treble } else { :bass }
   }
@@ -140,7 +142,7 @@ pub fn Hamster.step(edit self, edit mess: Mess, hammers: Hammers) {
     :flung(flight) => @fly(flight)
     :stuck(trap, 1) => @break_free(trap)
     :stuck(trap, ticks_left) => @posture = :stuck(trap, ticks_left - 1)
-    :home => {}
+    :home(ticks) => @posture = :home(ticks + 1)
   }
 }
 
@@ -187,7 +189,7 @@ fn Hamster.head_home(edit self) {
   } else if @is_heavy() {
     @posture = :stuck(:doorway, longest_struggle)
   } else {
-    @posture = :home
+    @posture = :home(0)
     @bowl += replace(edit @cheeks, 0)
   }
 }

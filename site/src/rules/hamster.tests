@@ -93,7 +93,7 @@ test "honey holds him for a while, and then he tiptoes across the rest" {
 test "near his cage he goes in, and empties his cheeks into his bowl" {
   var bench = standing_at(126.0, cheeks: 59)
   bench.run(100)
-  expect bench.hamster.posture == :home
+  expect bench.hamster.is_home()
   expect (bench.hamster.cheeks, bench.hamster.bowl) == (0, 59)
 }
 

@@ -18,7 +18,7 @@ const complaints: [Str; 6] = [
 
 pub fn mood_of(hamster: Hamster) -> Mood {
   match hamster.posture {
-    :home => :smug
+    :home(_) => :smug
     _ if hamster.nose.has_just_sneezed() => :sneezing
     _ if hamster.nose.is_winding_up() => :tickled
     :asleep => :sleepy

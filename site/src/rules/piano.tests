@@ -13,7 +13,7 @@ fn Piano.drop(edit self, tiles: Int, stuff: Stuff, x: F64) {
 // Plays as a patient child would. Returns false if he isn't home in time.
 fn Piano.lure_home(edit self, seconds: Int) -> Bool {
   for second in 0..seconds {
-    if @hamster.posture == :home { return true }
+    if @hamster.is_home() { return true }
     if second % 10 == 9 { @sweep() }
     @drop(1, :seed, @hamster.x + 15.0)
     _ = @run(ticks_per_second)
@@ -79,7 +79,7 @@ test "one lure isn't enough for the hammers to carry him home" {
   var piano = Piano(each(1, 2, 3))
   piano.drop(3, :seed, 40.0)
   _ = piano.run(80 * ticks_per_second)
-  expect piano.hamster.posture != :home
+  expect not piano.hamster.is_home()
 }
 
 type Prank = pour(Stuff, Column, u8) | wait(u8) | sweep
@@ -112,5 +112,5 @@ test "he can be lured across a piano that's kept full of honey and chalk" {
     if piano.lure_home(5) { break }
   }
 
-  expect piano.hamster.posture == :home
+  expect piano.hamster.is_home()
 }

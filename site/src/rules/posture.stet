@@ -23,17 +23,17 @@ pub fn Flight.progress(self) -> F64 { 1.0 - F64(@ticks_left) / F64(@ticks) }
 
 pub type Trap = honey | doorway
 
-pub type Posture = asleep | afoot | flung(Flight) | stuck(Trap, StruggleTicks) | home
+pub type Posture = asleep | afoot | flung(Flight) | stuck(Trap, StruggleTicks) | home(ticks: Size)
 
 // The most ticks that can pass before he's free again, whatever is done to him. It's 0 if he's
 // free.
 pub fn Posture.ticks_to_freedom(self) -> Int {
   claim 0 <= result <= longest_mishap
-  claim (result == 0) == (self is :asleep | :afoot | :home)
+  claim (result == 0) == (self is :asleep | :afoot | :home(_))
 
   match self {
     :flung(flight) => flight.ticks_left
     :stuck(_, ticks_left) => ticks_left + longest_flight
-    :asleep | :afoot | :home => 0
+    :asleep | :afoot | :home(_) => 0
   }
 }

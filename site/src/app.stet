@@ -1,6 +1,13 @@
 import widgets/shortcuts
 import ./controls { Controls }
 import ./piano_view { PianoView }
+import ./sound
+import ./speaker { Speaker, WebAudio }
+
+with Speaker = WebAudio {}
+
+// The only way to sound a string is to play a Note, and only a hammer that strikes can make one.
+claim never uses Speaker.strike except [sound.play]
 
 var listener = shortcuts.Listener()
 

@@ -4,12 +4,15 @@ import widgets/shortcuts { KeyCaps }
 import ./game
 import ./jar
 import ./rules/heaps { Stuff }
+import ./sound
 
 pub table Command | label: Str | keys: shortcuts.Keys {
   seeds           | "Seeds"    | "1"
   honey           | "Honey"    | "2"
   chalk           | "Chalk"    | "3"
   sweep           | "Sweep up" | "s"
+  pause           | "Pause"    | "p"
+  sound           | "Sound"    | "m"
 }
 
 pub const commands = Command.all.map(id => shortcuts.Command { id, label: id.label, keys: id.keys })
@@ -20,6 +23,8 @@ pub fn run(command: Command) {
     :honey => jar.choose(:honey)
     :chalk => jar.choose(:chalk)
     :sweep => game.sweep()
+    :pause => game.toggle_pause()
+    :sound => sound.toggle()
   }
 }
 
@@ -37,6 +42,12 @@ pub view Controls() {
     <div class="row">
       <CommandButton command={:sweep} class="ghost">
         <Icon name={icons.brush_cleaning}/>
+      </CommandButton>
+      <CommandButton command={:pause} class="ghost" aria-pressed={game.is_paused}>
+        <Icon name={icons.pause}/>
+      </CommandButton>
+      <CommandButton command={:sound} class="ghost" aria-pressed={sound.is_on}>
+        <Icon name={if sound.is_on { icons.volume_2 } else { icons.volume_x }}/>
       </CommandButton>
     </div>
   </div>

@@ -4,6 +4,7 @@ import ./rules/hammers { Note }
 import ./rules/heaps { Stuff }
 import ./rules/layout { ticks_per_second }
 import ./rules/piano { Piano, most_ticks_per_frame }
+import ./sound
 
 // A note whose string is still shaking.
 pub data Echo { note: Note, age: Int = 0 }
@@ -13,6 +14,7 @@ pub const echo_ticks = 70
 pub var piano = new_piano()
 pub var echoes: List<Echo> = []
 pub var clock = 0
+pub var is_paused = false
 
 // The part of a tick that the last frame left over.
 var spare_ticks = 0.0
@@ -21,6 +23,8 @@ fn new_piano() -> Piano { Piano(u16(Random.below(65_536))) }
 
 // After a long gap, as when the tab has been hidden, the piano goes on from where it was.
 pub fn run_frame(milliseconds: F64) {
+  if @is_paused { return }
+
   due = @spare_ticks + milliseconds * F64(ticks_per_second) / 1000.0
   @spare_ticks = due - due.floor()
   ticks = due.floor().to_int_clamped(0, most_ticks_per_frame)
@@ -32,7 +36,10 @@ pub fn run_frame(milliseconds: F64) {
   notes = @piano.advance(ticks)
   for edit echo in @echoes { echo.age += ticks }
   @echoes.retain(echo => echo.age < echo_ticks)
-  for note in notes { @echoes.push(Echo { note }) }
+  for note in notes {
+    sound.play(note)
+    @echoes.push(Echo { note })
+  }
 }
 
 table ticks_per_tile(stuff: Stuff) -> Int {
@@ -45,8 +52,12 @@ fn pour_tile() { @piano.pour(jar.stuff, jar.spout) }
 // One tile falls at once, so that even the quickest tap pours something.
 pub fn start_pouring(grip: Grip) {
   if jar.grip is not none { return }
+  @is_paused = false
+  sound.start_unless_off()
   jar.tip(grip)
   pour_tile()
 }
 
 pub fn sweep() { @piano.sweep() }
+
+pub fn toggle_pause() { @is_paused = not @is_paused }

@@ -5,6 +5,7 @@ import ./jar
 import ./picture/backdrop { stage }
 import ./picture/scene { Scene }
 import ./picture/sprite { pixels_in }
+import ./sound
 
 const arrow_step = 2.5
 
@@ -24,6 +25,12 @@ fn follow(event: PointerEvent) {
   if jar.grip is some(:pointer(id)) and id != event.id { return }
   scale = stage.width / event.width
   jar.move_to(stage.left + event.x * scale, -(stage.top + event.y * scale))
+}
+
+// A finger doesn't count as a press that allows sound until it's lifted.
+fn lift(event: PointerEvent) {
+  jar.let_go(:pointer(event.id))
+  sound.start_unless_off()
 }
 
 fn press_key(event: KeyEvent) {
@@ -53,7 +60,7 @@ pub view PianoView() {
       if event.button == 0 { game.start_pouring(:pointer(event.id)) }
     }
     on.pointermove={follow(event)}
-    on.pointerup={jar.let_go(:pointer(event.id))}
+    on.pointerup={lift(event)}
     on.pointercancel={jar.let_go(:pointer(event.id))}
     on.contextmenu={if jar.grip is not none { event.prevent_default() }}
     on.keydown={press_key(event)}

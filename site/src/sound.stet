@@ -1,0 +1,29 @@
+// Whether the piano can be heard.
+import ./rules/hammers { Note }
+import ./speaker { Speaker }
+
+// A browser allows sound only after a press, so the page starts out waiting for one.
+type Setting = waiting | on | off
+
+var setting = Setting.waiting
+pub live is_on = @setting == :on
+
+// Pouring starts the sound, unless the player has turned it off.
+pub fn start_unless_off() {
+  if @setting != :off { turn_on() }
+}
+
+pub fn toggle() {
+  if not @is_on { return turn_on() }
+  @setting = :off
+  Speaker.damp()
+}
+
+fn turn_on() {
+  @setting = :on
+  Speaker.switch_on()
+}
+
+pub fn play(note: Note) {
+  if @is_on { Speaker.strike(note.key, note.clearness()) }
+}

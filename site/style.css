@@ -23,7 +23,10 @@ main.dark {
   color: var(--cream);
 }
 
-h1 { margin: 0; color: var(--gold); font-size: 1.6rem }
+main > header { display: flex; gap: 0 1.5rem; align-items: center; justify-content: space-between; height: 2.4rem }
+h1 { flex: none; margin: 0; color: var(--gold); font-size: 1.6rem }
+
+[role="status"] { margin: 0; font: italic 1.15rem / 1.1 var(--font-heading); text-align: end }
 
 canvas {
   display: block;

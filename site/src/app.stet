@@ -1,6 +1,8 @@
 import widgets/shortcuts
 import ./controls { Controls }
+import ./game
 import ./piano_view { PianoView }
+import ./rules/commentary { commentary_on }
 import ./sound
 import ./speaker { Speaker, WebAudio }
 
@@ -11,6 +13,9 @@ claim never uses Speaker.strike except [sound.play]
 
 var listener = shortcuts.Listener()
 
+live commentary =
+  Text(if game.is_paused { "Assembly is paused." } else { commentary_on(game.piano) })
+
 view Page() {
   <main
     class="dark"
@@ -18,7 +23,10 @@ view Page() {
       if @listener.press(event, controls.commands) is some(command) { controls.run(command) }
     }
   >
-    <header><h1>"Hamster in the School Piano"</h1></header>
+    <header>
+      <h1>"Hamster in the School Piano"</h1>
+      <p role="status">{@commentary}</p>
+    </header>
     <PianoView/>
     <Controls/>
   </main>

@@ -1,4 +1,4 @@
-import test_tabs { open_tab, wait }
+import test_tabs { open_tab, role, wait }
 import ./helpers { color_at, ledger, lure_home, open_piano, pour, striking_keys }
 
 with test_tabs
@@ -7,6 +7,7 @@ test "the page shows the inside of the piano" {
   tab = open_tab("/")
   wait(100ms)
   expect tab.title() == "Hamster in the School Piano"
+  expect tab.has_text(role(:status), "Gerald is asleep")
   sky = color_at(tab, 6.0, 30.0)
   expect sky.b > sky.r + 50
 }
@@ -35,5 +36,6 @@ test "a trail of seeds leads him home, where they end up in his bowl" {
   set_time_limit(3m)
   tab = open_piano()
   lure_home(tab)
+  expect tab.has_text(role(:status), "Gerald is home")
   expect (ledger(tab).jar, ledger(tab).cheeks) == (495, 0)
 }

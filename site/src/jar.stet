@@ -11,6 +11,7 @@ pub type Grip = pointer(id: Int) | space_bar
 pub var stuff = Stuff.seed
 pub var spout = Point { x: 35.0, y: 36.0 }
 pub var grip: Grip? = none
+pub var has_been_tipped = false
 
 pub fn choose(choice: Stuff) { @stuff = choice }
 
@@ -22,7 +23,10 @@ pub fn move_to(x: F64, y: F64) {
   }
 }
 
-pub fn tip(holder: Grip) { @grip = holder }
+pub fn tip(holder: Grip) {
+  @grip = holder
+  @has_been_tipped = true
+}
 
 pub fn let_go(holder: Grip) {
   if @grip == holder { put_down() }

@@ -70,3 +70,28 @@ canvas {
 .ledger div { display: flex; flex-direction: column-reverse }
 .ledger dt { color: var(--lilac); font-size: 0.75rem }
 .ledger dd { margin: 0; font-size: 1.15rem; font-weight: 700; font-variant-numeric: tabular-nums }
+
+.stars {
+  display: flex;
+  flex-wrap: wrap;
+  gap: 0.4rem 1rem;
+  justify-content: space-between;
+  margin: 0;
+  padding: 0.6rem 0.3rem 0;
+  border-top: 2px dotted #5c4580;
+  color: var(--lilac);
+  list-style: none;
+}
+
+.stars li, .stars span { display: flex; gap: 0.4rem; align-items: center; margin: 0 }
+.stars svg { width: 1.35rem; height: 1.35rem }
+.earned { color: var(--gold) }
+.earned svg { fill: currentColor }
+
+@media (prefers-reduced-motion: no-preference) {
+  .earned svg { animation: stick-on 0.6s ease-out }
+}
+
+@keyframes stick-on {
+  from { transform: scale(3) rotate(-140deg) }
+}

@@ -5,6 +5,7 @@ import ./piano_view { PianoView }
 import ./rules/commentary { commentary_on }
 import ./sound
 import ./speaker { Speaker, WebAudio }
+import ./star_chart { StarChart }
 
 with Speaker = WebAudio {}
 
@@ -29,5 +30,6 @@ view Page() {
     </header>
     <PianoView/>
     <Controls/>
+    <StarChart/>
   </main>
 }

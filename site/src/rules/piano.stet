@@ -6,6 +6,7 @@ import ./hamster { Hamster }
 import ./heaps { Stuff }
 import ./layout { Key, Point, key_count }
 import ./mess { Mess }
+import ./tally { Tally }
 import ./tune { TuneTick, keys_at, ticks_per_beat, tune_ticks }
 
 pub const all_seeds = 500
@@ -22,6 +23,7 @@ pub type Piano {
   pub readonly mess: Mess = Mess {},
   pub readonly hamster: Hamster = Hamster(),
   pub readonly seeds_in_jar: Size = all_seeds,
+  pub readonly tally: Tally = Tally {},
   tune_tick: TuneTick = 0,
   dice: Dice,
 }
@@ -115,7 +117,9 @@ fn Piano.play_tune(edit self) {
   claim identical(@hamster, old @hamster) and @hammers.keep_contact_of(old @hammers)
 
   if @is_in_run() { return }
-  for key in keys_at(@tune_tick) { @hammers.kick(key) }
+  keys = keys_at(@tune_tick)
+  for key in keys { @hammers.kick(key) }
+  @tally.silenced_notes += keys.count(key => @hamster.pins(key))
   @tune_tick = (@tune_tick + 1) % tune_ticks
 }
 
@@ -131,7 +135,9 @@ fn Piano.swing_hammers(edit self) -> List<Note> {
   claim identical(@hamster, old @hamster)
 
   for key in 0..key_count { @hammers.pin(key, @hamster.pins(key)) }
-  @hammers.step()
+  notes = @hammers.step()
+  @tally.hear(notes)
+  notes
 }
 
 fn Piano.fling_tiles(edit self, notes: [Note]) {
@@ -154,7 +160,12 @@ fn Piano.move_hamster(edit self, notes: [Note]) {
 
   claim @hamster.is_nearer_empty_than(old @hamster)
 
-  if notes.any(note => @hamster.sits_on(note.key)) { @hamster.fling(edit @dice) }
-  _ = @hamster.sniff(edit @mess, edit @dice)
+  if notes.any(note => @hamster.sits_on(note.key)) {
+    @hamster.fling(edit @dice)
+    @tally.flings += 1
+  }
+
+  sneezed = @hamster.sniff(edit @mess, edit @dice) else 0
   @hamster.step(edit @mess, @hammers)
+  @tally.watch(sneezed, @hamster.is_home())
 }

@@ -1,4 +1,5 @@
 import ./layout { Column, middle_of, ticks_per_second }
+import ./tally { Star }
 
 fn Piano.run(edit self, ticks: Int) -> List<Note> {
   var notes = List<Note>()
@@ -22,6 +23,8 @@ fn Piano.lure_home(edit self, seconds: Int) -> Bool {
   false
 }
 
+fn Piano.stars(self) -> List<Star> { Star.all.filter(star => @tally.has_earned(star)) }
+
 fn keys_of(notes: [Note]) -> List<Int> { notes.map(note => Int(note.key)) }
 
 test "left alone, the piano plays its tune over and over, and he sleeps through it" {
@@ -30,6 +33,7 @@ test "left alone, the piano plays its tune over and over, and he sleeps through 
   expect keys_of(verse[..10]) == [0, 14, 9, 11, 16, 9, 11, 18, 0, 21]
   expect piano.run(tune_ticks) == verse
   expect piano.hamster.posture == :asleep
+  expect piano.tally == Tally { ticks_at_large: 4608 } and piano.stars().is_empty()
 }
 
 test "honey on a hammer makes its neighbors play too" {
@@ -37,12 +41,14 @@ test "honey on a hammer makes its neighbors play too" {
   piano.drop(15, :honey, middle_of(22))
   _ = piano.run(6 * ticks_per_beat)
   expect keys_of(piano.run(ticks_per_beat)) == [1, 21, 22, 23]
+  expect piano.tally.terrible_chords == 1 and piano.stars() == [:chord]
 }
 
 test "a heap of chalk muffles its own note" {
   var piano = Piano(1)
   piano.drop(10, :chalk, middle_of(22))
   expect keys_of(piano.run(7 * ticks_per_beat).filter(note => note.is_muffled())) == [22]
+  expect piano.tally.muffled_notes == 1 and piano.stars() == [:muffle]
 }
 
 test "the first note of a bar catapults a light hamster" {
@@ -53,9 +59,10 @@ test "the first note of a bar catapults a light hamster" {
   expect piano.hamster.posture == :afoot and piano.hamster.sits_on(0)
   expect keys_of(piano.run(1)) == [0, 21]
   expect piano.hamster.posture is :flung(_)
+  expect piano.tally.flings == 1 and piano.stars() == [:fling]
 }
 
-test "a feast makes him heavy enough to silence the bass" {
+test "a feast makes him heavy enough to silence the bass, until chalk makes him sneeze it out" {
   var piano = Piano(1)
   piano.drop(80, :seed, 7.0)
   _ = piano.run(tune_ticks - 300)
@@ -64,6 +71,16 @@ test "a feast makes him heavy enough to silence the bass" {
   expect piano.hamster.is_heavy() and piano.hamster.sits_on(0)
   expect keys_of(piano.run(8)) == [14]
   expect piano.pressed_keys() == [0, 14]
+
+  // He sat on the bottom C for the last two bars of the verse as well.
+  expect piano.tally.silenced_notes == 3 and piano.stars() == [:silence]
+
+  piano.drop(1, :chalk, piano.hamster.x)
+  _ = piano.run(50)
+  expect piano.tally.biggest_sneeze == 81 and piano.stars() == [:silence, :sneeze]
+
+  // The pianist stops, so all that's heard is two waves over the keys in front of him.
+  expect keys_of(piano.run(111)).sorted() == List.filled_by(42, i => 3 + i / 2)
 }
 
 test "the jar runs out, and sweeping fills it again" {

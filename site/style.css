@@ -95,3 +95,11 @@ canvas {
 @keyframes stick-on {
   from { transform: scale(3) rotate(-140deg) }
 }
+
+dialog.report { border: 6px double #7a2145; background: var(--cream); color: var(--ink) }
+.report::backdrop { background: #24153755; backdrop-filter: none }
+.report h2 { margin: 0; outline: none; color: #7a2145; font-size: 1.7rem }
+.report dl { display: block; margin-block: 1rem }
+.report dl div { display: flex; gap: 1rem; align-items: baseline; padding-block: 0.4rem; border-bottom: 1px solid #b9c6e4 }
+.report dt { flex: 0 0 5.5rem; color: inherit; font-weight: 600 }
+.report dd { margin: 0; color: #1d3a9b; font: italic 1.15rem var(--font-heading) }

@@ -2,6 +2,7 @@ import widgets/shortcuts
 import ./controls { Controls }
 import ./game
 import ./piano_view { PianoView }
+import ./report { Report }
 import ./rules/commentary { commentary_on }
 import ./sound
 import ./speaker { Speaker, WebAudio }
@@ -31,5 +32,6 @@ view Page() {
     <PianoView/>
     <Controls/>
     <StarChart/>
+    if game.shows_report { <Report tally={game.piano.tally}/> }
   </main>
 }

@@ -39,3 +39,13 @@ test "a trail of seeds leads him home, where they end up in his bowl" {
   expect tab.has_text(role(:status), "Gerald is home")
   expect (ledger(tab).jar, ledger(tab).cheeks) == (495, 0)
 }
+
+test "starting over puts every seed back, even while the piano is paused" {
+  tab = open_piano()
+  pour(tab, "Seeds", 7.0, 1s)
+  tab.click("Pause")
+  expect tab.texts(role(:status)) == ["Assembly is paused."] and ledger(tab).cheeks > 0
+  tab.click("Start over")
+  expect ledger(tab).jar == 500
+  expect tab.has_text(role(:status), "Gerald is asleep")
+}

@@ -6,13 +6,14 @@ import ./jar
 import ./rules/heaps { Stuff }
 import ./sound
 
-pub table Command | label: Str | keys: shortcuts.Keys {
-  seeds           | "Seeds"    | "1"
-  honey           | "Honey"    | "2"
-  chalk           | "Chalk"    | "3"
-  sweep           | "Sweep up" | "s"
-  pause           | "Pause"    | "p"
-  sound           | "Sound"    | "m"
+pub table Command | label: Str   | keys: shortcuts.Keys {
+  seeds           | "Seeds"      | "1"
+  honey           | "Honey"      | "2"
+  chalk           | "Chalk"      | "3"
+  sweep           | "Sweep up"   | "s"
+  pause           | "Pause"      | "p"
+  sound           | "Sound"      | "m"
+  start_over      | "Start over" | ""
 }
 
 pub const commands = Command.all.map(id => shortcuts.Command { id, label: id.label, keys: id.keys })
@@ -25,6 +26,7 @@ pub fn run(command: Command) {
     :sweep => game.sweep()
     :pause => game.toggle_pause()
     :sound => sound.toggle()
+    :start_over => game.start_over()
   }
 }
 
@@ -49,6 +51,9 @@ pub view Controls() {
       <CommandButton command={:sound} class="ghost" aria-pressed={sound.is_on}>
         <Icon name={if sound.is_on { icons.volume_2 } else { icons.volume_x }}/>
       </CommandButton>
+      <CommandButton command={:start_over} class="ghost">
+        <Icon name={icons.rotate_ccw}/>
+      </CommandButton>
     </div>
   </div>
 }
@@ -63,7 +68,7 @@ view CommandButton(command: Command, children: view(), ...button) {
   >
     children()
     {command.label}
-    <KeyCaps keys={command.keys}/>
+    if not command.keys.is_empty() { <KeyCaps keys={command.keys}/> }
   </button>
 }
 

@@ -15,6 +15,11 @@ pub var piano = new_piano()
 pub var echoes: List<Echo> = []
 pub var clock = 0
 pub var is_paused = false
+var has_read_report = false
+
+// The report waits for him to reach his wheel, and for any run to finish.
+pub live shows_report =
+  not @has_read_report and @piano.hamster.posture is :home(ticks) and ticks >= 3 * ticks_per_second
 
 // The part of a tick that the last frame left over.
 var spare_ticks = 0.0
@@ -23,6 +28,8 @@ fn new_piano() -> Piano { Piano(u16(Random.below(65_536))) }
 
 // After a long gap, as when the tab has been hidden, the piano goes on from where it was.
 pub fn run_frame(milliseconds: F64) {
+  // The report covers the hammers, so none may strike while it's open.
+  if @shows_report { return jar.put_down() }
   if @is_paused { return }
 
   due = @spare_ticks + milliseconds * F64(ticks_per_second) / 1000.0
@@ -61,3 +68,12 @@ pub fn start_pouring(grip: Grip) {
 pub fn sweep() { @piano.sweep() }
 
 pub fn toggle_pause() { @is_paused = not @is_paused }
+
+pub fn close_report() { @has_read_report = true }
+
+pub fn start_over() {
+  @piano = new_piano()
+  @echoes = []
+  @is_paused = false
+  @has_read_report = false
+}

@@ -1,6 +1,6 @@
 // The hammers, the honey between them, and the keys that work them.
 import browser
-import ../rules/hammers { Gap, Hammers, most_glue }
+import ../rules/hammers { Hammers, most_glue }
 import ../rules/layout { Key, first_column, key_count, key_width }
 import ../rules/tune { letter_of }
 import ./glazes { beech, ebony, ivory }
@@ -8,33 +8,31 @@ import ./mosaic { Area, Glaze, circle, fill_oval, grout, lay_block }
 import ./sprite { Sprite }
 
 const width = F64(key_width)
+const drip_count = 5
 const key_area = Area(0.0, 13.0, width, 11.0)
 
-pub type Keyboard { hammers: List<Sprite>, keys: List<Sprite>, black_key: Sprite }
+pub type Keyboard {
+  hammers: List<Sprite>,
+  keys: List<Sprite>,
+  drips: List<Sprite>,
+  black_key: Sprite,
+}
 
 pub fn Keyboard.new() -> Keyboard {
   black_area = Area(-1.5, 14.0, 3.0, 5.0)
   Keyboard {
     hammers: List.filled_by(key_count, key => lay_hammer(key)),
     keys: List.filled_by(key_count, key => lay_key(key)),
+    drips: List.filled_by(drip_count, size => lay_drip(7 + size)),
     black_key: Sprite(black_area, pen => lay_block(pen, black_area, (_, _) => ebony)),
   }
 }
 
 fn lay_hammer(key: Key) -> Sprite {
+  (shank, head) = (Area(1.7, 4.0, 1.6, 14.0), Area(0.25, 0.0, 4.5, 5.4))
   Sprite(Area(0.0, 0.0, width, 18.0), pen => {
-    lay_block(
-      pen,
-      Area(1.7, 4.0, 1.6, 14.0),
-      (column, _) => beech.lighter(F64(-8 * column)),
-      size: 0.8,
-    )
-    lay_block(
-      pen,
-      Area(0.25, 0.0, 4.5, 5.4),
-      (column, row) => head_glaze(key, column, row),
-      size: 0.9,
-    )
+    lay_block(pen, shank, (column, _) => beech.lighter(F64(-8 * column)), size: 0.8)
+    lay_block(pen, head, (column, row) => head_glaze(key, column, row), size: 0.9)
   })
 }
 
@@ -74,21 +72,20 @@ pub fn Keyboard.draw(self, pen: CanvasRenderingContext2D, hammers: Hammers, pres
     if letter_of(key) is not "C" | "F" { @black_key.stamp(pen, x: left) }
   }
 
-  for gap in 0..key_count - 1 { draw_glue(pen, hammers, gap) }
+  for gap, glue in hammers.glue {
+    if glue == 0 { continue }
+    lift = min(hammers.row[gap].lift(), hammers.row[gap + 1].lift())
+    @drips[glue * (drip_count - 1) / most_glue].stamp(pen, x: F64(first_column(gap + 1)), y: -lift)
+  }
 }
 
 // Honey runs down between two hammers, and hangs lower the more of it there is.
-fn draw_glue(pen: CanvasRenderingContext2D, hammers: Hammers, gap: Gap) {
-  if hammers.glue[gap] == 0 { return }
+fn lay_drip(length: Int) -> Sprite {
+  area = Area(-1.5, 0.0, 3.0, F64(length))
+  Sprite(area, pen => lay_block(pen, area, (column, row) => drip_glaze(column, length - row)))
+}
 
-  top = -min(hammers.row[gap].lift(), hammers.row[gap + 1].lift())
-  length = 7 + 4 * hammers.glue[gap] / most_glue
-  area = Area(F64(first_column(gap + 1)) - 1.5, top, 3.0, F64(length))
-  lay_block(pen, area, (column, row) => {
-    if column == 1 or row < length - 2 - column / 2 {
-      glazes.honey.lighter(F64(8 - 7 * column))
-    } else {
-      none
-    }
-  })
+fn drip_glaze(column: Int, rows_from_tip: Int) -> Glaze? {
+  if rows_from_tip <= [2, 0, 3][column] { return none }
+  glazes.honey.lighter(F64(8 - 7 * column))
 }

@@ -3,7 +3,6 @@ import browser
 import math { tau }
 
 pub const grout = "#241537"
-pub const pixels_per_tile = 12.0
 
 const joint_width = 0.13
 

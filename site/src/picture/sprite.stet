@@ -1,6 +1,14 @@
 // Laying tiles is slow, so each piece of the picture is laid once, and then stamped on every frame.
 import browser
-import ./mosaic { Area, pixels_per_tile, tiles_across }
+import ./mosaic { Area, tiles_across }
+
+// Pixels that the screen can't show would only slow the page down. This goes by the window's longer
+// side, since a phone may be turned.
+var pixels_per_tile = sharpness_for(Window.size(), window.device_pixel_ratio)
+
+fn sharpness_for(size: (Int, Int), pixel_ratio: F64) -> F64 {
+  if F64(max(size.0, size.1)) * pixel_ratio > 1500.0 { 12.0 } else { 8.0 }
+}
 
 pub type Sprite { canvas: HTMLCanvasElement, area: Area }
 
@@ -16,12 +24,12 @@ pub fn Sprite.new(area: Area, lay: fn(CanvasRenderingContext2D)) -> Sprite {
   Sprite { canvas, area }
 }
 
-pub fn pixels_in(length: F64) -> Size { tiles_across(length, 1.0 / pixels_per_tile) }
+pub fn pixels_in(length: F64) -> Size { tiles_across(length, 1.0 / @pixels_per_tile) }
 
 // Makes the pen's canvas show this area.
 pub fn aim_at(pen: CanvasRenderingContext2D, area: Area) {
   pen.reset_transform()
-  pen.scale(pixels_per_tile, pixels_per_tile)
+  pen.scale(@pixels_per_tile, @pixels_per_tile)
   pen.translate(-area.left, -area.top)
 }
 

@@ -14,9 +14,10 @@ html, body { background: var(--ink) }
 
 /* The piano is twice as wide as it's high, and is as large as leaves room for the controls. */
 main.dark {
+  container-type: inline-size;
   display: grid;
   gap: 0.6rem;
-  width: min(100% - 1.5rem, max(36rem, 2 * (100dvh - 11.5rem)));
+  width: min(100% - 1.5rem, max(34rem, 2 * (100dvh - var(--bars, 11.5rem))));
   margin-inline: auto;
   padding-block: 0.7rem;
   background: none;
@@ -52,6 +53,8 @@ canvas {
 .controls kbd { color: inherit; background: none; opacity: 0.8 }
 .controls [role="group"] button { border-color: #5c4580; background: #39265a; font-size: 1rem }
 .controls [role="group"] [aria-pressed="true"] { background: var(--cream); color: var(--ink) }
+
+.controls .ghost:is(:hover, [aria-pressed="true"]) { background: #39265a }
 
 /* A swatch is four tiles of what's in the jar. */
 .swatch {
@@ -98,8 +101,37 @@ canvas {
 
 dialog.report { border: 6px double #7a2145; background: var(--cream); color: var(--ink) }
 .report::backdrop { background: #24153755; backdrop-filter: none }
-.report h2 { margin: 0; outline: none; color: #7a2145; font-size: 1.7rem }
+.report h2 { margin: 0 0 0.6rem; outline: none; color: #7a2145; font: bold 1.7rem var(--font-heading) }
 .report dl { display: block; margin-block: 1rem }
 .report dl div { display: flex; gap: 1rem; align-items: baseline; padding-block: 0.4rem; border-bottom: 1px solid #b9c6e4 }
 .report dt { flex: 0 0 5.5rem; color: inherit; font-weight: 600 }
 .report dd { margin: 0; color: #1d3a9b; font: italic 1.15rem var(--font-heading) }
+
+.turn-hint { display: none; color: var(--lilac); text-align: center }
+
+@container (width < 76rem) {
+  .controls kbd { display: none }
+}
+
+@container (width < 64rem) {
+  .ghost .label { display: none }
+  h1 { font-size: 1.25rem }
+  [role="status"] { font-size: 1rem }
+}
+
+@container (width < 52rem) {
+  .ledger { order: 1; flex-basis: 100%; justify-content: space-around }
+  .stars { display: grid; grid-template-columns: repeat(auto-fit, minmax(10.4rem, 1fr)); column-gap: 0; font-size: 0.8rem }
+}
+
+/* On a phone that's held sideways, the piano matters more than the figures under it. */
+@media (height < 30rem) {
+  :root { --bars: 7.4rem }
+}
+
+@media (width < 34rem) {
+  main > header { flex-direction: column; height: 4.8rem; justify-content: space-evenly }
+  [role="status"] { min-height: 2.2em; text-align: center }
+  .controls { justify-content: center }
+  .turn-hint { display: block }
+}

@@ -32,6 +32,7 @@ view Page() {
     <PianoView/>
     <Controls/>
     <StarChart/>
+    <p class="turn-hint">"Turn your phone sideways for a bigger piano."</p>
     if game.shows_report { <Report tally={game.piano.tally}/> }
   </main>
 }

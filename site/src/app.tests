@@ -1,4 +1,4 @@
-import test_tabs { open_tab, role, wait }
+import test_tabs { css, open_tab, role, wait }
 import ./helpers { color_at, ledger, lure_home, open_piano, pour, striking_keys }
 
 with test_tabs
@@ -48,4 +48,15 @@ test "starting over puts every seed back, even while the piano is paused" {
   tab.click("Start over")
   expect ledger(tab).jar == 500
   expect tab.has_text(role(:status), "Gerald is asleep")
+}
+
+test "the whole piano and its buttons fit in the window, on a laptop or a phone" {
+  tab = open_piano()
+  for (width, height) in [(1280, 800), (1366, 640), (844, 390), (360, 700)] {
+    tab.resize(width, height)
+    expect not tab.overflows_horizontally(css("html"))
+    for box in tab.bounding_boxes(css("canvas, button")) {
+      expect box.y + box.height <= F64(height)
+    }
+  }
 }

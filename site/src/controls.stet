@@ -62,12 +62,13 @@ view CommandButton(command: Command, children: view(), ...button) {
   <button
     type="button"
     aria-label={command.label}
+    title={command.label}
     aria-keyshortcuts={command.keys}
     on.click={run(command)}
     ...
   >
     children()
-    {command.label}
+    <span class="label">{command.label}</span>
     if not command.keys.is_empty() { <KeyCaps keys={command.keys}/> }
   </button>
 }

@@ -11,6 +11,7 @@ const wheel_x = 152.0
 const wheel_y = -11.2
 const wheel_radius = 10.2
 const trotting_speed = 0.2
+const bowl_rows = 14
 
 const wire = Glaze(262.0, 55.0, 42.0)
 const tray = Glaze(150.0, 62.0, 40.0)
@@ -101,16 +102,16 @@ pub fn Cage.draw(self, pen: CanvasRenderingContext2D, hamster: Hamster, clock: I
   placed(pen, wheel_x, wheel_y, spin, () => @wheel.stamp(pen))
 }
 
-// The seeds are heaped in rows of 11, 10, 9 and so on, which is room for all that he can bring in.
+// The seeds are heaped in a triangle, which has room for all that he can bring in.
 pub fn Cage.draw_bowl(self, pen: CanvasRenderingContext2D, seeds: Size, tiles: LooseTiles) {
   var left: Int = seeds
-  for row in 0..11 {
-    for place in 0..min(11 - row, left) {
-      (x, y) = (140.0 + 0.35 * F64(row + 2 * place), -3.2 - 0.5 * F64(row))
+  for row in 0..bowl_rows {
+    for place in 0..min(bowl_rows - row, left) {
+      (x, y) = (140.0 + 0.27 * F64(row + 2 * place), -3.2 - 0.4 * F64(row))
       tiles.draw_one(pen, :seed, x, y, wobble(x, y))
     }
 
-    left = max(left - (11 - row), 0)
+    left = max(left - (bowl_rows - row), 0)
   }
 
   @bowl.stamp(pen)

@@ -17,10 +17,10 @@ fn comes_to_say(edit piano: Piano, words: Str) -> Bool {
 test "its advice gets an overfed hamster home" {
   var piano = Piano(1)
   expect comes_to_say(edit piano, "asleep")
-  drop(edit piano, 80, :seed, 7.0)
+  drop(edit piano, 120, :seed, 7.0)
   expect comes_to_say(edit piano, "eat all of those")
   expect comes_to_say(edit piano, "so heavy")
-  expect piano.hamster.cheeks == 60
+  expect piano.hamster.cheeks == 100
 
   for x in [37.0, 62.0, 82.0, 102.0, 120.0, 136.0] { drop(edit piano, 1, :seed, x) }
   expect comes_to_say(edit piano, "Try a pinch of chalk")

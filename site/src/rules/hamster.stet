@@ -11,7 +11,7 @@ import ./scent { best_seed }
 import ./sneeze { Nose, aims_at_treble, spray }
 
 // With this many seeds in his cheeks, no hammer can lift him.
-pub const heavy_load = 60
+pub const heavy_load = 100
 
 // These are measured from his middle.
 const reach = 5.0
@@ -28,6 +28,7 @@ pub const door_x: F64 = F64(floor_width) - reach
 
 const ticks_per_bite = 5
 const ticks_to_doze: Int = 12 * ticks_per_second
+const ticks_to_chew = 20
 const ticks_to_sulk = 100
 const shortest_fling = 30
 
@@ -54,6 +55,7 @@ pub type Hamster {
   goal: Column? = none,
   footing: F64 = 0.0,
   errand_ticks: Int = 0,
+  chew_ticks: Int = 0,
   sulk_ticks: Int = 0,
   tiptoe_ticks: Int = 0,
 }
@@ -72,6 +74,8 @@ pub spec fn Hamster.is_nearer_empty_than(self, before: Hamster) -> Bool {
 pub fn Hamster.is_heavy(self) -> Bool { @cheeks >= heavy_load }
 
 pub fn Hamster.is_home(self) -> Bool { @posture is :home(_) }
+
+pub fn Hamster.is_chewing(self) -> Bool { @chew_ticks > 0 }
 
 pub fn Hamster.is_sulking(self) -> Bool { @sulk_ticks > 0 }
 
@@ -132,6 +136,7 @@ pub fn Hamster.step(edit self, edit mess: Mess, hammers: Hammers) {
     @posture.ticks_to_freedom() < old @posture.ticks_to_freedom()
   }
 
+  @chew_ticks = max(@chew_ticks - 1, 0)
   @sulk_ticks = max(@sulk_ticks - 1, 0)
   @tiptoe_ticks = max(@tiptoe_ticks - 1, 0)
   @find_footing(mess.heaps, hammers)
@@ -216,15 +221,22 @@ fn Hamster.forage(edit self, edit heaps: Heaps) {
     return
   }
 
+  // He doesn't turn around for a seed that's right under him.
   offset = @offset_to(column)
-  @facing = if offset < 0.0 { :bass } else { :treble }
+  if offset.abs() > 2.0 {
+    @facing = if offset < 0.0 { :bass } else { :treble }
+  }
+
   if offset.abs() > reach {
     @walk()
   } else if not heaps.has(column, :seed) {
     @carry_on(:waiting)
   } else {
     @carry_on(:eating)
-    if @errand_ticks % ticks_per_bite == 1 and heaps.remove(column, :seed) { @cheeks += 1 }
+    if @errand_ticks % ticks_per_bite == 1 and heaps.remove(column, :seed) {
+      @cheeks += 1
+      @chew_ticks = ticks_to_chew
+    }
   }
 }
 

@@ -68,7 +68,7 @@ test "he stays on top of a heap that's tipped over him" {
 }
 
 test "he's flung less high with a load, and lands on his feet in a sulk" {
-  (cheeks, lowest, highest) = each((0, 18.0, 29.0), (59, 4.0, 11.0))
+  (cheeks, lowest, highest) = each((0, 18.0, 29.0), (99, 4.0, 11.0))
   var bench = standing_at(60.0, cheeks: cheeks), top = 0.0
   bench.hamster.fling(edit bench.dice)
   for _ in 0..80 {
@@ -91,45 +91,45 @@ test "honey holds him for a while, and then he tiptoes across the rest" {
 }
 
 test "near his cage he goes in, and empties his cheeks into his bowl" {
-  var bench = standing_at(126.0, cheeks: 59)
+  var bench = standing_at(126.0, cheeks: 99)
   bench.run(100)
   expect bench.hamster.is_home()
-  expect (bench.hamster.cheeks, bench.hamster.bowl) == (0, 59)
+  expect (bench.hamster.cheeks, bench.hamster.bowl) == (0, 99)
 }
 
 test "with full cheeks he jams in the doorway, pops out, and can be lured away" {
-  var bench = standing_at(door_x, cheeks: 60)
+  var bench = standing_at(door_x, cheeks: 100)
   bench.run(100)
   expect bench.hamster.posture is :stuck(:doorway, _)
   bench.put(1, :seed, 100)
   bench.run(500)
-  expect bench.hamster.cheeks == 61
+  expect bench.hamster.cheeks == 101
 }
 
 test "one tile of chalk makes him sneeze his whole load, once" {
-  var bench = standing_at(100.0, cheeks: 70)
+  var bench = standing_at(100.0, cheeks: 110)
   bench.put(1, :chalk, 106)
   bench.run(1000)
-  expect bench.sneezes == [70]
-  expect bench.hamster.cheeks == 0 and bench.mess.loose_seeds() == 70
+  expect bench.sneezes == [110]
+  expect bench.hamster.cheeks == 0 and bench.mess.loose_seeds() == 110
 
   // He sneezed toward the bass, so the recoil took him toward his cage.
   expect bench.hamster.x > 106.0
 }
 
 test "he can't sniff chalk that's out of reach" {
-  var bench = standing_at(100.0, cheeks: 70)
+  var bench = standing_at(100.0, cheeks: 110)
   bench.put(5, :chalk, 108)
   bench.run(1000)
   expect bench.sneezes.is_empty()
 }
 
 test "with no chalk at all, he sneezes after carrying seeds for ninety seconds" {
-  var bench = standing_at(each(60.0, door_x), cheeks: 70)
+  var bench = standing_at(each(60.0, door_x), cheeks: 110)
   bench.run(90 * 60 - 1)
   expect bench.sneezes.is_empty()
   bench.run(1)
-  expect bench.sneezes == [70]
+  expect bench.sneezes == [110]
 }
 
 test "with empty cheeks and no chalk, he never sneezes" {

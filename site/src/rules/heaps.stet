@@ -5,7 +5,7 @@ import ./layout { Column, Key, first_column, floor_width, key_width }
 // A heap slumps where it's more than `steepness` tiles higher than the next column.
 pub table Stuff | steepness: Int | slump_chance: F64 {
   seed          | 1              | 0.6
-  honey         | 1              | 0.06
+  honey         | 1              | 0.2
   chalk         | 2              | 0.3
 }
 

@@ -25,7 +25,7 @@ pub fn mood_of(hamster: Hamster) -> Mood {
     :flung(_) => :alarmed
     :stuck(_, _) => :straining
     :afoot if hamster.is_sulking() => :affronted
-    :afoot if hamster.errand == :eating => :greedy
+    :afoot if hamster.is_chewing() => :greedy
     :afoot => if hamster.is_heavy() { :smug } else { :hopeful }
   }
 }

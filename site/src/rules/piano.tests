@@ -39,9 +39,10 @@ test "left alone, the piano plays its tune over and over, and he sleeps through 
 test "honey on a hammer makes its neighbors play too" {
   var piano = Piano(1)
   piano.drop(15, :honey, middle_of(22))
-  _ = piano.run(6 * ticks_per_beat)
+  _ = piano.run(3 * ticks_per_beat)
+  expect keys_of(piano.run(3 * ticks_per_beat)) == [0, 21, 22, 23, 9, 11, 9, 11]
   expect keys_of(piano.run(ticks_per_beat)) == [1, 21, 22, 23]
-  expect piano.tally.terrible_chords == 1 and piano.stars() == [:chord]
+  expect piano.tally.terrible_chords == 2 and piano.stars() == [:chord]
 }
 
 test "a heap of chalk muffles its own note" {
@@ -64,8 +65,13 @@ test "the first note of a bar catapults a light hamster" {
 
 test "a feast makes him heavy enough to silence the bass, until chalk makes him sneeze it out" {
   var piano = Piano(1)
-  piano.drop(80, :seed, 7.0)
-  _ = piano.run(tune_ticks - 300)
+
+  // It comes in two helpings, so that it doesn't spill off his bed.
+  for _ in 0..2 {
+    piano.drop(60, :seed, 7.0)
+    _ = piano.run((tune_ticks - 300) / 2)
+  }
+
   piano.drop(1, :seed, middle_of(2))
   _ = piano.run(300)
   expect piano.hamster.is_heavy() and piano.hamster.sits_on(0)
@@ -77,7 +83,7 @@ test "a feast makes him heavy enough to silence the bass, until chalk makes him 
 
   piano.drop(1, :chalk, piano.hamster.x)
   _ = piano.run(50)
-  expect piano.tally.biggest_sneeze == 81 and piano.stars() == [:silence, :sneeze]
+  expect piano.tally.biggest_sneeze == 121 and piano.stars() == [:silence, :sneeze]
 
   // The pianist stops, so all that's heard is two waves over the keys in front of him.
   expect keys_of(piano.run(111)).sorted() == List.filled_by(42, i => 3 + i / 2)

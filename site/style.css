@@ -114,7 +114,7 @@ dialog.report { border: 6px double #7a2145; background: var(--cream); color: var
 }
 
 @container (width < 64rem) {
-  .ghost .label { display: none }
+  .ghost + .ghost .label { display: none }
   h1 { font-size: 1.25rem }
   [role="status"] { font-size: 1rem }
 }
@@ -127,6 +127,7 @@ dialog.report { border: 6px double #7a2145; background: var(--cream); color: var
 /* On a phone that's held sideways, the piano matters more than the figures under it. */
 @media (height < 30rem) {
   :root { --bars: 7.4rem }
+  .ghost .label { display: none }
 }
 
 @media (width < 34rem) {

@@ -1,4 +1,3 @@
-import widgets/shortcuts
 import ./controls { Controls }
 import ./game
 import ./piano_view { PianoView }
@@ -13,18 +12,11 @@ with Speaker = WebAudio {}
 // The only way to sound a string is to play a Note, and only a hammer that strikes can make one.
 claim never uses Speaker.strike except [sound.play]
 
-var listener = shortcuts.Listener()
-
 live commentary =
   Text(if game.is_paused { "Assembly is paused." } else { commentary_on(game.piano) })
 
 view Page() {
-  <main
-    class="dark"
-    on.keydown={
-      if @listener.press(event, controls.commands) is some(command) { controls.run(command) }
-    }
-  >
+  <main class="dark" on.keydown={controls.hear_key(event)}>
     <header>
       <h1>"Hamster in the School Piano"</h1>
       <p role="status">{@commentary}</p>

@@ -60,3 +60,19 @@ test "the whole piano and its buttons fit in the window, on a laptop or a phone"
     }
   }
 }
+
+test "holding down P pauses just once" {
+  tab = open_piano()
+  tab.key_down("p")
+  tab.key_repeat("p")
+  tab.key_up("p")
+  expect tab.texts(role(:status)) == ["Assembly is paused."]
+}
+
+test "every seed is accounted for after pressing things at random" {
+  set_time_limit(5m)
+  tab = open_piano()
+  tab.set_frame_rate(2)
+  tab.run_random_steps(30)
+  _ = ledger(tab)
+}

@@ -6,19 +6,26 @@ import ./jar
 import ./rules/heaps { Stuff }
 import ./sound
 
-pub table Command | label: Str   | keys: shortcuts.Keys {
-  seeds           | "Seeds"      | "1"
-  honey           | "Honey"      | "2"
-  chalk           | "Chalk"      | "3"
-  sweep           | "Sweep up"   | "s"
-  pause           | "Pause"      | "p"
-  sound           | "Sound"      | "m"
-  start_over      | "Start over" | ""
+table Command | label: Str   | keys: shortcuts.Keys {
+  seeds       | "Seeds"      | "1"
+  honey       | "Honey"      | "2"
+  chalk       | "Chalk"      | "3"
+  sweep       | "Sweep up"   | "s"
+  pause       | "Pause"      | "p"
+  sound       | "Sound"      | "m"
+  start_over  | "Start over" | ""
 }
 
-pub const commands = Command.all.map(id => shortcuts.Command { id, label: id.label, keys: id.keys })
+const commands = Command.all.map(id => shortcuts.Command { id, label: id.label, keys: id.keys })
 
-pub fn run(command: Command) {
+var listener = shortcuts.Listener()
+
+// A key that's held down would otherwise switch Pause or Sound on and off many times a second.
+pub fn hear_key(event: KeyEvent) {
+  if @listener.press(event, commands) is some(command) and not event.repeat { run(command) }
+}
+
+fn run(command: Command) {
   match command {
     :seeds => jar.choose(:seed)
     :honey => jar.choose(:honey)
@@ -33,12 +40,9 @@ pub fn run(command: Command) {
 pub view Controls() {
   <div class="controls">
     <div class="row" role="group" aria-label="What to pour">
-      for (command, stuff) in [(Command.seeds, Stuff.seed), (:honey, :honey), (:chalk, :chalk)]
-          key stuff {
-        <CommandButton command={command} aria-pressed={jar.stuff == stuff}>
-          <span class="swatch {stuff.name}"></span>
-        </CommandButton>
-      }
+      <JarButton command={:seeds} stuff={:seed}/>
+      <JarButton command={:honey} stuff={:honey}/>
+      <JarButton command={:chalk} stuff={:chalk}/>
     </div>
     <SeedLedger/>
     <div class="row">
@@ -56,6 +60,12 @@ pub view Controls() {
       </CommandButton>
     </div>
   </div>
+}
+
+view JarButton(command: Command, stuff: Stuff) {
+  <CommandButton command={command} aria-pressed={jar.stuff == stuff}>
+    <span class="swatch {stuff.name}"></span>
+  </CommandButton>
 }
 
 view CommandButton(command: Command, children: view(), ...button) {

@@ -44,7 +44,7 @@ pub fn run_frame(milliseconds: F64) {
   for edit echo in @echoes { echo.age += ticks }
   @echoes.retain(echo => echo.age < echo_ticks)
   for note in notes {
-    sound.play(note)
+    if not @shows_report { sound.play(note) }
     @echoes.push(Echo { note })
   }
 }

@@ -12,17 +12,13 @@ table dignity_after(flings: Int) -> Str {
 }
 
 fn subjects_of(tally: Tally) -> List<(Text, Text)> {
+  seconds = tally.ticks_at_large / ticks_per_second
+  muffled = tally.muffled_notes.with_noun("note", "notes")
   [
-    (
-      "Punctuality",
-      "{(tally.ticks_at_large / ticks_per_second).with_noun("second", "seconds")} late",
-    ),
+    ("Punctuality", "{seconds.with_noun("second", "seconds")} late"),
     ("Gymnastics", "Catapulted {tally.flings.with_noun("time", "times")}"),
     ("Music", tally.terrible_chords.with_noun("terrible chord", "terrible chords")),
-    (
-      "Quiet work",
-      "{tally.muffled_notes.with_noun("note", "notes")} muffled, {tally.silenced_notes} sat on",
-    ),
+    ("Quiet work", "{muffled} muffled, {tally.silenced_notes} sat on"),
     ("Sharing", "{tally.biggest_sneeze.with_noun("seed", "seeds")} in one sneeze"),
     ("Dignity", dignity_after(tally.flings)),
   ]

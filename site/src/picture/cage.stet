@@ -14,6 +14,7 @@ const trotting_speed = 0.2
 const bowl_rows = 14
 
 const wire = Glaze(262.0, 55.0, 42.0)
+const sawdust = beech.lighter(16.0)
 const tray = Glaze(150.0, 62.0, 40.0)
 
 pub type Cage { frame: Sprite, wheel: Sprite, bowl: Sprite }
@@ -21,7 +22,10 @@ pub type Cage { frame: Sprite, wheel: Sprite, bowl: Sprite }
 pub fn Cage.new() -> Cage {
   bowl_area = Area(139.0, -3.0, 9.0, 3.0)
   Cage {
-    frame: Sprite(Area(134.0, -33.0, 31.0, 46.0), pen => lay_frame(pen)),
+    frame: Sprite(Area(134.0, -33.0, 31.0, 46.0), pen => {
+      lay_bars_and_roof(pen)
+      lay_base(pen)
+    }),
     wheel: Sprite(Area(-12.0, -12.0, 24.0, 24.0), pen => lay_wheel(pen)),
     bowl: Sprite(bowl_area, pen => lay_block(pen, bowl_area, bowl_glaze)),
   }
@@ -32,7 +36,7 @@ fn bowl_glaze(column: Int, row: Int) -> Glaze? {
   if row == 1 { ivory } else { Glaze(212.0, 85.0, 50.0) }
 }
 
-fn lay_frame(pen: CanvasRenderingContext2D) {
+fn lay_bars_and_roof(pen: CanvasRenderingContext2D) {
   // The first bar is the door, which has been slid up.
   for bar in 0..=8 {
     length = if bar == 0 { 11.4 } else { 24.0 }
@@ -43,14 +47,12 @@ fn lay_frame(pen: CanvasRenderingContext2D) {
   lay_block(pen, Area(136.0, -31.0, 29.0, 8.0), (column, row) => {
     if (column - 14).abs() > 2 * row { none } else { wire.lighter(F64(row % 2) * 16.0) }
   })
+}
 
+// The doorstep, the tray of sawdust, and his nameplate.
+fn lay_base(pen: CanvasRenderingContext2D) {
   lay_block(pen, Area(135.0, 0.0, 3.0, 2.0), (_, _) => beech)
-  lay_block(pen, Area(138.0, 0.0, 26.0, 12.0), (_, row) => if row < 2 {
-    beech.lighter(16.0)
-  } else {
-    tray
-  })
-
+  lay_block(pen, Area(138.0, 0.0, 26.0, 12.0), (_, row) => if row < 2 { sawdust } else { tray })
   lay_block(pen, Area(142.0, 4.0, 18.0, 6.0), (column, row) => {
     if column is 0 | 17 or row is 0 | 5 { gold } else { ivory.lighter(4.0) }
   })
@@ -65,15 +67,8 @@ fn lay_wheel(pen: CanvasRenderingContext2D) {
   for spoke in 0..6 {
     angle = F64(spoke) * tau / 6.0
     for step in 1..14 {
-      radius = 0.75 * F64(step)
-      lay_tile(
-        pen,
-        radius * angle.cos(),
-        radius * angle.sin(),
-        0.8,
-        crimson.lighter(14.0),
-        angle: angle,
-      )
+      (x, y) = (0.75 * F64(step) * angle.cos(), 0.75 * F64(step) * angle.sin())
+      lay_tile(pen, x, y, 0.8, crimson.lighter(14.0), angle: angle)
     }
   }
 

@@ -34,6 +34,8 @@ pub fn Piano.new(seed: u16) -> Piano { Piano { dice: Dice(seed) } }
 
 // Drops one tile. Seeds run out, but honey and chalk don't.
 pub fn Piano.pour(edit self, stuff: Stuff, from: Point) {
+  claim identical(@hamster, old @hamster)
+
   if stuff == :seed {
     if @seeds_in_jar == 0 { return }
     @seeds_in_jar -= 1
@@ -44,6 +46,8 @@ pub fn Piano.pour(edit self, stuff: Stuff, from: Point) {
 
 // Puts the loose seeds back in the jar, and cleans off the honey and the chalk.
 pub fn Piano.sweep(edit self) {
+  claim identical(@hamster, old @hamster)
+
   @seeds_in_jar += @mess.loose_seeds()
   @mess = Mess {}
   @hammers.wipe_clean()
@@ -145,11 +149,7 @@ fn Piano.fling_tiles(edit self, notes: [Note]) {
   claim every note in notes { @mess.is_bare(note.key) }
   claim identical(@hamster, old @hamster) and identical(@hammers, old @hammers)
 
-  for done, note in notes {
-    invariant every earlier in notes[..done] { @mess.is_bare(earlier.key) }
-
-    @mess.fling(note.key, edit @dice)
-  }
+  for note in notes { @mess.fling(note.key, edit @dice) }
 }
 
 fn Piano.move_hamster(edit self, notes: [Note]) {

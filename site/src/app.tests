@@ -76,3 +76,11 @@ test "every seed is accounted for after pressing things at random" {
   tab.run_random_steps(30)
   _ = ledger(tab)
 }
+
+test "a button that has shrunk to its icon says what it is when it's pointed at" {
+  tab = open_piano()
+  tab.resize(900, 600)
+  tab.hover("Pause")
+  wait(500ms)
+  expect tab.has_text(role(:tooltip), "Pause")
+}

@@ -1,6 +1,7 @@
 // The buttons under the piano, and their shortcuts.
 import icons { Icon }
 import widgets/shortcuts { KeyCaps }
+import widgets/tooltips
 import ./game
 import ./jar
 import ./rules/heaps { Stuff }
@@ -60,6 +61,7 @@ pub view Controls() {
       </CommandButton>
     </div>
   </div>
+  <tooltips.Tooltips/>
 }
 
 view JarButton(command: Command, stuff: Stuff) {
@@ -72,7 +74,8 @@ view CommandButton(command: Command, children: view(), ...button) {
   <button
     type="button"
     aria-label={command.label}
-    title={command.label}
+    data-tip={command.label}
+    data-tip-keys={command.keys.upper_ascii()}
     aria-keyshortcuts={command.keys}
     on.click={run(command)}
     ...

@@ -1,5 +1,5 @@
 import test_tabs { css, open_tab, role, wait }
-import ./helpers { color_at, ledger, lure_home, open_piano, pour, striking_keys }
+import ./helpers { color_at, ledger, lure_home, open_piano, pour, resting_heads, striking_keys }
 
 with test_tabs
 
@@ -13,13 +13,14 @@ test "the page shows the inside of the piano" {
 }
 
 test "the hammers are drawn playing the tune" {
+  heads = resting_heads()
   tab = open_tab("/")
   wait(110ms)
-  expect striking_keys(tab) == [0, 14]
+  expect striking_keys(tab, heads) == [0, 14]
   wait(300ms)
-  expect striking_keys(tab).is_empty()
+  expect striking_keys(tab, heads).is_empty()
   wait(233ms)
-  expect striking_keys(tab) == [9, 11, 16]
+  expect striking_keys(tab, heads) == [9, 11, 16]
 }
 
 test "he's drawn in his bed until seeds lure him out, and the page counts what he eats" {

@@ -18,12 +18,34 @@ pub fn color_at(tab: BrowserTab, x: F64, y: F64) -> TestColor {
   tab.color_at(css("canvas"), left, top)
 }
 
-// The keys whose hammers are drawn with their felt against the string. The sky there has little
-// red, and the sun has little blue.
-pub fn striking_keys(tab: BrowserTab) -> List<Int> {
+// The colors of the six tiles down the middle of a hammer's head, from its felt.
+pub data Head { tiles: List<TestColor> }
+
+// How far the middle of each of those tiles is below the top of the head.
+const tile_depths = [0.44, 1.31, 2.19, 3.19, 4.06, 4.94]
+
+fn head_color(tab: BrowserTab, key: Int, lift: F64, tile: Int) -> TestColor {
+  color_at(tab, 17.56 + 5.0 * F64(key), lift - tile_depths[tile])
+}
+
+// How each hammer looks at rest, in a new piano that has nothing in it.
+pub fn resting_heads() -> List<Head> {
+  tab = open_piano()
+  wait(1s)
+  heads = List.filled_by(24, key => Head {
+    tiles: List.filled_by(6, tile => head_color(tab, key, 0.0, tile)),
+  })
+
+  tab.close()
+  expect heads.all(head => head.tiles[0].r > 215 and head.tiles[0].b > 160)
+  heads
+}
+
+// The keys whose heads can be seen against their strings. His cheeks are as pale as felt, and his
+// fur is the orange of a D, so every tile has to match exactly.
+pub fn striking_keys(tab: BrowserTab, heads: [Head]) -> List<Int> {
   List.filled_by(24, key => Int(key)).filter(key => {
-    color = color_at(tab, 17.5 + 5.0 * F64(key), 4.5)
-    color.r > 215 and color.g > 200 and color.b > 160
+    [0, 1, 2, 3, 4, 5].all(tile => head_color(tab, key, 5.0, tile) == heads[key].tiles[tile])
   })
 }
 

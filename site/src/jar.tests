@@ -1,5 +1,5 @@
 import test_tabs { BrowserTab, css, wait }
-import ./helpers { color_at, ledger, open_piano, point_at, pour, striking_keys }
+import ./helpers { color_at, ledger, open_piano, point_at, pour, resting_heads, striking_keys }
 
 with test_tabs
 
@@ -30,10 +30,11 @@ test "chalk is drawn in a heap under where it was poured" {
 }
 
 test "honey is drawn between hammers, which then strike together until it's swept up" {
+  heads = resting_heads()
   tab = open_piano()
   pour(tab, "Honey", 127.5, 1s)
   wait(2300ms)
-  expect striking_keys(tab) == [1, 21, 22, 23]
+  expect striking_keys(tab, heads) == [1, 21, 22, 23]
   wait(400ms)
   expect color_at(tab, 130.0, -6.5).r > 220
   tab.click("Sweep up")

@@ -1,5 +1,5 @@
-import test_tabs { wait }
-import ./helpers { ledger, open_piano, pour, striking_keys }
+import test_tabs { BrowserTab, wait }
+import ./helpers { Head, color_at, ledger, open_piano, pour, resting_heads, striking_keys }
 import ./rules/layout { Key }
 
 type Silence {}
@@ -50,25 +50,56 @@ test "chalk muffles only the note that it lies under" {
     == [22]
 }
 
+// On a screen this slow, a strike lasts for just one frame. So each frame has to show the hammers
+// of the notes that it plays, and no others. Returns all the keys that were heard.
+//
+// Start it on a whole fifth of a second. A wait that ends between frames gets an extra one.
+fn watch_slowly(tab: BrowserTab, heads: [Head], frames: Int) -> List<Int> {
+  tab.set_frame_rate(5)
+  var keys = List<Int>()
+  for _ in 0..frames {
+    heard = keys_heard_in(200ms)
+    expect striking_keys(tab, heads) == heard.sorted()
+    keys.append(heard)
+  }
+
+  keys
+}
+
 test "all through a sneeze on a slow screen, each note's hammer is drawn striking" {
   set_time_limit(3m)
+  heads = resting_heads()
   tab = open_piano()
   pour(tab, "Seeds", 7.0, 1500ms)
   wait(3s)
   expect ledger(tab).cheeks > 24
   pour(tab, "Chalk", 7.0, 0s)
   wait(1100ms)
+  expect Set.of(watch_slowly(tab, heads, 28)).size == 24
+}
 
-  tab.set_frame_rate(5)
-  var run = List<Int>()
-  for _ in 0..28 {
-    heard = keys_heard_in(200ms)
-    drawn = striking_keys(tab)
-    expect heard.all(key => drawn.has(key))
-    run.append(heard)
+test "with every seed in his cheeks, he neither hides a hammer nor passes for one" {
+  set_time_limit(8m)
+  heads = resting_heads()
+  tab = open_piano()
+  tab.set_frame_rate(15)
+  for _ in 0..8 {
+    pour(tab, "Seeds", 4.0, 3s)
+    wait(2s)
   }
 
-  expect Set.of(run).size == 24
+  for x in [25.0, 40.0, 52.0] {
+    pour(tab, "Seeds", x, 200ms)
+    wait(3s)
+  }
+
+  wait(2s)
+  expect ledger(tab).cheeks == 500
+
+  // He sits on keys 5 to 7, and his cheeks bulge over their neighbors.
+  for key in 4..=9 { expect color_at(tab, 17.5 + 5.0 * F64(key), 4.5).r > 200 }
+  heard = watch_slowly(tab, heads, 72)
+  expect Set.of(heard.filter(key => key is 4..=9)) == Set.of([4, 8, 9])
 }
 
 test "pausing stops the notes, and pouring starts them again" {

@@ -32,6 +32,8 @@ pub fn Note.clearness(self) -> F64 { 0.8.pow(F64(@dust)) }
 // A few specks only dull a string.
 pub fn Note.is_muffled(self) -> Bool { @dust >= most_dust / 2 }
 
+pub spec fn times_sounded(notes: [Note], key: Key) -> Int { notes.count(note => note.key == key) }
+
 pub data Hammer { swing: Swing = swing_ticks, dust: Dust = 0, is_pinned: Bool = false }
 
 pub fn Hammer.is_touching_string(self) -> Bool {
@@ -39,6 +41,18 @@ pub fn Hammer.is_touching_string(self) -> Bool {
 }
 
 pub fn Hammer.is_striking(self) -> Bool { @swing == strike_tick and not @is_pinned }
+
+// How often it has struck in the last few ticks, going by how long it has been at its string.
+pub spec fn Hammer.strikes_within(self, ticks: Int) -> Int {
+  if strike_tick <= @swing < strike_tick + ticks { 1 } else { 0 }
+}
+
+// Over one tick, nothing pulls a hammer off its string early, or puts it there without a strike.
+pub spec fn Hammer.follows_on_from(self, before: Hammer) -> Bool {
+  if before.is_touching_string() or (@is_touching_string() and @swing != strike_tick) {
+    @swing == before.swing + 1
+  }
+}
 
 // A hammer can be kicked again as soon as it has left its string.
 pub fn Hammer.is_ready(self) -> Bool { @swing >= strike_tick + contact_ticks and not @is_pinned }
@@ -75,10 +89,12 @@ pub fn Hammers.are_joined(self, one: Key, other: Key) -> Bool {
   @glue[min(one, other)..max(one, other)].all(glue => glue > 0)
 }
 
-// Every hammer that was against its string is still at the same point of its swing.
+// The same hammers are against their strings, each at the same point of its swing.
 pub spec fn Hammers.keep_contact_of(self, before: Hammers) -> Bool {
   every key: Key {
-    if before.row[key].is_touching_string() { @row[key].swing == before.row[key].swing }
+    if before.row[key].is_touching_string() or @row[key].is_touching_string() {
+      @row[key].swing == before.row[key].swing
+    }
   }
 }
 
@@ -100,16 +116,8 @@ pub fn Hammers.kick(edit self, key: Key) {
 // Moves every hammer on by a tick, and returns the notes of those that strike.
 pub fn Hammers.step(edit self) -> List<Note> {
   claim every note in result { @row[note.key].is_striking() }
-  claim every key: Key {
-    if @row[key].swing == strike_tick {
-      any note in result { note.key == key }
-    }
-  }
-
-  // Nothing can pull a hammer off its string early.
-  claim every key: Key {
-    if old @row[key].is_touching_string() { @row[key].swing == old @row[key].swing + 1 }
-  }
+  claim every key: Key { times_sounded(result, key) == @row[key].strikes_within(1) }
+  claim every key: Key { @row[key].follows_on_from(old @row[key]) }
 
   var notes = List<Note>()
   for key in 0..key_count {

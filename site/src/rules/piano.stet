@@ -1,7 +1,7 @@
 // The whole piano. The page can change it only through the functions here, so these claims are the
 // ones that say what a player can rely on.
 import ./dice { Dice }
-import ./hammers { Hammers, Note, contact_ticks, strike_tick }
+import ./hammers { Hammers, Note, contact_ticks, strike_tick, times_sounded }
 import ./hamster { Hamster }
 import ./heaps { Stuff }
 import ./layout { Key, Point, key_count }
@@ -64,13 +64,25 @@ pub fn Piano.pressed_keys(self) -> List<Key> {
 
 // Runs the ticks of one frame, and returns the notes to play.
 pub fn Piano.advance(edit self, ticks: FrameTicks) -> List<Note> {
+  // It runs every tick and passes on every note, so all that's proved of ticks holds on the page.
+  claim same as Piano.tick_by_tick
+
   // Every note comes from a hammer that's against its string when the frame is drawn.
   claim every note in result { @hammers.row[note.key].is_touching_string() }
+
+  // No note is dropped or doubled.
+  claim every key: Key {
+    times_sounded(result, key) == @hammers.row[key].strikes_within(ticks)
+  }
 
   var notes = List<Note>()
   for done in 0..ticks {
     invariant every note in notes {
       strike_tick <= @hammers.row[note.key].swing < strike_tick + done
+    }
+
+    invariant every key: Key {
+      times_sounded(notes, key) == @hammers.row[key].strikes_within(done)
     }
 
     notes.append(@tick())
@@ -79,20 +91,21 @@ pub fn Piano.advance(edit self, ticks: FrameTicks) -> List<Note> {
   notes
 }
 
+// What a frame has to do. Only the claim above uses this, so don't merge the two.
+fn Piano.tick_by_tick(edit self, ticks: FrameTicks) -> List<Note> {
+  var notes = List<Note>()
+  for _ in 0..ticks { notes.append(@tick()) }
+  notes
+}
+
 fn Piano.tick(edit self) -> List<Note> {
-  // A note sounds exactly when its hammer strikes, and the hammer then stays at its string.
+  // A hammer sounds once, just as it strikes, and then stays at its string.
   claim every note in result { @hammers.row[note.key].is_striking() }
   claim every key: Key {
-    if @hammers.row[key].is_striking() {
-      any note in result { note.key == key }
-    }
+    times_sounded(result, key) == @hammers.row[key].strikes_within(1)
   }
 
-  claim every key: Key {
-    if old @hammers.row[key].is_touching_string() {
-      @hammers.row[key].swing == old @hammers.row[key].swing + 1
-    }
-  }
+  claim every key: Key { @hammers.row[key].follows_on_from(old @hammers.row[key]) }
 
   // A heavy hamster silences the notes that he sits on, and a light one is flung by them.
   claim every note in result {

@@ -89,10 +89,10 @@ pub fn Hammers.are_joined(self, one: Key, other: Key) -> Bool {
   @glue[min(one, other)..max(one, other)].all(glue => glue > 0)
 }
 
-// The same hammers are against their strings, each at the same point of its swing.
-pub spec fn Hammers.keep_contact_of(self, before: Hammers) -> Bool {
+// No hammer has been moved that's rising or against its string, and none has been put there.
+pub spec fn Hammers.keep_swings_of(self, before: Hammers) -> Bool {
   every key: Key {
-    if before.row[key].is_touching_string() or @row[key].is_touching_string() {
+    if before.row[key].swing < strike_tick + contact_ticks or @row[key].is_touching_string() {
       @row[key].swing == before.row[key].swing
     }
   }

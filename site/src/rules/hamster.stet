@@ -112,6 +112,7 @@ fn Hamster.take_off(edit self, ticks: FlightTicks, dx: F64) {
 // If he sneezes on this tick, returns how many seeds came out.
 pub fn Hamster.sniff(edit self, edit mess: Mess, edit dice: Dice) -> Size? {
   claim @seed_count() + mess.seed_count() == old (@seed_count() + mess.seed_count())
+  claim mess.heaps.are_no_higher_than(old mess.heaps)
   claim if result is some(seeds) { seeds == old @cheeks and @cheeks == 0 }
   claim if old @cheeks > 0 and result is none { @nose.sneeze_in < old @nose.sneeze_in }
 
@@ -132,6 +133,7 @@ pub fn Hamster.sniff(edit self, edit mess: Mess, edit dice: Dice) -> Size? {
 
 pub fn Hamster.step(edit self, edit mess: Mess, hammers: Hammers) {
   claim @seed_count() + mess.seed_count() == old (@seed_count() + mess.seed_count())
+  claim mess.heaps.are_no_higher_than(old mess.heaps)
   claim if old @posture.ticks_to_freedom() > 0 {
     @posture.ticks_to_freedom() < old @posture.ticks_to_freedom()
   }

@@ -32,6 +32,10 @@ pub spec fn Heaps.seed_count(self) -> Int { @columns.sum(tiles => seeds_among(ti
 
 pub fn Heaps.height(self, column: Column) -> Size { @columns[column].size }
 
+pub spec fn Heaps.are_no_higher_than(self, before: Heaps) -> Bool {
+  every column: Column { @height(column) <= before.height(column) }
+}
+
 pub fn Heaps.has(self, column: Column, stuff: Stuff) -> Bool { @columns[column].has(stuff) }
 
 pub fn Heaps.count(self, column: Column, stuff: Stuff) -> Size {

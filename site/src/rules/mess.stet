@@ -71,7 +71,7 @@ fn Mess.fling_column(edit self, column: Column, edit dice: Dice) {
 // Moves the tiles that are in the air, and heaps up those that land.
 pub fn Mess.fly(edit self, edit hammers: Hammers) {
   claim @seed_count() == old @seed_count()
-  claim hammers.keep_contact_of(old hammers)
+  claim hammers.keep_swings_of(old hammers)
 
   for before in replace(edit @fliers, []) {
     var tile = before
@@ -97,7 +97,7 @@ pub fn Mess.surface(self, column: Column, hammers: Hammers) -> F64 {
 // Lets heaps slump, honey ooze toward the edges of its hammer, and chalk rub off on the strings.
 pub fn Mess.settle(edit self, edit hammers: Hammers, edit dice: Dice) {
   claim @seed_count() == old @seed_count()
-  claim hammers.keep_contact_of(old hammers)
+  claim hammers.keep_swings_of(old hammers)
 
   @heaps.slump(edit dice)
   for key in 0..key_count {
@@ -108,7 +108,7 @@ pub fn Mess.settle(edit self, edit hammers: Hammers, edit dice: Dice) {
 
 fn Mess.ooze(edit self, key: Key, edit hammers: Hammers, edit dice: Dice) {
   claim @seed_count() == old @seed_count()
-  claim hammers.keep_contact_of(old hammers)
+  claim hammers.keep_swings_of(old hammers)
 
   for offset in 0..key_width {
     column = first_column(key) + offset
@@ -135,6 +135,7 @@ pub fn Mess.has_chalk_near(self, place: Point, range: F64) -> Bool {
 
 pub fn Mess.blow_chalk_away(edit self, place: Point, range: F64) {
   claim @seed_count() == old @seed_count()
+  claim @heaps.are_no_higher_than(old @heaps)
 
   for column in column_at(place.x - range)..=column_at(place.x + range) {
     if @is_heap_near(column, place, range) { @heaps.remove_chalk(column) }

@@ -9,6 +9,8 @@ import ./mess { Mess }
 import ./tally { Tally }
 import ./tune { TuneTick, keys_at, ticks_per_beat, tune_ticks }
 
+part promises
+
 pub const all_seeds = 500
 
 // One frame never covers more ticks than a hammer spends against its string. So however slow the
@@ -46,6 +48,7 @@ pub fn Piano.pour(edit self, stuff: Stuff, from: Point) {
 
 // Puts the loose seeds back in the jar, and cleans off the honey and the chalk.
 pub fn Piano.sweep(edit self) {
+  claim @seeds_in_jar == all_seeds - @hamster.seed_count()
   claim identical(@hamster, old @hamster)
 
   @seeds_in_jar += @mess.loose_seeds()
@@ -107,10 +110,21 @@ fn Piano.tick(edit self) -> List<Note> {
 
   claim every key: Key { @hammers.row[key].follows_on_from(old @hammers.row[key]) }
 
-  // A heavy hamster silences the notes that he sits on, and a light one is flung by them.
+  // A hammer that strikes flings every tile that lies on it.
+  claim every note in result { @mess.is_bare(note.key) }
+
+  // With 100 seeds he silences the notes that he sits on, and with fewer he's flung by them.
   claim every note in result {
     if (old @hamster).sits_on(note.key) {
-      not (old @hamster).is_heavy() and @hamster.posture is :flung(_)
+      old @hamster.cheeks < 100 and @hamster.posture is :flung(_)
+    }
+  }
+
+  // Nothing else can stop a hammer on its way up.
+  claim every key: Key {
+    if old @hammers.row[key].swing < strike_tick
+        and not (old @hamster.cheeks >= 100 and (old @hamster).sits_on(key)) {
+      @hammers.row[key].swing == old @hammers.row[key].swing + 1
     }
   }
 
@@ -131,7 +145,7 @@ fn Piano.tick(edit self) -> List<Note> {
 }
 
 fn Piano.play_tune(edit self) {
-  claim identical(@hamster, old @hamster) and @hammers.keep_contact_of(old @hammers)
+  claim identical(@hamster, old @hamster) and @hammers.keep_swings_of(old @hammers)
 
   if @is_in_run() { return }
   keys = keys_at(@tune_tick)
@@ -141,7 +155,7 @@ fn Piano.play_tune(edit self) {
 }
 
 fn Piano.move_tiles(edit self) {
-  claim identical(@hamster, old @hamster) and @hammers.keep_contact_of(old @hammers)
+  claim identical(@hamster, old @hamster) and @hammers.keep_swings_of(old @hammers)
 
   @mess.fly(edit @hammers)
   @mess.settle(edit @hammers, edit @dice)
@@ -149,6 +163,12 @@ fn Piano.move_tiles(edit self) {
 
 fn Piano.swing_hammers(edit self) -> List<Note> {
   claim every note in result { not @hamster.pins(note.key) }
+  claim every key: Key {
+    if old @hammers.row[key].swing < strike_tick and not @hamster.pins(key) {
+      @hammers.row[key].swing == old @hammers.row[key].swing + 1
+    }
+  }
+
   claim identical(@hamster, old @hamster)
 
   for key in 0..key_count { @hammers.pin(key, @hamster.pins(key)) }
@@ -158,7 +178,6 @@ fn Piano.swing_hammers(edit self) -> List<Note> {
 }
 
 fn Piano.fling_tiles(edit self, notes: [Note]) {
-  // A hammer that strikes flings every tile that lies on it.
   claim every note in notes { @mess.is_bare(note.key) }
   claim identical(@hamster, old @hamster) and identical(@hammers, old @hammers)
 
@@ -166,7 +185,7 @@ fn Piano.fling_tiles(edit self, notes: [Note]) {
 }
 
 fn Piano.move_hamster(edit self, notes: [Note]) {
-  claim identical(@hammers, old @hammers)
+  claim identical(@hammers, old @hammers) and @mess.heaps.are_no_higher_than(old @mess.heaps)
   claim every note in notes {
     if (old @hamster).sits_on(note.key) { @hamster.posture is :flung(_) }
   }

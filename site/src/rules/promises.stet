@@ -1,0 +1,60 @@
+// What README.md promises about a stretch of play, in its own figures. Each function here is a test
+// that's proved for any piano and any moves, and the page calls none of them.
+part of piano
+
+import ./layout { ticks_per_second }
+import ./posture { longest_mishap }
+import ./sneeze { longest_carry }
+
+// All that can happen to a piano. A frame is proved to be the same as a few ticks.
+pub type Move = pour(Stuff, Point) | sweep | tick
+
+fn Piano.play(edit self, move: Move) {
+  match move {
+    :pour(stuff, from) => @pour(stuff, from)
+    :sweep => @sweep()
+    :tick => _ = @tick()
+  }
+}
+
+pub spec fn ticks_in(moves: [Move]) -> Int { moves.count(move => move is :tick) }
+
+pub spec fn lasts(moves: [Move], milliseconds: Int) -> Bool {
+  ticks_in(moves) * 1000 >= milliseconds * ticks_per_second
+}
+
+// Whatever you do, he's free within 3.5 seconds.
+pub fn gets_free(edit piano: Piano, moves: [Move]) -> Bool {
+  claim if lasts(moves, 3500) { result }
+
+  for done, move in moves {
+    invariant piano.hamster.posture.ticks_to_freedom() + ticks_in(moves[..done]) <= longest_mishap
+
+    if piano.hamster.posture is :asleep | :afoot | :home(_) { return true }
+    piano.play(move)
+  }
+
+  piano.hamster.posture is :asleep | :afoot | :home(_)
+}
+
+// Whatever you do, his cheeks are empty within 90 seconds.
+pub fn empties_cheeks(edit piano: Piano, moves: [Move]) -> Bool {
+  claim if lasts(moves, 90_000) { result }
+
+  for done, move in moves {
+    invariant if piano.hamster.cheeks > 0 {
+      piano.hamster.nose.sneeze_in + ticks_in(moves[..done]) <= longest_carry
+    }
+
+    if piano.hamster.cheeks == 0 { return true }
+    piano.play(move)
+  }
+
+  piano.hamster.cheeks == 0
+}
+
+// These are the four figures that the page shows.
+pub proof fn keeps_every_seed(piano: Piano) {
+  claim piano.seeds_in_jar + piano.mess.loose_seeds() + piano.hamster.cheeks + piano.hamster.bowl
+    == 500
+}

@@ -3,7 +3,8 @@ import ./dice { Dice }
 import ./hammers { Hammers }
 import ./heaps { Heaps }
 import ./layout {
-  Column, Key, Point, column_at, floor_width, key_count, middle_of, ticks_per_second,
+  Column, Key, Point, column_at, first_column, floor_width, key_count, key_width, middle_of,
+  ticks_per_second,
 }
 import ./mess { Mess }
 import ./posture { Flight, FlightTicks, Posture, Trap, longest_flight, longest_struggle }
@@ -52,12 +53,12 @@ pub type Hamster {
   pub readonly bowl: Size = 0,
   pub readonly nose: Nose = Nose(),
   pub readonly landings: Size = 0,
+  pub readonly tiptoe_ticks: Int = 0,
   goal: Column? = none,
   footing: F64 = 0.0,
   errand_ticks: Int = 0,
   chew_ticks: Int = 0,
   sulk_ticks: Int = 0,
-  tiptoe_ticks: Int = 0,
 }
   // He never leaves the piano.
   claim reach <= @x <= door_x
@@ -88,6 +89,10 @@ pub fn Hamster.y(self) -> F64 {
 pub fn Hamster.middle(self) -> Point { Point { x: @x, y: @y() + 4.0 } }
 
 pub fn Hamster.sits_on(self, key: Key) -> Bool {
+  // Unless he's in the air or at home, he sits on the hammer that's under his middle.
+  spec is_above = F64(first_column(key)) <= @x <= F64(first_column(key) + key_width)
+  claim if is_above and @posture is :asleep | :afoot | :stuck(_, _) { result }
+
   @posture is not (:flung(_) | :home(_)) and (middle_of(key) - @x).abs() < seat_radius
 }
 

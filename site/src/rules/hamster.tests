@@ -67,6 +67,19 @@ test "he stays on top of a heap that's tipped over him" {
   expect bench.hamster.y() == 10.0
 }
 
+test "he sits on the hammer that's under him, and on its neighbors" {
+  for (x, keys) in [
+    (7.0, List<Int>()),
+    (12.0, [0]),
+    (45.1, [5, 6, 7]),
+    (49.9, [5, 6, 7]),
+    (133.0, [22, 23]),
+  ] {
+    hamster = standing_at(x).hamster
+    expect List.filled_by(24, key => Int(key)).filter(key => hamster.sits_on(key)) == keys
+  }
+}
+
 test "he's flung less high with a load, and lands on his feet in a sulk" {
   (cheeks, lowest, highest) = each((0, 18.0, 29.0), (99, 4.0, 11.0))
   var bench = standing_at(60.0, cheeks: cheeks), top = 0.0

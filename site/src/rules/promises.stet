@@ -53,6 +53,39 @@ pub fn empties_cheeks(edit piano: Piano, moves: [Move]) -> Bool {
   piano.hamster.cheeks == 0
 }
 
+// Once he has struggled out of the honey, it can't catch him again in under 6 seconds.
+pub fn stays_out_of_honey(edit piano: Piano, moves: [Move]) -> Bool {
+  claim if not lasts(moves, 6000) { result }
+
+  if piano.hamster.posture is not :stuck(:honey, _) { return true }
+  piano.play(:tick)
+  if piano.hamster.posture != :afoot { return true }
+  for done, move in moves {
+    invariant if ticks_in(moves[..done]) < 360 { piano.hamster.posture is not :stuck(:honey, _) }
+    invariant piano.hamster.tiptoe_ticks + ticks_in(moves[..done]) >= 360
+
+    piano.play(move)
+  }
+
+  piano.hamster.posture is not :stuck(:honey, _)
+}
+
+// Once he has sneezed, nothing can tickle his nose again in under 3 seconds.
+pub fn rests_after_sneezing(edit piano: Piano, moves: [Move]) -> Bool {
+  claim if not lasts(moves, 3000) { result }
+
+  if not piano.hamster.nose.is_winding_up() { return true }
+  piano.play(:tick)
+  if piano.hamster.nose.is_winding_up() { return true }
+  for done, move in moves {
+    invariant piano.hamster.nose.ticks_of_peace() + ticks_in(moves[..done]) >= 180
+
+    piano.play(move)
+  }
+
+  not piano.hamster.nose.is_winding_up()
+}
+
 // These are the four figures that the page shows.
 pub proof fn keeps_every_seed(piano: Piano) {
   claim piano.seeds_in_jar + piano.mess.loose_seeds() + piano.hamster.cheeks + piano.hamster.bowl

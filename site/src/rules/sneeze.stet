@@ -26,6 +26,11 @@ pub fn Nose.new() -> Nose { Nose {} }
 
 pub fn Nose.is_winding_up(self) -> Bool { @sneeze_in <= wind_up_ticks }
 
+// For this many more ticks, nothing can set him off.
+pub spec fn Nose.ticks_of_peace(self) -> Int {
+  max(min(@breath_held_for, @sneeze_in - wind_up_ticks), 0)
+}
+
 pub fn Nose.has_just_sneezed(self) -> Bool {
   @breath_held_for > held_breath_ticks - ticks_per_second
 }

@@ -12,10 +12,10 @@ fn Piano.drop(edit self, tiles: Int, stuff: Stuff, x: F64) {
 }
 
 // Plays as a patient child would. Returns false if he isn't home in time.
-fn Piano.lure_home(edit self, seconds: Int) -> Bool {
+fn Piano.lure_home(edit self, seconds: Int, sweeps: Bool = true) -> Bool {
   for second in 0..seconds {
     if @hamster.is_home() { return true }
-    if second % 10 == 9 { @sweep() }
+    if sweeps and second % 10 == 9 { @sweep() }
     @drop(1, :seed, @hamster.x + 15.0)
     _ = @run(ticks_per_second)
   }
@@ -122,18 +122,112 @@ test "he can be lured home after any mischief" (seed: u16, pranks: [Prank; 12]) 
   expect piano.lure_home(300)
 }
 
+// He eats all that's lying about, and sneezes it back down the piano, so this takes some minutes.
+test "he can be lured home after any mischief by a player who never sweeps" (
+  seed: u16,
+  pranks: [Prank; 12],
+) {
+  set_time_limit(10m)
+  var piano = Piano(seed)
+  for prank in pranks.filter(prank => prank != :sweep) { piano.suffer(prank) }
+  expect piano.lure_home(3600, sweeps: false)
+}
+
+fn Piano.flood(edit self) {
+  for column in 0..138 {
+    @drop(4, :honey, F64(column))
+    @drop(4, :chalk, F64(column))
+  }
+}
+
 test "he can be lured across a piano that's kept full of honey and chalk" {
   var piano = Piano(each(1, 2, 3))
   for _ in 0..60 {
     // Without this he'd rightly go back for the seeds that he has sneezed, and ignore the lure.
     piano.sweep()
-    for column in 0..138 {
-      piano.drop(4, :honey, F64(column))
-      piano.drop(4, :chalk, F64(column))
-    }
-
+    piano.flood()
     if piano.lure_home(5) { break }
   }
 
   expect piano.hamster.is_home()
+}
+
+// While the chalk keeps coming he goes back for the seeds that he sneezes, and may never get home.
+test "in a flood that's never swept he keeps walking, and he can be lured home once it stops" {
+  set_time_limit(5m)
+  var piano = Piano(each(1, 2, 3))
+  for _ in 0..6 {
+    var walked = 0.0
+    for tick in 0..30 * ticks_per_second {
+      if tick % (5 * ticks_per_second) == 0 { piano.flood() }
+      if tick % ticks_per_second == 0 { piano.drop(1, :seed, piano.hamster.x + 15.0) }
+      before = piano.hamster
+      _ = piano.run(1)
+      if before.posture == :afoot and piano.hamster.posture == :afoot {
+        walked += (piano.hamster.x - before.x).abs()
+      }
+    }
+
+    // He's in the air for most of each half minute, but he still walks the width of a hammer.
+    expect walked > 5.0
+  }
+
+  expect piano.lure_home(3600, sweeps: false)
+}
+
+// Feeds him in his bed, and leads him to a place with the last of the jar.
+fn holding_every_seed_at(x: F64, seed: u16) -> Piano {
+  var piano = Piano(seed)
+  for _ in 0..79 {
+    if piano.seeds_in_jar > 32 {
+      piano.drop(12, :seed, 4.0)
+    } else {
+      piano.drop(1, :seed, min(piano.hamster.x + 10.0, x))
+    }
+
+    _ = piano.run(ticks_per_second)
+  }
+
+  expect (piano.seeds_in_jar, piano.hamster.cheeks) == (0, 500)
+  piano
+}
+
+test "with every seed in his cheeks, a pinch of chalk gets them back" {
+  set_time_limit(5m)
+  var piano = holding_every_seed_at(each(4.0, 70.0, 137.0), 1)
+  piano.sweep()
+  expect piano.seeds_in_jar == 0
+  piano.drop(5, :chalk, piano.hamster.x)
+  _ = piano.run(ticks_per_second)
+  piano.sweep()
+  expect piano.seeds_in_jar == 500
+  expect piano.lure_home(60)
+}
+
+test "with every seed in his cheeks and no chalk or sweeping, he still gets home" {
+  set_time_limit(5m)
+  var piano = holding_every_seed_at(each(4.0, 70.0, 137.0), each(1, 2))
+  expect piano.lure_home(3600, sweeps: false)
+  expect piano.tally.biggest_sneeze == 500
+}
+
+test "with every seed in his cheeks he jams in his door again and again, but only until he sneezes" {
+  set_time_limit(5m)
+  var piano = holding_every_seed_at(137.0, 1), jams = 0
+  while piano.hamster.cheeks > 0 {
+    _ = piano.run(1)
+    if piano.hamster.posture is :stuck(:doorway, 1) { jams += 1 }
+  }
+
+  expect jams >= 2
+  _ = piano.run(3 * ticks_per_second)
+  expect piano.hamster.is_home()
+}
+
+test "if the whole jar is poured where he can't smell it, the hammers bring him a seed in the end" {
+  set_time_limit(5m)
+  var piano = Piano(each(1, 2))
+  piano.drop(500, :seed, 137.0)
+  expect not piano.lure_home(30, sweeps: false) and piano.hamster.posture == :asleep
+  expect piano.lure_home(3600, sweeps: false)
 }

@@ -33,3 +33,7 @@ test "a full load runs down the keyboard in thirds" {
 }
 
 test "an empty sneeze plays nothing" { expect run_of(0, Point { x: 70.0, y: 4.0 }).is_empty() }
+
+test "wherever he stands, there are keys in front of him to sneeze at" {
+  expect run_of(3, Point { x: F64(each(5..134)), y: 4.0 }).size == 3
+}

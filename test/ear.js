@@ -1,0 +1,89 @@
+// speaker.py puts this in the page before it loads. It gives the page frames when it's told to, and
+// an AudioContext that records what would have gone to the loudspeaker.
+function fitEar(seconds, sampleRate) {
+  let context, recording, restingHeads;
+  let frameTime = 0;
+  let waitingForFrame = [];
+
+  // The dice fall the same way on every run.
+  crypto.getRandomValues = (array) => array.fill(7);
+
+  window.requestAnimationFrame = (callback) => waitingForFrame.push(callback);
+
+  // As in a browser, it starts suspended, and its clock stands still until it's resumed.
+  window.AudioContext = class extends OfflineAudioContext {
+    #isRunning = false;
+
+    constructor() {
+      super(1, seconds * sampleRate, sampleRate);
+      if (context) throw new Error("the page made a second AudioContext");
+      context = this;
+    }
+
+    get state() {
+      return this.#isRunning ? "running" : "suspended";
+    }
+
+    async resume() {
+      if (ear.allowsSound) this.#isRunning = true;
+    }
+
+    async record(duration) {
+      if (!this.#isRunning) return;
+      const stopped = super.suspend(this.currentTime + duration);
+      this.roll();
+      await stopped;
+    }
+
+    roll() {
+      if (recording) super.resume();
+      else recording = this.startRendering();
+    }
+  };
+
+  // The colors down the middle of a hammer's head, as in site/src/helpers.tests.
+  function headsAt(lift) {
+    const canvas = document.querySelector("canvas");
+    const pixel = (tiles) => Math.floor((tiles * canvas.width) / 168);
+    const pen = canvas.getContext("2d");
+    const rows = [0.44, 1.31, 2.19, 3.19, 4.06, 4.94].map(
+      (depth) => pen.getImageData(0, pixel(58 - lift + depth), canvas.width, 1).data,
+    );
+
+    return Array.from({ length: 24 }, (_, key) => {
+      const at = 4 * pixel(19.56 + 5 * key);
+      return rows.map((row) => row.slice(at, at + 4)).join();
+    });
+  }
+
+  const nextTask = () => new Promise((resolve) => setTimeout(resolve));
+
+  window.ear = {
+    allowsSound: true,
+
+    // Runs a slow screen's frame, which is four ticks, and returns the keys that it shows striking.
+    async frame() {
+      while (waitingForFrame.length === 0) await nextTask();
+      frameTime += 100;
+      for (const callback of waitingForFrame.splice(0)) callback(frameTime);
+      await nextTask();
+      restingHeads ??= headsAt(0);
+      return headsAt(5).flatMap((head, key) => (head === restingHeads[key] ? [key] : []));
+    },
+
+    // Lets the sound go on with no frames, and returns where that stretch is in the recording.
+    async listen(duration) {
+      const sample = () => Math.round(context.currentTime * sampleRate);
+      const start = sample();
+      await context.record(duration);
+      return [start, sample()];
+    },
+
+    // Returns the whole recording, as 32-bit floats in base64.
+    async finish() {
+      context.roll();
+      const bytes = new Uint8Array((await recording).getChannelData(0).buffer);
+      return btoa(Array.from(bytes, (byte) => String.fromCharCode(byte)).join(""));
+    },
+  };
+}

@@ -1,0 +1,121 @@
+#!/usr/bin/env -S python3 -B
+"""Plays the built page, and measures what its real speaker sends to the loudspeaker.
+
+A page test can only listen at the Speaker port, since its own lines run outside the browser.
+"""
+import array
+import base64
+import cmath
+import math
+import os
+import pathlib
+import signal
+import unittest
+
+import chromium
+
+SAMPLE_RATE = 16_000
+EAR = pathlib.Path(__file__).with_name("ear.js").read_text()
+
+# The white keys from C3 to E6, in semitones, where 69 is the A of 440 Hz.
+PITCHES = [
+    48, 50, 52, 53, 55, 57, 59,
+    60, 62, 64, 65, 67, 69, 71,
+    72, 74, 76, 77, 79, 81, 83,
+    84, 86, 88,
+]
+
+
+class Piano:
+    """A new page. Its frames and its sound go on only when they're asked to."""
+
+    def __init__(self, seconds):
+        tab.load(f"{EAR}\nfitEar({seconds}, {SAMPLE_RATE})")
+        self.run(1)
+
+    def press(self, label):
+        tab.click(f'button[aria-label="{label}"]')
+
+    def pour(self, jar, tiles, x):
+        self.press(jar)
+        for _ in range(tiles):
+            tab.click("canvas", (x + 2) / 168, 0.6)
+
+    def run(self, frames):
+        """Returns the keys that were drawn striking."""
+        return [key for _ in range(frames) for key in tab.run("ear.frame()")]
+
+    def next_strike(self):
+        for _ in range(20):
+            if keys := self.run(1):
+                return keys
+        raise AssertionError("no hammer was drawn striking")
+
+    def listen(self, seconds):
+        """Returns the slice of the recording that these seconds will be."""
+        return slice(*tab.run(f"ear.listen({seconds})"))
+
+    def recording(self):
+        return array.array("f", base64.b64decode(tab.run("ear.finish()")))
+
+    def sneeze(self):
+        """Has him play each key by itself, and returns the sound of each one that's drawn."""
+        self.pour("Seeds", 24, x=7)
+        self.run(45)
+        self.pour("Chalk", 1, x=7)
+        self.run(18)
+        self.listen(3)
+        notes = {}
+        for _ in PITCHES:
+            [key] = self.next_strike()
+            notes[key] = self.listen(3)
+        recording = self.recording()
+        return [recording[notes[key]] for key in range(len(PITCHES))]
+
+
+def stretch(sound, start, end):
+    return sound[int(start * SAMPLE_RATE):int(end * SAMPLE_RATE)]
+
+
+def peak(sound):
+    return max(map(abs, sound))
+
+
+def frequency_of(pitch):
+    return 440 * 2 ** ((pitch - 69) / 12)
+
+
+def level(sound, pitch):
+    """How much of a pitch there is in the first tenth of a second."""
+    samples = stretch(sound, 0, 0.1)
+    turn = -2j * math.pi * frequency_of(pitch) / SAMPLE_RATE
+    return 4 / len(samples) * abs(sum(
+        sample * math.sin(math.pi * at / len(samples)) ** 2 * cmath.exp(turn * at)
+        for at, sample in enumerate(samples)
+    ))
+
+
+def is_near_harmonic(pitch, of):
+    """Allows for the 20 Hz that `level` can't tell apart, and for the wire that's out of tune."""
+    frequency, fundamental = frequency_of(pitch), frequency_of(of)
+    harmonic = max(round(frequency / fundamental), 1) * fundamental
+    return abs(frequency - harmonic) < 20 + 0.01 * harmonic
+
+
+class Speaker(unittest.TestCase):
+    def test_each_hammer_sounds_its_own_string_and_no_other(self):
+        for own, sound in zip(PITCHES, Piano(seconds=76).sneeze()):
+            with self.subTest(pitch=own):
+                levels = {pitch: level(sound, pitch) for pitch in range(36, 101)}
+                strays = [levels[pitch] for pitch in levels if not is_near_harmonic(pitch, own)]
+
+                # The two wires beat, so at times the octave is louder than the note itself.
+                self.assertEqual(max(range(36, own + 11), key=levels.get), own)
+                self.assertGreater(levels[own], 0.03)
+                self.assertLess(max(strays), levels[own] / 20)
+
+
+if __name__ == "__main__":
+    signal.alarm(600)
+    with chromium.open_tab(os.environ["SITE"]) as tab:
+        unittest.main()

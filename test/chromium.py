@@ -32,7 +32,8 @@ class Tab:
         self.call("Page.removeScriptToEvaluateOnNewDocument", **script)
 
     def run(self, code):
-        reply = self.call("Runtime.evaluate", expression=code, awaitPromise=True, returnByValue=True)
+        options = {"awaitPromise": True, "returnByValue": True}
+        reply = self.call("Runtime.evaluate", expression=code, **options)
         assert "exceptionDetails" not in reply, reply
         return reply["result"].get("value")
 

@@ -15,6 +15,11 @@ import unittest
 import chromium
 
 SAMPLE_RATE = 16_000
+
+# These are peaks, where 1 is the most that a loudspeaker can give.
+AUDIBLE = 0.02
+SILENT = 0.0002
+
 EAR = pathlib.Path(__file__).with_name("ear.js").read_text()
 
 # The white keys from C3 to E6, in semitones, where 69 is the A of 440 Hz.
@@ -113,6 +118,86 @@ class Speaker(unittest.TestCase):
                 self.assertEqual(max(range(36, own + 11), key=levels.get), own)
                 self.assertGreater(levels[own], 0.03)
                 self.assertLess(max(strays), levels[own] / 20)
+
+    def test_a_chord_sounds_each_of_its_strings(self):
+        piano = Piano(seconds=2)
+        piano.next_strike()
+        piano.press("Sound")
+        self.assertEqual(piano.next_strike(), [9, 11, 16])
+        chord = piano.listen(1)
+        sound = piano.recording()[chord]
+
+        # They're E4, G4 and E5. Any pitch above those could be a harmonic.
+        heard = [pitch for pitch in range(36, 77) if level(sound, pitch) > 0.03]
+        self.assertEqual(heard, [64, 67, 76])
+
+    def test_it_is_silent_until_a_hammer_strikes_and_then_the_note_dies_away(self):
+        piano = Piano(seconds=8)
+        piano.press("Sound")
+        before = piano.listen(1)
+        self.assertEqual(piano.run(1), [0, 14])
+        after = piano.listen(6)
+        recording = piano.recording()
+        self.assertEqual(peak(recording[before]), 0)
+        self.assertGreater(peak(stretch(recording[after], 0, 1 / 60)), AUDIBLE)
+        self.assertLess(peak(stretch(recording[after], 5, 6)), SILENT)
+
+    def test_all_through_a_feast_and_a_sneeze_only_frames_with_a_strike_make_a_sound(self):
+        piano = Piano(seconds=40)
+        frames = []
+        for jar, x in [("Seeds", 7), ("Honey", 70), ("Chalk", 7)]:
+            piano.pour(jar, 6, x)
+            for _ in range(40):
+                keys = piano.run(1)
+                frames.append((keys, piano.listen(0.1)))
+
+                # Switching the sound off has to stop the strings that are still ringing.
+                if keys:
+                    piano.press("Sound")
+                    piano.listen(0.3)
+                    piano.press("Sound")
+
+        recording = piano.recording()
+        self.assertLessEqual(set(range(6)), {key for keys, _ in frames for key in keys})
+        for keys, frame in frames:
+            if keys:
+                self.assertGreater(peak(recording[frame]), AUDIBLE)
+            else:
+                self.assertLess(peak(recording[frame]), SILENT)
+
+    def test_a_note_that_the_browser_refused_does_not_sound_later(self):
+        piano = Piano(seconds=3)
+        tab.run("ear.allowsSound = false")
+        piano.press("Sound")
+        piano.next_strike()
+        tab.run("ear.allowsSound = true")
+        piano.pour("Seeds", 1, x=102)
+        before = piano.listen(1)
+        piano.next_strike()
+        after = piano.listen(1)
+        recording = piano.recording()
+        self.assertEqual(peak(recording[before]), 0)
+        self.assertGreater(peak(recording[after]), AUDIBLE)
+
+    def test_chalk_makes_its_own_note_quieter_shorter_and_duller(self):
+        clean_notes = Piano(seconds=76).sneeze()
+        piano = Piano(seconds=76)
+
+        # The tune never plays this key, so the chalk is still there for the sneeze.
+        chalked_key, pitch = 17, PITCHES[17]
+        piano.pour("Chalk", 12, x=102.5)
+        for key, (sound, clean) in enumerate(zip(piano.sneeze(), clean_notes)):
+            loudness = peak(sound) / peak(clean)
+            if key != chalked_key:
+                self.assertAlmostEqual(loudness, 1, delta=0.02)
+                continue
+
+            ring = peak(stretch(sound, 0.5, 1)) / peak(stretch(clean, 0.5, 1))
+            brightness = level(sound, pitch + 19) / level(clean, pitch + 19)
+            self.assertGreater(peak(sound), AUDIBLE)
+            self.assertLess(loudness, 0.6)
+            self.assertLess(ring, loudness / 10)
+            self.assertLess(brightness, loudness / 2)
 
 
 if __name__ == "__main__":

@@ -9,8 +9,10 @@ import ./star_chart { StarChart }
 
 with Speaker = WebAudio {}
 
-// The only way to sound a string is to play a Note, and only a hammer that strikes can make one.
+// The only way to sound a string is for a frame to play a Note, and only a hammer that strikes can
+// make one.
 claim never uses Speaker.strike except [sound.play]
+claim never uses Speaker.strike except [game.run_frame]
 
 live commentary =
   Text(if game.is_paused { "Assembly is paused." } else { commentary_on(game.piano) })

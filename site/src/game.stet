@@ -28,6 +28,10 @@ fn new_piano() -> Piano { Piano(u16(Random.below(65_536))) }
 
 // After a long gap, as when the tab has been hidden, the piano goes on from where it was.
 pub fn run_frame(milliseconds: F64) {
+  // A frame plays only its own notes, and the hammers don't move on before they're drawn.
+  claim before sound.play(note) { last Piano.advance returned notes and notes.has(note) }
+  claim Piano.advance.calls.size <= 1
+
   // The report covers the hammers, so none may strike while it's open.
   if @shows_report { return jar.put_down() }
   if @is_paused { return }

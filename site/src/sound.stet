@@ -25,5 +25,7 @@ fn turn_on() {
 }
 
 pub fn play(note: Note) {
+  claim before Speaker.strike(key, _) { key == note.key }
+
   if @is_on { Speaker.strike(note.key, note.clearness()) }
 }

@@ -1,5 +1,7 @@
-import test_tabs { BrowserTab, wait }
-import ./helpers { Head, color_at, ledger, open_piano, pour, resting_heads, striking_keys }
+import test_tabs { BrowserTab, becomes_true, wait }
+import ./helpers {
+  Head, color_at, ledger, lure_home, open_piano, point_at, pour, resting_heads, striking_keys,
+}
 import ./rules/layout { Key }
 
 type Silence {}
@@ -100,6 +102,38 @@ test "with every seed in his cheeks, he neither hides a hammer nor passes for on
   for key in 4..=9 { expect color_at(tab, 17.5 + 5.0 * F64(key), 4.5).r > 200 }
   heard = watch_slowly(tab, heads, 72)
   expect Set.of(heard.filter(key => key is 4..=9)) == Set.of([4, 8, 9])
+}
+
+test "neither the jar nor its honey hides a hammer" {
+  set_time_limit(3m)
+  heads = resting_heads()
+  tab = open_piano()
+  tab.click("Sound")
+  tab.click("Honey")
+  point_at(tab, 63.0, 8.0)
+  expect watch_slowly(tab, heads, 10).has(9)
+  tab.pointer_down()
+  expect watch_slowly(tab, heads, 24).has(8)
+}
+
+test "nothing is heard while the report covers the hammers" {
+  set_time_limit(5m)
+  tab = open_piano()
+  lure_home(tab)
+  expect becomes_true(4s, () => tab.is_visible("Gerald's school report"))
+  expect keys_heard_in(2s).is_empty()
+  tab.click("Keep pouring")
+  expect not keys_heard_in(1s).is_empty()
+}
+
+// The proofs count time in ticks, so this is what ties their seconds to the clock.
+test "the tenth beat comes after 4.87 seconds, on a slow screen or a fast one" {
+  set_time_limit(5m)
+  tab = open_piano()
+  tab.set_frame_rate(each(16, 90))
+  tab.click("Sound")
+  wait(4830ms)
+  expect keys_heard_in(70ms) == [4, 20]
 }
 
 test "pausing stops the notes, and pouring starts them again" {

@@ -11,7 +11,7 @@ fn run_of(seeds: Size, from: Point) -> List<List<Int>> {
     if not keys.is_empty() { heard.push(keys) }
   }
 
-  expect mess.loose_seeds() == seeds
+  expect mess.loose_seeds() == seeds and mess.fliers.is_empty()
   heard
 }
 

@@ -118,6 +118,11 @@ pub fn Hammers.step(edit self) -> List<Note> {
   claim every note in result { @row[note.key].is_striking() }
   claim every key: Key { times_sounded(result, key) == @row[key].strikes_within(1) }
   claim every key: Key { @row[key].follows_on_from(old @row[key]) }
+  claim every key: Key {
+    if old @row[key].swing < strike_tick and not old @row[key].is_pinned {
+      @row[key].swing == old @row[key].swing + 1
+    }
+  }
 
   var notes = List<Note>()
   for key in 0..key_count {

@@ -80,10 +80,7 @@ pub fn Piano.advance(edit self, ticks: FrameTicks) -> List<Note> {
 
   var notes = List<Note>()
   for done in 0..ticks {
-    invariant every note in notes {
-      strike_tick <= @hammers.row[note.key].swing < strike_tick + done
-    }
-
+    // The notes so far are those of the hammers that have struck so far.
     invariant every key: Key {
       times_sounded(notes, key) == @hammers.row[key].strikes_within(done)
     }

@@ -37,6 +37,7 @@ pub fn Nose.has_just_sneezed(self) -> Bool {
 
 // Returns true on the tick that he sneezes.
 pub fn Nose.step(edit self, has_seeds: Bool, is_near_chalk: Bool) -> Bool {
+  claim result == (old @is_winding_up() and not @is_winding_up())
   claim if is_near_chalk and old @breath_held_for == 0 { result or @is_winding_up() }
   claim if has_seeds or old @is_winding_up() { result or @sneeze_in < old @sneeze_in }
 

@@ -2,8 +2,8 @@
 
 The school piano is plodding through "Morning Has Broken", seen from inside as a mosaic, and Gerald the hamster is asleep at the bass end. Pour in seeds, honey and chalk, and lure him across the hammers to his cage. There are six gold stars to earn, and he gets a school report at the end.
 
-    stet run --watch    # serves it at http://127.0.0.1:8080
-    stet test           # needs Node 22.15 or later, and Chromium
+    stet run --watch       # serves it at http://127.0.0.1:8080
+    stet test --scripts    # needs Node 22.15 or later, Chromium, and Python 3.10 or later
     stet prove
 
 It's written in Stet, whose pages are experimental. It has been tried only in Chromium.
@@ -20,19 +20,28 @@ Choose a jar (or press 1, 2 or 3), and press and hold in the piano to pour. With
 
 | Rule | Proved | Only tested |
 |-|-|-|
-| Every note comes from a hammer that you can see striking. | Each note of a frame comes from a hammer that's against its string at the end of that frame, however slow the screen is. The speaker can be told to strike only through the function that plays such notes. | That the canvas draws the hammer there, and that the page sends the right key in the same frame. |
-| Seeds are never lost. | The seeds in the jar, the piano, his cheeks and his bowl always add up to 500. | That the page shows those figures. |
-| Each seed that goes into his cheeks comes out again. | His cheeks are empty again within 90 seconds of play. If he has met no chalk and isn't home by then, the piano's own dust makes him sneeze. | That he eats, that he notices chalk near him, and that a sneeze plays a run. |
-| He's never hurt or stuck for good. | Whatever you do, he's free of a flight, the honey or the doorway within 3.5 seconds of play, though a new mishap may follow. He never passes either end of the piano. The rules have no such thing as injury. | That he can be lured home after random mischief, and across a piano that's kept full of honey and chalk. That he stays on top of a heap. |
-| Hammers fling what's on them, unless he's too heavy. | A hammer that strikes is cleared of its tiles, and flings him if he's on it. None strikes while he sits on it with a full load. | That the tune kicks the right hammers, which hammers count as under him, and how high things go. |
-| Honey makes chords, and chalk muffles. | A kick starts all the ready hammers that are glued to that one, and no others. | That honey finds the gaps, and all of the muffling. |
+| Every note comes from a hammer that you can see striking. | A frame's notes are those of the hammers that struck in it, once each, and those hammers are still against their strings at its end, however slow the screen is. The speaker is only ever told to strike the key of one of that frame's notes. | That the canvas shows just those hammers striking, even in front of his fullest cheeks, the jar or the honey. That nothing is heard while the report covers them. That the real speaker sounds each of the 24 keys at its own pitch, that notes die away, and that it's otherwise silent. |
+| Seeds are never lost. | The seeds in the jar, the piano, his cheeks and his bowl always add up to 500. Sweeping puts back in the jar all that aren't in his cheeks or his bowl. | That the page shows those figures, and that seeds in the air come down. |
+| Each seed that goes into his cheeks comes out again. | Whatever you pour or sweep, his cheeks are empty again within 90 seconds of play. | That he eats, that he notices chalk near him, that without chalk the piano's own dust makes him sneeze at 90 seconds, and that a sneeze plays a run. |
+| He's never hurt or stuck for good. | Whatever you pour or sweep, he's free of a flight, the honey or the doorway within 3.5 seconds of play, though a new mishap may follow at once. Honey can't catch him again in under 6 seconds if he has struggled out of it, which doesn't cover being flung out. Nothing tickles his nose in under 3 seconds after a sneeze. He never passes either end of the piano. The rules have no such thing as injury. | That he can be lured home, with or without sweeping, after random mischief or with all 500 seeds in his cheeks. That he gets home unswept if the whole jar was poured out of his reach. That in a piano that's kept full of honey and chalk he goes on walking, and gets home if you sweep or stop topping it up. That he stays on top of a heap. |
+| Hammers fling what's on them, unless he's too heavy. | A hammer that strikes is cleared of its tiles, and flings him if he sits on it. None strikes while he sits on it with 100 seeds or more, and nothing else stops one on its way up. Unless he's in the air or at home, he sits on the hammer under his middle. | That the tune kicks the right hammers, that he sits on that hammer's neighbors and no others, and how high things go. |
+| Honey makes chords, and chalk muffles. | A kick starts all the ready hammers that are glued to that one, and no others. | That honey finds the gaps, and which hammers that glues together. All of the muffling, down to a chalked note coming out of the real speaker quieter, shorter and duller. |
 
-Tests listen at the speaker's port, so none checks the tone itself. Its levels were measured once from a rendering, and nobody has yet listened to it.
+Without sweeping, getting him home can take a quarter of an hour or more, since he stops to eat all that's lying about. If you also keep the chalk coming, he may never get there.
+
+### Where the proofs stop
+
+- They're about the simulation and the calls to the speaker's port. The picture and the sound are only tested.
+- They count time in ticks, at 60 to a second, and a frame is proved to run every tick that it's given. That the page gives it 60 a second is only tested. Play stops while the page is paused or hidden, and runs slow below 15 frames a second.
+- They don't rule out a panic, which would freeze the piano. Sums and indexes that aren't proved safe, such as the report's counts and the sharing of a sneeze among the keys, are checked at run time.
+
+test/speaker.py plays the built page with a recorder in place of its AudioContext. So no test covers a browser's permission to start the sound, or a real loudspeaker, and nobody has yet listened to it.
 
 ## The code
 
-- site/src/rules/ is the simulation, with no vars or views. Start at piano.stet, which has the main claims.
+- site/src/rules/ is the simulation, with no vars or views. Start at piano.stet, which has the claims about a frame and a tick. promises.stet has those about a stretch of play.
 - site/src/picture/ draws it. mosaic.stet lays the tiles, and scene.stet puts the picture together.
 - site/src/ has the page's state, its controls and its sound.
+- test/ has the script that measures the sound.
 
 The page uses Stet's look, icons, shortcuts, tooltips and dialog. The arrow keys and the space bar have their own handlers, since shortcuts doesn't report when a key is let go.

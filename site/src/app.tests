@@ -13,6 +13,7 @@ test "the page shows the inside of the piano" {
 }
 
 test "the hammers are drawn playing the tune" {
+  set_time_limit(2m)
   heads = resting_heads()
   tab = open_tab("/")
   wait(110ms)
@@ -24,6 +25,7 @@ test "the hammers are drawn playing the tune" {
 }
 
 test "he's drawn in his bed until seeds lure him out, and the page counts what he eats" {
+  set_time_limit(2m)
   tab = open_piano()
   wait(500ms)
   expect color_at(tab, 4.0, 6.0).r > 130

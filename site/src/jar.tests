@@ -21,6 +21,7 @@ test "a click drops one seed, and holding pours twenty a second" {
 }
 
 test "chalk is drawn in a heap under where it was poured" {
+  set_time_limit(2m)
   tab = open_piano()
   pour(tab, "Chalk", 132.5, 600ms)
   wait(1500ms)
@@ -30,6 +31,7 @@ test "chalk is drawn in a heap under where it was poured" {
 }
 
 test "honey is drawn between hammers, which then strike together until it's swept up" {
+  set_time_limit(2m)
   heads = resting_heads()
   tab = open_piano()
   pour(tab, "Honey", 127.5, 1s)

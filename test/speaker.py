@@ -3,24 +3,14 @@
 
 A page test can only listen at the Speaker port, since its own lines run outside the browser.
 """
-import array
-import base64
 import cmath
 import math
 import os
-import pathlib
 import signal
 import unittest
 
 import chromium
-
-SAMPLE_RATE = 16_000
-
-# These are peaks, where 1 is the most that a loudspeaker can give.
-AUDIBLE = 0.02
-SILENT = 0.0002
-
-EAR = pathlib.Path(__file__).with_name("ear.js").read_text()
+from piano import AUDIBLE, SAMPLE_RATE, SILENT, Piano, peak
 
 # The white keys from C3 to E6, in semitones, where 69 is the A of 440 Hz.
 PITCHES = [
@@ -31,59 +21,8 @@ PITCHES = [
 ]
 
 
-class Piano:
-    """A new page. Its frames and its sound go on only when they're asked to."""
-
-    def __init__(self, seconds):
-        tab.load(f"{EAR}\nfitEar({seconds}, {SAMPLE_RATE})")
-        self.run(1)
-
-    def press(self, label):
-        tab.click(f'button[aria-label="{label}"]')
-
-    def pour(self, jar, tiles, x):
-        self.press(jar)
-        for _ in range(tiles):
-            tab.click("canvas", (x + 2) / 168, 0.6)
-
-    def run(self, frames):
-        """Returns the keys that were drawn striking."""
-        return [key for _ in range(frames) for key in tab.run("ear.frame()")]
-
-    def next_strike(self):
-        for _ in range(20):
-            if keys := self.run(1):
-                return keys
-        raise AssertionError("no hammer was drawn striking")
-
-    def listen(self, seconds):
-        """Returns the slice of the recording that these seconds will be."""
-        return slice(*tab.run(f"ear.listen({seconds})"))
-
-    def recording(self):
-        return array.array("f", base64.b64decode(tab.run("ear.finish()")))
-
-    def sneeze(self):
-        """Has him play each key by itself, and returns the sound of each one that's drawn."""
-        self.pour("Seeds", 24, x=7)
-        self.run(45)
-        self.pour("Chalk", 1, x=7)
-        self.run(18)
-        self.listen(3)
-        notes = {}
-        for _ in PITCHES:
-            [key] = self.next_strike()
-            notes[key] = self.listen(3)
-        recording = self.recording()
-        return [recording[notes[key]] for key in range(len(PITCHES))]
-
-
 def stretch(sound, start, end):
     return sound[int(start * SAMPLE_RATE):int(end * SAMPLE_RATE)]
-
-
-def peak(sound):
-    return max(map(abs, sound))
 
 
 def frequency_of(pitch):
@@ -109,7 +48,7 @@ def is_near_harmonic(pitch, of):
 
 class Speaker(unittest.TestCase):
     def test_each_hammer_sounds_its_own_string_and_no_other(self):
-        for own, sound in zip(PITCHES, Piano(seconds=76).sneeze()):
+        for own, sound in zip(PITCHES, Piano(tab, seconds=76).sneeze()):
             with self.subTest(pitch=own):
                 levels = {pitch: level(sound, pitch) for pitch in range(36, 101)}
                 strays = [levels[pitch] for pitch in levels if not is_near_harmonic(pitch, own)]
@@ -120,7 +59,7 @@ class Speaker(unittest.TestCase):
                 self.assertLess(max(strays), levels[own] / 20)
 
     def test_a_chord_sounds_each_of_its_strings(self):
-        piano = Piano(seconds=2)
+        piano = Piano(tab, seconds=2)
         piano.next_strike()
         piano.press("Sound")
         self.assertEqual(piano.next_strike(), [9, 11, 16])
@@ -132,7 +71,7 @@ class Speaker(unittest.TestCase):
         self.assertEqual(heard, [64, 67, 76])
 
     def test_it_is_silent_until_a_hammer_strikes_and_then_the_note_dies_away(self):
-        piano = Piano(seconds=8)
+        piano = Piano(tab, seconds=8)
         piano.press("Sound")
         before = piano.listen(1)
         self.assertEqual(piano.run(1), [0, 14])
@@ -143,7 +82,7 @@ class Speaker(unittest.TestCase):
         self.assertLess(peak(stretch(recording[after], 5, 6)), SILENT)
 
     def test_all_through_a_feast_and_a_sneeze_only_frames_with_a_strike_make_a_sound(self):
-        piano = Piano(seconds=40)
+        piano = Piano(tab, seconds=40)
         frames = []
         for jar, x in [("Seeds", 7), ("Honey", 70), ("Chalk", 7)]:
             piano.pour(jar, 6, x)
@@ -166,7 +105,7 @@ class Speaker(unittest.TestCase):
                 self.assertLess(peak(recording[frame]), SILENT)
 
     def test_a_note_that_the_browser_refused_does_not_sound_later(self):
-        piano = Piano(seconds=3)
+        piano = Piano(tab, seconds=3)
         tab.run("ear.allowsSound = false")
         piano.press("Sound")
         piano.next_strike()
@@ -180,8 +119,8 @@ class Speaker(unittest.TestCase):
         self.assertGreater(peak(recording[after]), AUDIBLE)
 
     def test_chalk_makes_its_own_note_quieter_shorter_and_duller(self):
-        clean_notes = Piano(seconds=76).sneeze()
-        piano = Piano(seconds=76)
+        clean_notes = Piano(tab, seconds=76).sneeze()
+        piano = Piano(tab, seconds=76)
 
         # The tune never plays this key, so the chalk is still there for the sneeze.
         chalked_key, pitch = 17, PITCHES[17]

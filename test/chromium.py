@@ -9,6 +9,8 @@ import subprocess
 import tempfile
 import threading
 
+SOFTWARE_GPU = ["--use-angle=swiftshader", "--ignore-gpu-blocklist"]
+
 
 class QuietHandler(http.server.SimpleHTTPRequestHandler):
     def log_message(self, *_):
@@ -64,7 +66,7 @@ class Tab:
 
 
 @contextlib.contextmanager
-def open_tab(site):
+def open_tab(site, has_gpu=False):
     program = os.environ.get("CHROME_PATH") or os.environ.get("CHROME") or shutil.which("chromium")
     assert program, "put chromium on PATH, or set CHROME_PATH"
 
@@ -73,7 +75,8 @@ def open_tab(site):
     threading.Thread(target=server.serve_forever, daemon=True).start()
     with server, tempfile.TemporaryDirectory(ignore_cleanup_errors=True) as profile:
         flags = ["--headless", "--remote-debugging-pipe", "--disable-background-networking"]
-        flags += ["--disable-gpu", "--window-size=1280,900", f"--user-data-dir={profile}"]
+        flags += ["--window-size=1280,900", f"--user-data-dir={profile}"]
+        flags += SOFTWARE_GPU if has_gpu else ["--disable-gpu"]
 
         # Chromium has no sandbox for root, so `stet test` starts it like this too.
         if os.geteuid() == 0:

@@ -10,6 +10,14 @@ function fitEar(seconds, sampleRate) {
 
   window.requestAnimationFrame = (callback) => waitingForFrame.push(callback);
 
+  // Most of the page's canvases aren't in the document.
+  const canvases = new Set();
+  const getContext = HTMLCanvasElement.prototype.getContext;
+  HTMLCanvasElement.prototype.getContext = function (...options) {
+    canvases.add(this);
+    return getContext.apply(this, options);
+  };
+
   // As in a browser, it starts suspended, and its clock stands still until it's resumed.
   window.AudioContext = class extends OfflineAudioContext {
     #isRunning = false;
@@ -60,6 +68,7 @@ function fitEar(seconds, sampleRate) {
 
   window.ear = {
     allowsSound: true,
+    canvases,
 
     // Runs a slow screen's frame, which is four ticks, and returns the keys that it shows striking.
     async frame() {

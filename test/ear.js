@@ -1,9 +1,10 @@
-// speaker.py puts this in the page before it loads. It gives the page frames when it's told to, and
-// an AudioContext that records what would have gone to the loudspeaker.
+// piano.py puts this in the page before it loads. It gives the page frames when it's told to, an
+// AudioContext that records what would have gone to the loudspeaker, and canvases that can be lost.
 function fitEar(seconds, sampleRate) {
   let context, recording, restingHeads;
   let frameTime = 0;
   let waitingForFrame = [];
+  let lostCanvases = [];
 
   // The dice fall the same way on every run.
   crypto.getRandomValues = (array) => array.fill(7);
@@ -64,6 +65,13 @@ function fitEar(seconds, sampleRate) {
     });
   }
 
+  function wipeLostCanvases(eventName) {
+    for (const canvas of lostCanvases) {
+      canvas.getContext("2d").reset();
+      canvas.dispatchEvent(new Event(eventName));
+    }
+  }
+
   const nextTask = () => new Promise((resolve) => setTimeout(resolve));
 
   window.ear = {
@@ -76,8 +84,20 @@ function fitEar(seconds, sampleRate) {
       frameTime += 100;
       for (const callback of waitingForFrame.splice(0)) callback(frameTime);
       await nextTask();
+      for (const canvas of lostCanvases) canvas.getContext("2d").reset();
       restingHeads ??= headsAt(0);
       return headsAt(5).flatMap((head, key) => (head === restingHeads[key] ? [key] : []));
+    },
+
+    // As in a browser, a lost canvas shows nothing, and is still blank when it's restored.
+    lose(isChosen) {
+      lostCanvases = [...canvases].filter(isChosen);
+      wipeLostCanvases("contextlost");
+    },
+
+    restore() {
+      wipeLostCanvases("contextrestored");
+      lostCanvases = [];
     },
 
     // Lets the sound go on with no frames, and returns where that stretch is in the recording.

@@ -9,14 +9,25 @@ import ./sound
 
 const arrow_step = 2.5
 
+// While a browser is resetting its graphics, the canvas may show nothing.
+var is_canvas_lost = false
+
 fn animate(canvas: HTMLCanvasElement) {
   pen = canvas.get_context("2d") else return
-  scene = Scene()
+  canvas.on_contextlost(_ => @is_canvas_lost = true)
+  canvas.on_contextrestored(_ => @is_canvas_lost = false)
+
+  var scene = Scene(), wipes_mended = 0
   var last_frame = await Window.next_frame()
   loop {
     scene.draw(pen)
     now = await Window.next_frame()
-    game.run_frame(now - last_frame)
+    if sprite.wiped_count > wipes_mended {
+      wipes_mended = sprite.wiped_count
+      scene = Scene()
+    }
+
+    if not @is_canvas_lost { game.run_frame(now - last_frame) }
     last_frame = now
   }
 }

@@ -10,12 +10,16 @@ fn sharpness_for(size: (Int, Int), pixel_ratio: F64) -> F64 {
   if F64(max(size.0, size.1)) * pixel_ratio > 1500.0 { 12.0 } else { 8.0 }
 }
 
+// A browser wipes a canvas when its graphics are reset, and the sprite then has to be laid again.
+pub var wiped_count = 0
+
 pub type Sprite { canvas: HTMLCanvasElement, area: Area }
 
 pub fn Sprite.new(area: Area, lay: fn(CanvasRenderingContext2D)) -> Sprite {
   canvas = document.create_element("canvas")
   canvas.width = pixels_in(area.width)
   canvas.height = pixels_in(area.height)
+  canvas.on_contextlost(_ => @wiped_count += 1, once: true)
   if canvas.get_context("2d") is some(pen) {
     aim_at(pen, area)
     lay(pen)

@@ -103,6 +103,18 @@ test "honey holds him for a while, and then he tiptoes across the rest" {
   expect bench.hamster.cheeks == 1
 }
 
+test "he tiptoes across the honey after a hammer or a sneeze has thrown him out of it" {
+  var bench = standing_at(45.0)
+  for column in 30..80 { bench.put(1, :honey, column) }
+  bench.put(1, :seed, 70)
+  bench.run(1)
+  expect bench.hamster.posture is :stuck(:honey, _)
+
+  if each(true, false) { bench.hamster.fling(edit bench.dice) } else { bench.put(1, :chalk, 45) }
+  bench.run(140)
+  expect bench.hamster.posture == :afoot and bench.hamster.errand == :walking
+}
+
 test "near his cage he goes in, and empties his cheeks into his bowl" {
   var bench = standing_at(126.0, cheeks: 99)
   bench.run(100)

@@ -53,21 +53,26 @@ pub fn empties_cheeks(edit piano: Piano, moves: [Move]) -> Bool {
   piano.hamster.cheeks == 0
 }
 
-// Once he has struggled out of the honey, it can't catch him again in under 6 seconds.
+// However he gets out of the honey, he has 6 seconds of freedom before it can catch him again. Time
+// in the air or in the doorway doesn't count.
 pub fn stays_out_of_honey(edit piano: Piano, moves: [Move]) -> Bool {
-  claim if not lasts(moves, 6000) { result }
+  claim result
 
   if piano.hamster.posture is not :stuck(:honey, _) { return true }
   piano.play(:tick)
-  if piano.hamster.posture != :afoot { return true }
-  for done, move in moves {
-    invariant if ticks_in(moves[..done]) < 360 { piano.hamster.posture is not :stuck(:honey, _) }
-    invariant piano.hamster.tiptoe_ticks + ticks_in(moves[..done]) >= 360
+  if piano.hamster.posture is :stuck(:honey, _) { return true }
 
+  var free_ticks = 0
+  for move in moves {
+    invariant piano.hamster.posture is not :stuck(:honey, _)
+    invariant piano.hamster.tiptoe_ticks + free_ticks >= 360
+
+    if move is :tick and piano.hamster.posture is :asleep | :afoot { free_ticks += 1 }
     piano.play(move)
+    if piano.hamster.posture is :stuck(:honey, _) { return free_ticks >= 6 * ticks_per_second }
   }
 
-  piano.hamster.posture is not :stuck(:honey, _)
+  true
 }
 
 // Once he has sneezed, nothing can tickle his nose again in under 3 seconds.

@@ -23,7 +23,7 @@ Choose a jar (or press 1, 2 or 3), and press and hold in the piano to pour. With
 | Every note comes from a hammer that you can see striking. | A frame's notes are those of the hammers that struck in it, once each, and those hammers are still against their strings at its end, however slow the screen is. The speaker is only ever told to strike the key of one of that frame's notes. | That the canvas shows just those hammers striking, even in front of his fullest cheeks, the jar or the honey. That nothing is heard while the report covers them. That the real speaker sounds each of the 24 keys at its own pitch, that notes die away, and that it's otherwise silent. |
 | Seeds are never lost. | The seeds in the jar, the piano, his cheeks and his bowl always add up to 500. Sweeping puts back in the jar all that aren't in his cheeks or his bowl. | That the page shows those figures, and that seeds in the air come down. |
 | Each seed that goes into his cheeks comes out again. | Whatever you pour or sweep, his cheeks are empty again within 90 seconds of play. | That he eats, that he notices chalk near him, that without chalk the piano's own dust makes him sneeze at 90 seconds, and that a sneeze plays a run. |
-| He's never hurt or stuck for good. | Whatever you pour or sweep, he's free of a flight, the honey or the doorway within 3.5 seconds of play, though a new mishap may follow at once. Honey can't catch him again in under 6 seconds if he has struggled out of it, which doesn't cover being flung out. Nothing tickles his nose in under 3 seconds after a sneeze. He never passes either end of the piano. The rules have no such thing as injury. | That he can be lured home, with or without sweeping, after random mischief or with all 500 seeds in his cheeks. That he gets home unswept if the whole jar was poured out of his reach. That in a piano that's kept full of honey and chalk he goes on walking, and gets home if you sweep or stop topping it up. That he stays on top of a heap. |
+| He's never hurt or stuck for good. | Whatever you pour or sweep, he's free of a flight, the honey or the doorway within 3.5 seconds of play, though a new mishap may follow at once. However he gets out of the honey, it can't catch him again until he has been free for 6 seconds in all. Nothing tickles his nose in under 3 seconds after a sneeze. He never passes either end of the piano. The rules have no such thing as injury. | That he can be lured home, with or without sweeping, after random mischief or with all 500 seeds in his cheeks. That he gets home unswept if the whole jar was poured out of his reach. That in a piano that's kept full of honey and chalk he goes on walking, and gets home if you sweep or stop topping it up. That he stays on top of a heap. |
 | Hammers fling what's on them, unless he's too heavy. | A hammer that strikes is cleared of its tiles, and flings him if he sits on it. None strikes while he sits on it with 100 seeds or more, and nothing else stops one on its way up. Unless he's in the air or at home, he sits on the hammer under his middle. | That the tune kicks the right hammers, that he sits on that hammer's neighbors and no others, and how high things go. |
 | Honey makes chords, and chalk muffles. | A kick starts all the ready hammers that are glued to that one, and no others. | That honey finds the gaps, and which hammers that glues together. All of the muffling, down to a chalked note coming out of the real speaker quieter, shorter and duller. |
 

@@ -33,7 +33,7 @@ const ticks_to_chew = 20
 const ticks_to_sulk = 100
 const shortest_fling = 30
 
-// After he's been stuck in honey, he tiptoes over it for this long.
+// After he's been stuck in honey, he tiptoes over it until he has been free for this long.
 const ticks_to_tiptoe: Int = 6 * ticks_per_second
 
 pub table Facing | sign: F64 {
@@ -63,6 +63,7 @@ pub type Hamster {
   // He never leaves the piano.
   claim reach <= @x <= door_x
   claim if @posture is :home(_) { @cheeks == 0 }
+  claim if @posture is :stuck(:honey, _) { @tiptoe_ticks == ticks_to_tiptoe }
 
 pub fn Hamster.new() -> Hamster { Hamster {} }
 
@@ -145,7 +146,7 @@ pub fn Hamster.step(edit self, edit mess: Mess, hammers: Hammers) {
 
   @chew_ticks = max(@chew_ticks - 1, 0)
   @sulk_ticks = max(@sulk_ticks - 1, 0)
-  @tiptoe_ticks = max(@tiptoe_ticks - 1, 0)
+  if @posture is :asleep | :afoot { @tiptoe_ticks = max(@tiptoe_ticks - 1, 0) }
   @find_footing(mess.heaps, hammers)
   @goal = best_seed(mess, @x, @facing.sign)
   match @posture {
@@ -172,10 +173,7 @@ fn Hamster.fly(edit self, flight: Flight) {
 fn Hamster.break_free(edit self, trap: Trap) {
   @sulk_ticks = ticks_to_sulk
   match trap {
-    :honey => {
-      @posture = :afoot
-      @tiptoe_ticks = ticks_to_tiptoe
-    }
+    :honey => @posture = :afoot
     :doorway => @take_off(40, -0.18)
   }
 }
@@ -187,6 +185,7 @@ fn Hamster.potter(edit self, edit heaps: Heaps) {
 
   if @tiptoe_ticks == 0 and heaps.has(column_at(@x), :honey) {
     @posture = :stuck(:honey, longest_struggle)
+    @tiptoe_ticks = ticks_to_tiptoe
   } else if is_homing {
     @head_home()
   } else {

@@ -89,6 +89,46 @@ test "a feast makes him heavy enough to silence the bass, until chalk makes him 
   expect keys_of(piano.run(111)).sorted() == List.filled_by(42, i => 3 + i / 2)
 }
 
+test "a note sounds if he has only just stepped off its hammer" {
+  var piano = Piano(1)
+  for _ in 0..2 {
+    piano.drop(60, :seed, 7.0)
+    _ = piano.run(400)
+  }
+
+  _ = piano.run(1000)
+  expect piano.hamster.posture == :asleep
+
+  // A rehearsal finds how long he takes to get past the bottom C, with which each verse begins.
+  var rehearsal = copy piano, ticks = 0
+  rehearsal.drop(1, :seed, 39.5)
+  while rehearsal.hamster.x < 20.0 or rehearsal.hamster.sits_on(0) {
+    _ = rehearsal.run(1)
+    ticks += 1
+  }
+
+  _ = piano.run(tune_ticks - 1800 - ticks)
+  piano.drop(1, :seed, 39.5)
+  _ = piano.run(ticks - 1)
+  expect piano.hamster.pins(0)
+  _ = piano.run(1)
+  expect not piano.hamster.pins(0)
+  expect keys_of(piano.run(8)) == [0, 14]
+}
+
+test "the keys that were down when he sneezed don't go down again after the run" {
+  var piano = Piano(1)
+  piano.drop(3, :seed, 7.0)
+  _ = piano.run(50)
+  piano.drop(1, :chalk, 7.0)
+  _ = piano.run(49)
+  expect piano.pressed_keys() == [0, 21]
+  _ = piano.run(20)
+  expect piano.is_in_run()
+  while piano.pressed_keys().is_empty() { _ = piano.run(1) }
+  expect piano.pressed_keys() == [9, 11]
+}
+
 test "the jar runs out, and sweeping fills it again" {
   var piano = Piano(1)
   piano.drop(600, :seed, 100.0)

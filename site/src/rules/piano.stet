@@ -117,6 +117,16 @@ fn Piano.tick(edit self) -> List<Note> {
     }
   }
 
+  // Any other key that's seen going down starts its hammer, unless that's rising or at its string.
+  claim every key: Key {
+    if @pressed_keys().has(key)
+        and not (old self).pressed_keys().has(key)
+        and old @hammers.row[key].swing >= strike_tick + contact_ticks
+        and not (old @hamster.cheeks >= 100 and (old @hamster).sits_on(key)) {
+      @hammers.row[key].swing == 1
+    }
+  }
+
   // Nothing else can stop a hammer on its way up.
   claim every key: Key {
     if old @hammers.row[key].swing < strike_tick

@@ -55,7 +55,7 @@ pub spec fn Hammer.follows_on_from(self, before: Hammer) -> Bool {
 }
 
 // A hammer can be kicked again as soon as it has left its string.
-pub fn Hammer.is_ready(self) -> Bool { @swing >= strike_tick + contact_ticks and not @is_pinned }
+pub fn Hammer.is_ready(self) -> Bool { @swing >= strike_tick + contact_ticks }
 
 // How far the hammer is above its rest.
 pub fn Hammer.lift(self) -> F64 {

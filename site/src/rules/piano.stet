@@ -61,7 +61,7 @@ pub fn Piano.is_in_run(self) -> Bool { @mess.fliers.any(tile => tile.is_sneezed)
 
 pub fn Piano.pressed_keys(self) -> List<Key> {
   since_beat = @tune_tick % ticks_per_beat
-  if @is_in_run() or not (0 < since_beat <= key_down_ticks) { return [] }
+  if not (0 < since_beat <= key_down_ticks) { return [] }
   keys_at(@tune_tick - since_beat)
 }
 
@@ -153,8 +153,16 @@ fn Piano.tick(edit self) -> List<Note> {
 
 fn Piano.play_tune(edit self) {
   claim identical(@hamster, old @hamster) and @hammers.keep_swings_of(old @hammers)
+  claim every key: Key {
+    if @pressed_keys().has(key)
+        and not (old self).pressed_keys().has(key)
+        and old @hammers.row[key].is_ready() {
+      @hammers.row[key].swing == 0
+    }
+  }
 
-  if @is_in_run() { return }
+  // She lets go of the keys before she stops.
+  if @is_in_run() and @pressed_keys().is_empty() { return }
   keys = keys_at(@tune_tick)
   for key in keys { @hammers.kick(key) }
   @tally.silenced_notes += keys.count(key => @hamster.pins(key))

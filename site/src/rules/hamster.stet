@@ -73,6 +73,13 @@ pub spec fn Hamster.is_nearer_empty_than(self, before: Hamster) -> Bool {
   if before.cheeks > 0 { @cheeks == 0 or @nose.sneeze_in < before.nose.sneeze_in }
 }
 
+// Over one tick, his respite from honey shrinks only if he's free, and he's safe while it lasts.
+pub spec fn Hamster.keeps_respite_of(self, before: Hamster) -> Bool {
+  left = before.tiptoe_ticks - (if before.posture is :asleep | :afoot { 1 } else { 0 })
+  is_caught = @posture is :stuck(:honey, _) and before.posture is not :stuck(:honey, _)
+  if is_caught { left <= 0 } else { @tiptoe_ticks >= left }
+}
+
 pub fn Hamster.is_heavy(self) -> Bool { @cheeks >= heavy_load }
 
 pub fn Hamster.is_home(self) -> Bool { @posture is :home(_) }

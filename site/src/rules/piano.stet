@@ -142,6 +142,7 @@ fn Piano.tick(edit self) -> List<Note> {
 
   // Each tick either empties his cheeks, or brings him nearer to the sneeze that will.
   claim @hamster.is_nearer_empty_than(old @hamster)
+  claim @hamster.keeps_respite_of(old @hamster)
 
   @play_tune()
   @move_tiles()
@@ -206,6 +207,7 @@ fn Piano.move_hamster(edit self, notes: [Note]) {
   }
 
   claim @hamster.is_nearer_empty_than(old @hamster)
+  claim @hamster.keeps_respite_of(old @hamster)
 
   if notes.any(note => @hamster.sits_on(note.key)) {
     @hamster.fling(edit @dice)

@@ -101,6 +101,10 @@ pub fn Hamster.sits_on(self, key: Key) -> Bool {
   spec is_above = F64(first_column(key)) <= @x <= F64(first_column(key) + key_width)
   claim if is_above and @posture is :asleep | :afoot | :stuck(_, _) { result }
 
+  // He sits on none that's over 6 tiles from his middle, so he can't silence a note from afar.
+  spec is_near = F64(first_column(key) - 6) <= @x <= F64(first_column(key) + key_width + 6)
+  claim if result { is_near and @posture is :asleep | :afoot | :stuck(_, _) }
+
   @posture is not (:flung(_) | :home(_)) and (middle_of(key) - @x).abs() < seat_radius
 }
 

@@ -1,4 +1,4 @@
-import test_tabs { BrowserTab, css, wait }
+import test_tabs { BrowserTab, css, role, wait }
 import ./helpers { color_at, ledger, open_piano, point_at, pour, resting_heads, striking_keys }
 
 with test_tabs
@@ -67,6 +67,17 @@ test "the arrow keys move the jar, and the space bar pours" {
   tab.key_up("space")
   wait(1800ms)
   expect color_at(tab, 102.5, 0.5).r > 225
+}
+
+test "a player who tabs to the piano is shown how to pour, until they have" {
+  tab = open_piano()
+  tab.press("tab")
+  expect tab.texts(role(:status)) == ["The arrow keys move the jar, and the space bar pours."]
+  tab.press("tab")
+  expect tab.has_text(role(:status), "Gerald is asleep")
+  tab.press("shift+tab")
+  tab.press("space")
+  expect ledger(tab).jar < 500 and tab.has_text(role(:status), "Gerald")
 }
 
 test "pouring by key stops when the focus moves on" {

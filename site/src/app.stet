@@ -14,8 +14,12 @@ with Speaker = WebAudio {}
 claim never uses Speaker.strike except [sound.play]
 claim never uses Speaker.strike except [game.run_frame]
 
-live commentary =
-  Text(if game.is_paused { "Assembly is paused." } else { commentary_on(game.piano) })
+live commentary = Text(status_line())
+
+fn status_line() -> Str {
+  if game.is_paused { return "Assembly is paused." }
+  if piano_view.needs_key_hint { piano_view.key_hint } else { commentary_on(game.piano) }
+}
 
 view Page() {
   <main class="dark" on.keydown={controls.hear_key(event)}>

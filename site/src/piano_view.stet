@@ -7,7 +7,12 @@ import ./picture/scene { Scene }
 import ./picture/sprite { pixels_in }
 import ./sound
 
+pub const key_hint = "The arrow keys move the jar, and the space bar pours."
 const arrow_step = 2.5
+
+// A pointer tips the jar as it gives the piano the focus, so only a keyboard's player needs this.
+var has_focus = false
+pub live needs_key_hint = @has_focus and not jar.has_been_tipped
 
 // While a browser is resetting its graphics, the canvas may show nothing.
 var is_canvas_lost = false
@@ -64,7 +69,7 @@ pub view PianoView() {
     width={pixels_in(stage.width)}
     height={pixels_in(stage.height)}
     role="application"
-    aria-label="Inside the piano. The arrow keys move the jar, and the space bar pours."
+    aria-label="Inside the piano. {key_hint}"
     tabindex="0"
     on.pointerdown={
       follow(event)
@@ -76,7 +81,11 @@ pub view PianoView() {
     on.contextmenu={if jar.grip is not none { event.prevent_default() }}
     on.keydown={press_key(event)}
     on.keyup={if event.key == " " { jar.let_go(:space_bar) }}
-    on.blur={jar.let_go(:space_bar)}
+    on.focus={@has_focus = true}
+    on.blur={
+      @has_focus = false
+      jar.let_go(:space_bar)
+    }
     on.mount={await animate(element)}
   ></canvas>
 }

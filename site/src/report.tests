@@ -1,4 +1,4 @@
-import test_tabs { becomes_true, css, role, wait }
+import test_tabs { BoundingBox, BrowserTab, becomes_true, css, role, wait }
 import ./helpers { ledger, lure_home, open_piano, pour }
 
 test "each subject gives its own figure" {
@@ -56,4 +56,67 @@ test "the report interrupts a pour, and doesn't come back once it's closed" with
   wait(1s)
   expect ledger(tab) == before and before.bowl > 0
   expect not tab.is_visible("Gerald's school report")
+}
+
+// Where the buttons appear, in pixels from the piano's top left corner.
+table Button   | label: Str             | left: F64 | top: F64 {
+  escape_again | "Let him escape again" | 508.0     | 489.0
+  keep_pouring | "Keep pouring"         | 648.0     | 489.0
+}
+
+fn is_in_its_place(tab: BrowserTab, button: Button) -> Bool {
+  piano = tab.bounding_box(css("canvas"))
+  place = BoundingBox { x: piano.x + button.left, y: piano.y + button.top, width: 1.0, height: 1.0 }
+  tab.bounding_box(button.label).overlaps(place)
+}
+
+fn is_open(tab: BrowserTab) -> Bool { tab.is_visible("Gerald's school report") }
+
+// The report opens three seconds after this.
+fn just_home() -> BrowserTab {
+  tab = open_piano()
+  lure_home(tab)
+  tab
+}
+
+fn click_and_wait(tab: BrowserTab) {
+  tab.pointer_down()
+  wait(50ms)
+  tab.pointer_up()
+  wait(200ms)
+}
+
+test "clicks that run on into the report don't throw it away, but one after a rest does"
+    with test_tabs {
+  set_time_limit(5m)
+  tab = just_home()
+  (stars, bowl) = (tab.texts(css(".earned")), ledger(tab).bowl)
+  tab.point_at(css("canvas"), Button.escape_again.left, Button.escape_again.top)
+  while not is_open(tab) { click_and_wait(tab) }
+  expect is_in_its_place(tab, :escape_again)
+  for _ in 0..12 { click_and_wait(tab) }
+  expect is_open(tab)
+  expect (tab.texts(css(".earned")), ledger(tab).bowl) == (stars, bowl)
+
+  wait(1500ms)
+  click_and_wait(tab)
+  expect not is_open(tab) and ledger(tab).jar == 500
+}
+
+test "a press that's held into the report doesn't close it, but Escape does at once"
+    with test_tabs {
+  set_time_limit(5m)
+  tab = just_home()
+  tab.point_at(css("canvas"), Button.keep_pouring.left, Button.keep_pouring.top)
+  tab.pointer_down()
+  expect becomes_true(4s, () => is_open(tab))
+  expect is_in_its_place(tab, :keep_pouring)
+  wait(2s)
+  tab.pointer_up()
+  expect is_open(tab)
+  click_and_wait(tab)
+  expect is_open(tab)
+
+  tab.press("escape")
+  expect not is_open(tab) and ledger(tab).bowl > 0
 }

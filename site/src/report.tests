@@ -1,3 +1,4 @@
+import random
 import test_tabs { BoundingBox, BrowserTab, becomes_true, css, role, wait }
 import ./helpers { ledger, lure_home, open_piano, pour }
 
@@ -119,4 +120,98 @@ test "a press that's held into the report doesn't close it, but Escape does at o
 
   tab.press("escape")
   expect not is_open(tab) and ledger(tab).bowl > 0
+}
+
+type Hand = mouse | finger
+
+fn Hand.press(self, tab: BrowserTab, target: Str) {
+  match self {
+    :mouse => {
+      tab.point_at(target, 10.0, 10.0)
+      tab.pointer_down()
+    }
+    :finger => tab.finger_down(target, 10.0, 10.0)
+  }
+}
+
+fn Hand.lift(self, tab: BrowserTab) {
+  if self == :mouse { tab.pointer_up() } else { tab.finger_up() }
+}
+
+fn ready_buttons(tab: BrowserTab) -> Int {
+  expect is_open(tab)
+  tab.count(css(".report button:not([aria-disabled=true])"))
+}
+
+fn expect_ready_in_a_second(tab: BrowserTab) {
+  wait(990ms)
+  expect ready_buttons(tab) == 0
+  wait(20ms)
+  expect ready_buttons(tab) == 2
+}
+
+// Getting him home is slow, so one report takes a long run of drawn presses.
+test "no run of presses closes the report until there's a second's rest" with test_tabs {
+  set_time_limit(5m)
+  tab = just_home()
+  Hand.mouse.press(tab, css("canvas"))
+  expect becomes_true(4s, () => is_open(tab))
+  Hand.mouse.lift(tab)
+
+  targets = [css(".report .primary"), css(".report button + button"), css(".report h2")]
+  var dice = random.new(1)
+  for _ in 0..30 {
+    wait([0ms, 10ms, 250ms, 990ms][dice.below(4)])
+    hand = Hand.all[dice.below(2)]
+    hand.press(tab, targets[dice.below(3)])
+    wait([0ms, 0ms, 50ms, 1100ms][dice.below(4)])
+    hand.lift(tab)
+    expect ready_buttons(tab) == 0
+
+    // If a press moved the focus, Enter or the space bar could finish what it began.
+    expect tab.is_focused(css(".report h2"))
+  }
+
+  expect_ready_in_a_second(tab)
+  Hand.mouse.press(tab, css(".report h2"))
+  expect ready_buttons(tab) == 2
+  Hand.mouse.lift(tab)
+  Hand.finger.press(tab, "Keep pouring")
+  Hand.finger.lift(tab)
+  expect not is_open(tab) and ledger(tab).bowl > 0
+}
+
+test "the second starts when the last pointer goes, wherever it was put down" with test_tabs {
+  set_time_limit(5m)
+  tab = just_home()
+  last = each(Hand.mouse, :finger)
+
+  // The mouse is in the window's margin.
+  Hand.mouse.press(tab, css("html"))
+  Hand.finger.press(tab, css("canvas"))
+  tab.finger_down(css("canvas"), 300.0, 100.0, finger: 2)
+  expect becomes_true(4s, () => is_open(tab))
+  tab.finger_up(finger: 2)
+  if last == :mouse { tab.cancel_touch() } else { tab.pointer_up() }
+  wait(1500ms)
+  expect ready_buttons(tab) == 0
+  last.lift(tab)
+  expect_ready_in_a_second(tab)
+}
+
+test "Tab and Enter don't wait for the second, and each report has its own" with test_tabs {
+  set_time_limit(5m)
+  tab = just_home()
+  expect becomes_true(4s, () => is_open(tab))
+  expect ready_buttons(tab) == 0
+  wait(1s)
+  expect ready_buttons(tab) == 2
+  tab.click("Let him escape again")
+
+  lure_home(tab)
+  expect becomes_true(4s, () => is_open(tab))
+  tab.press("tab")
+  expect tab.is_focused("Let him escape again") and ready_buttons(tab) == 0
+  tab.press("enter")
+  expect not is_open(tab) and ledger(tab).jar == 500
 }

@@ -1,6 +1,7 @@
 import ./controls { Controls }
 import ./game
 import ./piano_view { PianoView }
+import ./pointers
 import ./report { Report }
 import ./rules/commentary { commentary_on }
 import ./sound
@@ -22,7 +23,7 @@ fn status_line() -> Str {
 }
 
 view Page() {
-  <main class="dark" on.keydown={controls.hear_key(event)}>
+  <main class="dark" on.keydown={controls.hear_key(event)} on.mount={pointers.watch()}>
     <header>
       <h1>"Hamster in the School Piano"</h1>
       <p role="status">{@commentary}</p>

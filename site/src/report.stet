@@ -1,6 +1,7 @@
 // The school report that Gerald gets when he's home.
 import widgets/dialog
 import ./game
+import ./pointers
 import ./rules/layout { ticks_per_second }
 import ./rules/tally { Star, Tally }
 
@@ -26,13 +27,27 @@ fn subjects_of(tally: Tally) -> List<(Text, Text)> {
 
 pub view Report(tally: Tally) {
   live stars = Star.all.count(star => tally.has_earned(star))
+  var is_ready = false
+
+  task wait_for_rest {
+    run while not pointers.is_any_down
+    restart on pointers.presses
+
+    await sleep(1s)
+    @is_ready = true
+  }
+
+  // A click that's made with a key has no count.
+  fn is_meant(click: PointerEvent) -> Bool { @is_ready or click.click_count == 0 }
 
   // The player may still be clicking or holding the space bar when this opens. So a click outside
-  // doesn't close it, and the focus doesn't start on a button.
+  // doesn't close it, the focus doesn't start on a button, and no pointer can press or focus one
+  // until they've all had a rest. The buttons aren't `disabled`, since that would stop keys too.
   <dialog.AlertDialog
     class="report light"
     aria-labelledby="report-title"
     on.close={game.close_report()}
+    on.mousedown={if not @is_ready { event.prevent_default() }}
   >
     <h2 id="report-title" tabindex="-1" autofocus>"Gerald's school report"</h2>
     <p>"Home, unhurt, with {@stars} of {Star.all.size} gold stars."</p>
@@ -42,10 +57,21 @@ pub view Report(tally: Tally) {
       }
     </dl>
     <div class="row">
-      <button type="button" class="primary" on.click={game.start_over()}>
+      <button
+        type="button"
+        class="primary"
+        aria-disabled={not @is_ready}
+        on.click={if is_meant(event) { game.start_over() }}
+      >
         "Let him escape again"
       </button>
-      <button type="button" on.click={game.close_report()}>"Keep pouring"</button>
+      <button
+        type="button"
+        aria-disabled={not @is_ready}
+        on.click={if is_meant(event) { game.close_report() }}
+      >
+        "Keep pouring"
+      </button>
     </div>
   </dialog.AlertDialog>
 }

@@ -36,6 +36,7 @@ test "the report comes when he's home, and he can then escape again" with test_t
     == ["0 terrible chords", "0 notes muffled, 0 sat on", "3 seeds in one sneeze"]
   expect tab.texts(css(".report p")) == ["Home, unhurt, with 2 of 6 gold stars."]
 
+  wait(1s)
   tab.click("Let him escape again")
   expect not tab.is_visible("Gerald's school report")
   expect ledger(tab).jar == 500 and tab.count(css(".earned")) == 0
@@ -51,6 +52,7 @@ test "the report interrupts a pour, and doesn't come back once it's closed" with
   expect becomes_true(4s, () => tab.is_visible("Gerald's school report"))
   tab.key_repeat("space")
   tab.key_up("space")
+  wait(1s)
   tab.click("Keep pouring")
 
   before = ledger(tab)
@@ -197,6 +199,17 @@ test "the second starts when the last pointer goes, wherever it was put down" wi
   expect ready_buttons(tab) == 0
   last.lift(tab)
   expect_ready_in_a_second(tab)
+}
+
+test "a finger that was down when the tab was hidden doesn't hold up the report" with test_tabs {
+  set_time_limit(5m)
+  tab = just_home()
+  Hand.finger.press(tab, css("canvas"))
+  tab.hide()
+  tab.show()
+  expect becomes_true(4s, () => is_open(tab))
+  wait(1s)
+  expect ready_buttons(tab) == 2
 }
 
 test "Tab and Enter don't wait for the second, and each report has its own" with test_tabs {

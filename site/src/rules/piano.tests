@@ -1,3 +1,4 @@
+import ./hamster { Facing }
 import ./layout { Column, middle_of, ticks_per_second }
 import ./tally { Star }
 
@@ -270,4 +271,57 @@ test "if the whole jar is poured where he can't smell it, the hammers bring him 
   piano.drop(500, :seed, 137.0)
   expect not piano.lure_home(30, sweeps: false) and piano.hamster.posture == :asleep
   expect piano.lure_home(3600, sweeps: false)
+}
+
+// Half a second of seeds, from the height at which the jar starts.
+fn Piano.pour_lure(edit self, x: F64) {
+  for _ in 0..10 {
+    @pour(:seed, Point { x, y: 36.0 })
+    _ = @run(3)
+  }
+}
+
+// He's in the middle of a clean piano, and has begun on 140 seeds that he sneezed toward one end.
+fn eating_his_sneeze(toward: Facing, seed: u16) -> Piano {
+  var piano = Piano(seed)
+  for _ in 0..10 {
+    piano.drop(12, :seed, 4.0)
+    _ = piano.run(ticks_per_second)
+  }
+
+  for _ in 0..20 {
+    piano.drop(1, :seed, min(piano.hamster.x + 10.0, if toward == :bass { 84.0 } else { 78.0 }))
+    _ = piano.run(ticks_per_second)
+  }
+
+  while piano.hamster.cheeks < 140 { _ = piano.run(1) }
+  piano.drop(1, :chalk, piano.hamster.x)
+  _ = piano.run(4 * ticks_per_second)
+  while not piano.hamster.is_chewing() { _ = piano.run(1) }
+  expect piano.tally.biggest_sneeze == 140 and piano.hamster.facing == toward
+  piano
+}
+
+test "he turns from the seeds that he sneezed to a pour five hammers behind him" {
+  set_time_limit(2m)
+  toward = each(Facing.bass, :treble)
+  var piano = eating_his_sneeze(toward, u16(each(1..=10)))
+  lure = piano.hamster.x - 25.0 * toward.sign
+  piano.pour_lure(lure)
+  for _ in 0..570 {
+    if (piano.hamster.x - lure).abs() > 8.0 { _ = piano.run(1) }
+  }
+
+  expect (piano.hamster.x - lure).abs() <= 8.0
+}
+
+test "he goes on eating the seeds that he sneezed if he can smell no new ones" {
+  set_time_limit(2m)
+  toward = each(Facing.bass, :treble)
+  var piano = eating_his_sneeze(toward, each(1, 2, 3))
+  before = piano.hamster
+  if each(true, false) { piano.pour_lure(before.x - 50.0 * toward.sign) }
+  _ = piano.run(10 * ticks_per_second)
+  expect piano.hamster.cheeks > before.cheeks + 10
+  expect (piano.hamster.x - before.x) * toward.sign > 0.0
 }

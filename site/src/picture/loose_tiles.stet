@@ -42,9 +42,9 @@ fn lay(pen: CanvasRenderingContext2D, stuff: Stuff) {
 pub fn LooseTiles.draw(self, pen: CanvasRenderingContext2D, mess: Mess, hammers: Hammers) {
   for column in 0..floor_width {
     (x, lift) = (F64(column) + 0.5, hammers.lift_at(column))
-    for level, stuff in mess.heaps.columns[column] {
-      tilt = if stuff == :seed { 0.6 * wobble(x, F64(level)) } else { 0.0 }
-      @draw_one(pen, stuff, x, -lift - F64(level) - 0.5, tilt)
+    for level, tile in mess.heaps.columns[column] {
+      tilt = if tile.stuff == :seed { 0.6 * wobble(x, F64(level)) } else { 0.0 }
+      @draw_one(pen, tile.stuff, x, -lift - F64(level) - 0.5, tilt)
     }
   }
 

@@ -1,5 +1,5 @@
 // A tile in the air. Its speeds are in tiles a tick.
-import ./heaps { Stuff }
+import ./heaps { Stuff, Tile }
 import ./layout { floor_width }
 
 pub const gravity = 0.028
@@ -8,7 +8,17 @@ pub const gravity = 0.028
 const chalk_fall_speed = 0.5
 
 // Only a sneezed seed flies hard enough to trip the hammer that it lands on.
-pub data Flier { stuff: Stuff, x: F64, y: F64, dx: F64, dy: F64, is_sneezed: Bool = false }
+pub data Flier {
+  stuff: Stuff,
+  x: F64,
+  y: F64,
+  dx: F64,
+  dy: F64,
+  is_sneezed: Bool = false,
+  fresh_until: Int = 0,
+}
+
+pub fn Flier.as_tile(self) -> Tile { Tile { stuff: @stuff, fresh_until: @fresh_until } }
 
 pub fn Flier.fly(edit self) {
   @dy -= gravity

@@ -1,4 +1,4 @@
-import ./heaps { Stuff }
+import ./heaps { Stuff, Tile }
 
 data Bench {
   hamster: Hamster = Hamster(),
@@ -13,7 +13,7 @@ fn standing_at(x: F64, cheeks: Size = 0) -> Bench {
 }
 
 fn Bench.put(edit self, tiles: Int, stuff: Stuff, column: Column) {
-  for _ in 0..tiles { @mess.heaps.add(column, stuff) }
+  for _ in 0..tiles { @mess.heaps.add(column, Tile { stuff }) }
 }
 
 fn Bench.run(edit self, ticks: Int) {

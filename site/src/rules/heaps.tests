@@ -4,7 +4,7 @@ fn tiles_in(heaps: Heaps) -> Int { heaps.columns.sum(tiles => tiles.size) }
 fn heap_of(stuff: Stuff, tiles: Int, column: Column) -> Heaps {
   var heaps = Heaps(), dice = Dice(1)
   for _ in 0..tiles {
-    heaps.add(column, stuff)
+    heaps.add(column, Tile { stuff })
     for _ in 0..100 { heaps.slump(edit dice) }
   }
 
@@ -29,22 +29,22 @@ test "no seed slides off either end of the floor" {
 
 test "honey sinks under the other tiles" {
   var heaps = Heaps()
-  for stuff in [Stuff.seed, :chalk, :honey] { heaps.add(3, stuff) }
-  expect heaps.columns[3] == [:honey, :seed, :chalk]
+  for stuff in [Stuff.seed, :chalk, :honey] { heaps.add(3, Tile { stuff }) }
+  expect heaps.columns[3].map(tile => tile.stuff) == [:honey, :seed, :chalk]
 }
 
 test "a buried seed can be dug out, but only once" {
   var heaps = Heaps()
-  for stuff in [Stuff.seed, :chalk] { heaps.add(3, stuff) }
+  for stuff in [Stuff.seed, :chalk] { heaps.add(3, Tile { stuff }) }
   expect heaps.remove(3, :seed)
   expect not heaps.remove(3, :seed)
-  expect heaps.columns[3] == [:chalk]
+  expect heaps.columns[3].map(tile => tile.stuff) == [:chalk]
 }
 
 test "a full column spills chalk and honey, but keeps a seed" {
   var heaps = Heaps()
-  for _ in 0..20 { heaps.add(3, :chalk) }
-  heaps.add(3, :honey)
-  heaps.add(3, :seed)
+  for _ in 0..20 { heaps.add(3, Tile { stuff: :chalk }) }
+  heaps.add(3, Tile { stuff: :honey })
+  heaps.add(3, Tile { stuff: :seed })
   expect Stuff.all.map(stuff => heaps.count(3, stuff)) == [1, 0, 14]
 }

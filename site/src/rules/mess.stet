@@ -3,8 +3,11 @@ import ./dice { Dice }
 import ./flier { Flier, seeds_in }
 import ./hammers { Gap, Hammers, string_height }
 import ./heaps { Heaps, Stuff, seeds_among }
-import ./layout { Column, Key, Point, column_at, first_column, key_count, key_under, key_width }
+import ./layout {
+  Column, Key, Point, column_at, first_column, key_count, key_under, key_width, ticks_per_second,
+}
 
+const fresh_ticks: Int = 10 * ticks_per_second
 const ooze_chance = 0.05
 
 // Each time that chalk is flung, some of it blows away.
@@ -17,7 +20,8 @@ table fling_speed(stuff: Stuff) -> F64 {
   :chalk => 0.7
 }
 
-pub data Mess { heaps: Heaps = Heaps(), fliers: List<Flier> = [] }
+// The clock counts ticks since the last sweep, to tell which seeds are fresh.
+pub data Mess { heaps: Heaps = Heaps(), fliers: List<Flier> = [], clock: Size = 0 }
 
 pub spec fn Mess.seed_count(self) -> Int { @heaps.seed_count() + seeds_in(@fliers) }
 
@@ -32,7 +36,8 @@ pub fn Mess.pour(edit self, stuff: Stuff, from: Point, edit dice: Dice) {
 
   spread = if stuff == :honey { 0.004 } else { 0.07 }
   dx = dice.between(-spread, spread)
-  @fliers.push(Flier { stuff, x: from.x, y: from.y, dx, dy: dice.between(-0.25, -0.15) })
+  dy = dice.between(-0.25, -0.15)
+  @fliers.push(Flier { stuff, x: from.x, y: from.y, dx, dy, fresh_until: @clock + fresh_ticks })
 }
 
 pub spec fn Mess.is_bare(self, key: Key) -> Bool {
@@ -56,14 +61,15 @@ pub fn Mess.fling(edit self, key: Key, edit dice: Dice) {
 fn Mess.fling_column(edit self, column: Column, edit dice: Dice) {
   claim @seed_count() == old @seed_count()
 
-  for level, stuff in @heaps.remove_all(column) {
-    if stuff == :chalk and dice.chance(blow_away_chance) { continue }
+  for level, tile in @heaps.remove_all(column) {
+    if tile.stuff == :chalk and dice.chance(blow_away_chance) { continue }
     @fliers.push(Flier {
-      stuff,
+      stuff: tile.stuff,
       x: F64(column) + 0.5,
       y: string_height + F64(level),
       dx: dice.between(-0.055, 0.055),
-      dy: fling_speed(stuff) * dice.between(0.45, 1.0),
+      dy: fling_speed(tile.stuff) * dice.between(0.45, 1.0),
+      fresh_until: tile.fresh_until,
     })
   }
 }
@@ -83,7 +89,7 @@ pub fn Mess.fly(edit self, edit hammers: Hammers) {
     if tile.dy > 0.0 or tile.y > ground {
       @fliers.push(tile)
     } else {
-      @heaps.add(column, tile.stuff)
+      @heaps.add(column, tile.as_tile())
       if tile.is_sneezed and key_under(column) is some(key) { hammers.kick(key) }
     }
   }

@@ -173,6 +173,7 @@ fn Piano.play_tune(edit self) {
 fn Piano.move_tiles(edit self) {
   claim identical(@hamster, old @hamster) and @hammers.keep_swings_of(old @hammers)
 
+  @mess.clock += 1
   @mess.fly(edit @hammers)
   @mess.settle(edit @hammers, edit @dice)
 }

@@ -325,3 +325,41 @@ test "he goes on eating the seeds that he sneezed if he can smell no new ones" {
   expect piano.hamster.cheeks > before.cheeks + 10
   expect (piano.hamster.x - before.x) * toward.sign > 0.0
 }
+
+fn Piano.fresh_seeds(self) -> Int {
+  @mess.heaps.columns.sum(tiles => tiles.count(tile => tile.is_fresh_seed(@mess.clock)))
+    + @mess.fliers.count(flier => flier.as_tile().is_fresh_seed(@mess.clock))
+}
+
+// These are over the busiest hammers, and too far from his bed for him to eat anything.
+type FarColumn = Int where 70 <= it < 138
+
+test "a seed is fresh for just ten seconds, however it's flung, buried or slid about" (
+  seed: u16,
+  pours: [(Stuff, FarColumn, u8); 6],
+) {
+  set_time_limit(2m)
+  var piano = Piano(seed), ages = List<Int>()
+  for index, (stuff, column, pause) in pours {
+    piano.drop(20, stuff, F64(column))
+    if stuff == :seed { ages.push(0) }
+    for _ in 0..(if index == 5 { 601 } else { Int(pause) }) {
+      expect piano.fresh_seeds() == 20 * ages.count(age => age < 600)
+      _ = piano.run(1)
+      for edit age in ages { age += 1 }
+    }
+  }
+}
+
+test "seeds that he sneezes are stale, though they were poured only a moment ago" {
+  var piano = Piano(1)
+  piano.drop(5, :seed, 7.0)
+  _ = piano.run(60)
+  piano.drop(1, :chalk, 7.0)
+  for _ in 0..540 {
+    _ = piano.run(1)
+    expect piano.fresh_seeds() == 0
+  }
+
+  expect piano.tally.biggest_sneeze == 5
+}

@@ -60,6 +60,9 @@ pub fn aims_at_treble(x: F64) -> Bool { x < middle_of(key_count / 2) }
 pub fn spray(seeds: Size, from: Point, edit dice: Dice) -> List<Flier> {
   claim seeds_in(result) == seeds
 
+  // A sneezed seed is never fresh.
+  claim every flier in result { flier.fresh_until == 0 }
+
   keys = keys_of_run(from.x)
   var fliers = List<Flier>()
   for seed in 0..seeds {

@@ -8,7 +8,7 @@ import ./layout {
 }
 import ./mess { Mess }
 import ./posture { Flight, FlightTicks, Posture, Trap, longest_flight, longest_struggle }
-import ./scent { best_seed }
+import ./scent { best_seed, can_smell, can_smell_fresh_seed }
 import ./sneeze { Nose, aims_at_treble, spray }
 
 // With this many seeds in his cheeks, no hammer can lift him.
@@ -153,6 +153,21 @@ pub fn Hamster.step(edit self, edit mess: Mess, hammers: Hammers) {
   claim mess.heaps.are_no_higher_than(old mess.heaps)
   claim if old @posture.ticks_to_freedom() > 0 {
     @posture.ticks_to_freedom() < old @posture.ticks_to_freedom()
+  }
+
+  // While he can smell a fresh seed, he's after a fresh one, and eats no stale one.
+  claim if can_smell_fresh_seed(old mess, old @x) {
+    @goal is some(column) and (old mess).has_fresh_seed(column)
+  }
+
+  claim if can_smell_fresh_seed(old mess, old @x) {
+    mess.heaps.stale_seed_count(mess.clock) == old mess.heaps.stale_seed_count(mess.clock)
+  }
+
+  // He's only ever after what he can smell. Except near his door, he never walks away from it.
+  claim if @goal is some(column) { can_smell(old @x, column) }
+  claim if old @posture is :afoot and old @x <= door_x - homing_range and @goal is some(column) {
+    if (old self).offset_to(column) < 0.0 { @x <= old @x } else { @x >= old @x }
   }
 
   @chew_ticks = max(@chew_ticks - 1, 0)

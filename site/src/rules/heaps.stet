@@ -35,6 +35,10 @@ pub fn seeds_among(tiles: [Tile]) -> Size { tiles.count(tile => tile.stuff == :s
 
 pub spec fn Heaps.seed_count(self) -> Int { @columns.sum(tiles => seeds_among(tiles)) }
 
+pub spec fn Heaps.stale_seed_count(self, now: Size) -> Int {
+  @columns.sum(tiles => tiles.count(tile => tile.stuff == :seed and not tile.is_fresh_seed(now)))
+}
+
 pub fn Heaps.height(self, column: Column) -> Size { @columns[column].size }
 
 pub spec fn Heaps.are_no_higher_than(self, before: Heaps) -> Bool {

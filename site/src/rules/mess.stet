@@ -31,6 +31,16 @@ pub fn Mess.loose_seeds(self) -> Int {
   @heaps.columns.sum(tiles => seeds_among(tiles)) + seeds_in(@fliers)
 }
 
+// Whether a fresh seed is lying in this column, or in the air over it.
+pub fn Mess.has_fresh_seed(self, column: Column) -> Bool {
+  @heaps.columns[column].any(tile => tile.is_fresh_seed(@clock))
+    or @fliers.any(
+      tile => not tile.is_sneezed
+        and tile.as_tile().is_fresh_seed(@clock)
+        and column_at(tile.x) == column
+    )
+}
+
 pub fn Mess.pour(edit self, stuff: Stuff, from: Point, edit dice: Dice) {
   claim @seed_count() == old @seed_count() + stuff.seed_count()
 

@@ -8,6 +8,14 @@ const smelling_range = 36.0
 const turning_effort = 10.0
 const waiting_effort = 25.0
 
+pub spec fn can_smell(x: F64, column: Column) -> Bool {
+  column_at(x - 36.0) <= column <= column_at(x + 36.0)
+}
+
+pub spec fn can_smell_fresh_seed(mess: Mess, x: F64) -> Bool {
+  any column: Column { can_smell(x, column) and mess.has_fresh_seed(column) }
+}
+
 // The column of the seed that's the least effort to reach from `x`. `ahead` is 1 if he's facing the
 // treble, and otherwise -1. He has to smell seeds in the air too. When all the hammers are glued
 // together, he and the seeds are seldom on the ground at the same time.

@@ -8,7 +8,7 @@ import ./layout {
 }
 import ./mess { Mess }
 import ./posture { Flight, FlightTicks, Posture, Trap, longest_flight, longest_struggle }
-import ./scent { best_seed, can_smell, can_smell_fresh_seed }
+import ./scent { best_seed, can_smell, can_smell_fresh_seed, level_to_eat }
 import ./sneeze { Nose, aims_at_treble, spray }
 
 // With this many seeds in his cheeks, no hammer can lift him.
@@ -177,7 +177,7 @@ pub fn Hamster.step(edit self, edit mess: Mess, hammers: Hammers) {
   @goal = best_seed(mess, @x, @facing.sign)
   match @posture {
     :asleep => if @goal is not none { @posture = :afoot }
-    :afoot => if not @nose.is_winding_up() { @potter(edit mess.heaps) }
+    :afoot => if not @nose.is_winding_up() { @potter(edit mess) }
     :flung(flight) => @fly(flight)
     :stuck(trap, 1) => @break_free(trap)
     :stuck(trap, ticks_left) => @posture = :stuck(trap, ticks_left - 1)
@@ -205,17 +205,17 @@ fn Hamster.break_free(edit self, trap: Trap) {
 }
 
 // Near his cage he forgets about seeds, unless he's too fat for the door.
-fn Hamster.potter(edit self, edit heaps: Heaps) {
+fn Hamster.potter(edit self, edit mess: Mess) {
   is_homing =
     @x > door_x - homing_range and (not @is_heavy() or (not @is_sulking() and @goal is none))
 
-  if @tiptoe_ticks == 0 and heaps.has(column_at(@x), :honey) {
+  if @tiptoe_ticks == 0 and mess.heaps.has(column_at(@x), :honey) {
     @posture = :stuck(:honey, longest_struggle)
     @tiptoe_ticks = ticks_to_tiptoe
   } else if is_homing {
     @head_home()
   } else {
-    @forage(edit heaps)
+    @forage(edit mess)
   }
 }
 
@@ -243,9 +243,9 @@ fn Hamster.find_footing(edit self, heaps: Heaps, hammers: Hammers) {
   @footing = max(lift + F64(depth), @footing - 0.4)
 }
 
-fn Hamster.forage(edit self, edit heaps: Heaps) {
+fn Hamster.forage(edit self, edit mess: Mess) {
   require @posture is :afoot
-  claim @cheeks + heaps.seed_count() == old (@cheeks + heaps.seed_count())
+  claim @cheeks + mess.seed_count() == old (@cheeks + mess.seed_count())
 
   column = @goal else {
     @carry_on(:waiting)
@@ -261,14 +261,15 @@ fn Hamster.forage(edit self, edit heaps: Heaps) {
 
   if offset.abs() > reach {
     @walk()
-  } else if not heaps.has(column, :seed) {
-    @carry_on(:waiting)
-  } else {
+  } else if level_to_eat(mess, column) is some(level) {
     @carry_on(:eating)
-    if @errand_ticks % ticks_per_bite == 1 and heaps.remove(column, :seed) {
+    if @errand_ticks % ticks_per_bite == 1 {
+      _ = mess.heaps.remove_at(column, level)
       @cheeks += 1
       @chew_ticks = ticks_to_chew
     }
+  } else {
+    @carry_on(:waiting)
   }
 }
 
@@ -278,6 +279,8 @@ fn Hamster.carry_on(edit self, errand: Errand) {
 }
 
 fn Hamster.walk(edit self) {
+  claim if @facing == :bass { @x <= old @x } else { @x >= old @x }
+
   @carry_on(:walking)
   @slide(@facing.sign * (if @is_heavy() { 0.08 } else { 0.13 }))
 }

@@ -16,6 +16,11 @@ fn Bench.put(edit self, tiles: Int, stuff: Stuff, column: Column) {
   for _ in 0..tiles { @mess.heaps.add(column, Tile { stuff }) }
 }
 
+// The bench's clock stands still, so this seed stays fresh until a test moves it on.
+fn Bench.put_fresh_seed(edit self, column: Column) {
+  @mess.heaps.add(column, Tile { stuff: :seed, fresh_until: 1 })
+}
+
 fn Bench.run(edit self, ticks: Int) {
   for _ in 0..ticks {
     if @hamster.sniff(edit @mess, edit @dice) is some(seeds) { @sneezes.push(seeds) }
@@ -51,6 +56,47 @@ test "he prefers a seed in front, and then turns back for one behind" {
   expect bench.mess.heaps.has(50, :seed) and bench.hamster.cheeks == 1
   bench.run(200)
   expect bench.hamster.facing == :bass and bench.hamster.cheeks == 2
+}
+
+test "he passes stale seeds for a fresh one in front, then one behind, and eats the stale last" {
+  var bench = standing_at(60.0)
+  for column in 45..80 { bench.put(1, :seed, column) }
+  for column in [50, 75] { bench.put_fresh_seed(column) }
+  bench.run(90)
+  expect bench.mess.has_fresh_seed(50) and not bench.mess.has_fresh_seed(75)
+  expect bench.hamster.cheeks == 1
+  while bench.hamster.cheeks == 1 { bench.run(1) }
+  expect not bench.mess.has_fresh_seed(50)
+  bench.run(600)
+  expect bench.hamster.cheeks == 37
+}
+
+test "he smells a fresh seed no farther off than a stale one" {
+  (column, eaten) = each((23, 1), (24, 0), (96, 0), (97, 1))
+  var bench = standing_at(60.0)
+  bench.put(1, :seed, 61)
+  bench.put_fresh_seed(column)
+  bench.run(10)
+  expect bench.hamster.cheeks == eaten
+}
+
+test "he digs a fresh seed out from under stale ones" {
+  var bench = standing_at(60.0)
+  bench.put_fresh_seed(61)
+  bench.put(3, :seed, 61)
+  bench.run(2)
+  expect bench.hamster.cheeks == 1 and not bench.mess.has_fresh_seed(61)
+}
+
+test "he waits for a fresh seed that's in the air over stale ones, until it goes stale too" {
+  var bench = standing_at(60.0)
+  bench.put(3, :seed, 61)
+  bench.mess.pour(:seed, Point { x: 61.5, y: 20.0 }, edit bench.dice)
+  bench.run(60)
+  expect bench.hamster.cheeks == 0
+  bench.mess.clock = 600
+  bench.run(60)
+  expect bench.hamster.cheeks == 3
 }
 
 test "he can reach a seed in the far corner of his bed" {

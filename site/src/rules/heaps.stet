@@ -71,8 +71,14 @@ pub fn Heaps.remove(edit self, column: Column, stuff: Stuff) -> Bool {
   claim @seed_count() == old @seed_count() - (if result { stuff.seed_count() } else { 0 })
 
   level = @columns[column].find_last_where(tile => tile.stuff == stuff) else return false
-  _ = @columns[column].remove(level)
+  _ = @remove_at(column, level)
   true
+}
+
+pub fn Heaps.remove_at(edit self, column: Column, level: Size) -> Tile {
+  claim @seed_count() == old @seed_count() - result.stuff.seed_count()
+
+  @columns[column].remove(level)
 }
 
 pub fn Heaps.remove_chalk(edit self, column: Column) {
@@ -103,6 +109,6 @@ pub fn Heaps.move(edit self, stuff: Stuff, from: Column, to: Column) {
   claim @seed_count() == old @seed_count()
 
   level = @columns[from].find_last_where(tile => tile.stuff == stuff) else return
-  moved = @columns[from].remove(level)
+  moved = @remove_at(from, level)
   @add(to, moved)
 }

@@ -163,7 +163,7 @@ test "he can be lured home after any mischief" (seed: u16, pranks: [Prank; 12]) 
   expect piano.lure_home(300)
 }
 
-// He eats all that's lying about, and sneezes it back down the piano, so this takes some minutes.
+// If the jar has been emptied, there are no fresh seeds to lead him with, and this takes minutes.
 test "he can be lured home after any mischief by a player who never sweeps" (
   seed: u16,
   pranks: [Prank; 12],
@@ -184,7 +184,6 @@ fn Piano.flood(edit self) {
 test "he can be lured across a piano that's kept full of honey and chalk" {
   var piano = Piano(each(1, 2, 3))
   for _ in 0..60 {
-    // Without this he'd rightly go back for the seeds that he has sneezed, and ignore the lure.
     piano.sweep()
     piano.flood()
     if piano.lure_home(5) { break }
@@ -193,15 +192,15 @@ test "he can be lured across a piano that's kept full of honey and chalk" {
   expect piano.hamster.is_home()
 }
 
-// While the chalk keeps coming he goes back for the seeds that he sneezes, and may never get home.
+// He's led to and fro, so that he doesn't get home before the flood is over.
 test "in a flood that's never swept he keeps walking, and he can be lured home once it stops" {
   set_time_limit(5m)
   var piano = Piano(each(1, 2, 3))
-  for _ in 0..6 {
+  for lead in [15.0, -15.0, 15.0, -15.0, 15.0, -15.0] {
     var walked = 0.0
     for tick in 0..30 * ticks_per_second {
       if tick % (5 * ticks_per_second) == 0 { piano.flood() }
-      if tick % ticks_per_second == 0 { piano.drop(1, :seed, piano.hamster.x + 15.0) }
+      if tick % ticks_per_second == 0 { piano.drop(1, :seed, piano.hamster.x + lead) }
       before = piano.hamster
       _ = piano.run(1)
       if before.posture == :afoot and piano.hamster.posture == :afoot {
@@ -216,13 +215,13 @@ test "in a flood that's never swept he keeps walking, and he can be lured home o
   expect piano.lure_home(3600, sweeps: false)
 }
 
-// Feeds him in his bed, and leads him to a place with the last of the jar.
+// Feeds him in his bed, and once he has finished, leads him to a place with the last of the jar.
 fn holding_every_seed_at(x: F64, seed: u16) -> Piano {
   var piano = Piano(seed)
   for _ in 0..79 {
     if piano.seeds_in_jar > 32 {
       piano.drop(12, :seed, 4.0)
-    } else {
+    } else if piano.hamster.cheeks >= 500 - 32 {
       piano.drop(1, :seed, min(piano.hamster.x + 10.0, x))
     }
 

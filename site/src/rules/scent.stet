@@ -1,4 +1,5 @@
 // Which seed the hamster goes after.
+import ./heaps { Tile }
 import ./layout { Column, column_at }
 import ./mess { Mess }
 
@@ -16,23 +17,61 @@ pub spec fn can_smell_fresh_seed(mess: Mess, x: F64) -> Bool {
   any column: Column { can_smell(x, column) and mess.has_fresh_seed(column) }
 }
 
-// The column of the seed that's the least effort to reach from `x`. `ahead` is 1 if he's facing the
-// treble, and otherwise -1. He has to smell seeds in the air too. When all the hammers are glued
-// together, he and the seeds are seldom on the ground at the same time.
+// The column of the seed that he goes after from `x`, which is a fresh one if he can smell any.
+// `ahead` is 1 if he's facing the treble, and otherwise -1.
 pub fn best_seed(mess: Mess, x: F64, ahead: F64) -> Column? {
+  claim if result is some(column) { can_smell(x, column) }
+  claim if can_smell_fresh_seed(mess, x) { result is some(column) and mess.has_fresh_seed(column) }
+
+  if easiest_seed(mess, x, ahead, :fresh_seeds) is some(column) { return column }
+  easiest_seed(mess, x, ahead, :any_seeds)
+}
+
+// The level of the seed that he'd eat from this column. He digs past stale seeds for a fresh one,
+// and waits for it if it's in the air.
+pub fn level_to_eat(mess: Mess, column: Column) -> Size? {
+  appetite: Appetite = if mess.has_fresh_seed(column) { :fresh_seeds } else { :any_seeds }
+  mess.heaps.columns[column].find_last_where(tile => appetite.wants(tile, mess.clock))
+}
+
+type Appetite = fresh_seeds | any_seeds
+
+fn Appetite.wants(self, tile: Tile, now: Size) -> Bool {
+  if self == :fresh_seeds { tile.is_fresh_seed(now) } else { tile.stuff == :seed }
+}
+
+// The column of the seed that's the least effort to reach. He has to smell seeds in the air too.
+// When all the hammers are glued together, he and the seeds are seldom on the ground at the same
+// time.
+fn easiest_seed(mess: Mess, x: F64, ahead: F64, appetite: Appetite) -> Column? {
+  claim if result is some(column) { can_smell(x, column) }
+  claim if appetite == :fresh_seeds and result is some(column) { mess.has_fresh_seed(column) }
+  claim if appetite == :fresh_seeds and result is none { not can_smell_fresh_seed(mess, x) }
+
   (first, last) = (column_at(x - smelling_range), column_at(x + smelling_range))
   var scents = List<(Column, F64)>()
   for column in first..=last {
-    if mess.heaps.has(column, :seed) { scents.push((column, effort(column, x, ahead))) }
+    invariant if scents.is_empty() {
+      every done in first..column {
+        not mess.heaps.columns[done].any(tile => tile.is_fresh_seed(mess.clock))
+      }
+    }
+
+    if mess.heaps.columns[column].any(tile => appetite.wants(tile, mess.clock)) {
+      scents.push((column, effort(column, x, ahead)))
+    }
   }
 
   for tile in mess.fliers {
     column = column_at(tile.x)
-    if tile.stuff == :seed and not tile.is_sneezed and first <= column <= last {
+    if appetite.wants(tile.as_tile(), mess.clock)
+        and not tile.is_sneezed
+        and first <= column <= last {
       scents.push((column, effort(column, x, ahead) + waiting_effort))
     }
   }
 
+  prove if scents.is_empty() { not can_smell_fresh_seed(mess, x) }
   scents.min_by(scent => scent.1).map(scent => scent.0)
 }
 

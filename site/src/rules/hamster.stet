@@ -111,7 +111,16 @@ pub fn Hamster.sits_on(self, key: Key) -> Bool {
 pub fn Hamster.pins(self, key: Key) -> Bool { @is_heavy() and @sits_on(key) }
 
 // The lighter he is, the higher he goes. He gains ground only if he has a seed to aim for.
-pub fn Hamster.fling(edit self, edit dice: Dice) {
+pub fn Hamster.fling(edit self, mess: Mess, edit dice: Dice) {
+  claim if can_smell_fresh_seed(mess, @x) and @goal is some(column) { mess.has_fresh_seed(column) }
+
+  // He chose his goal on the last tick, and a fresh seed may have been poured since.
+  if @goal is some(column) and not mess.has_fresh_seed(column) {
+    if best_seed(mess, @x, @facing.sign) is some(best) and mess.has_fresh_seed(best) {
+      @goal = best
+    }
+  }
+
   strength = dice.between(0.8, 1.0) - 0.4 * F64(@cheeks) / F64(heavy_load)
   aim = if @goal is some(column) { (@offset_to(column) / 80.0).clamp(-0.12, 0.12) } else { -0.06 }
   dx = aim + dice.between(-0.05, 0.05)

@@ -99,6 +99,17 @@ test "he waits for a fresh seed that's in the air over stale ones, until it goes
   expect bench.hamster.cheeks == 3
 }
 
+test "if he's flung just as a fresh seed is poured, he aims for that" {
+  (stale, fresh) = each((40, 80), (80, 40))
+  var bench = standing_at(60.0)
+  bench.put(1, :seed, stale)
+  bench.run(1)
+  bench.put_fresh_seed(fresh)
+  bench.hamster.fling(bench.mess, edit bench.dice)
+  bench.run(60)
+  expect bench.hamster.posture is :flung(_) and bench.hamster.offset_to(fresh).abs() < 17.0
+}
+
 test "he can reach a seed in the far corner of his bed" {
   var bench = Bench {}
   bench.put(1, :seed, 0)
@@ -129,7 +140,7 @@ test "he sits on the hammer that's under him, and on its neighbors" {
 test "he's flung less high with a load, and lands on his feet in a sulk" {
   (cheeks, lowest, highest) = each((0, 18.0, 29.0), (99, 4.0, 11.0))
   var bench = standing_at(60.0, cheeks: cheeks), top = 0.0
-  bench.hamster.fling(edit bench.dice)
+  bench.hamster.fling(bench.mess, edit bench.dice)
   for _ in 0..80 {
     bench.run(1)
     top = max(top, bench.hamster.y())
@@ -156,7 +167,12 @@ test "he tiptoes across the honey after a hammer or a sneeze has thrown him out 
   bench.run(1)
   expect bench.hamster.posture is :stuck(:honey, _)
 
-  if each(true, false) { bench.hamster.fling(edit bench.dice) } else { bench.put(1, :chalk, 45) }
+  if each(true, false) {
+    bench.hamster.fling(bench.mess, edit bench.dice)
+  } else {
+    bench.put(1, :chalk, 45)
+  }
+
   bench.run(140)
   expect bench.hamster.posture == :afoot and bench.hamster.errand == :walking
 }

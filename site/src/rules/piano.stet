@@ -211,7 +211,7 @@ fn Piano.move_hamster(edit self, notes: [Note]) {
   claim @hamster.keeps_respite_of(old @hamster)
 
   if notes.any(note => @hamster.sits_on(note.key)) {
-    @hamster.fling(edit @dice)
+    @hamster.fling(@mess, edit @dice)
     @tally.flings += 1
   }
 

@@ -195,11 +195,13 @@ test "he can be lured across a piano that's kept full of honey and chalk" {
 // He's led to and fro, so that he doesn't get home before the flood is over.
 test "in a flood that's never swept he keeps walking, and he can be lured home once it stops" {
   set_time_limit(5m)
-  var piano = Piano(each(1, 2, 3))
-  for lead in [15.0, -15.0, 15.0, -15.0, 15.0, -15.0] {
+  var piano = Piano(each(1, 2, 3)), lead = 15.0
+  for _ in 0..6 {
     var walked = 0.0
     for tick in 0..30 * ticks_per_second {
       if tick % (5 * ticks_per_second) == 0 { piano.flood() }
+      if piano.hamster.x > 90.0 { lead = -15.0 }
+      if piano.hamster.x < 30.0 { lead = 15.0 }
       if tick % ticks_per_second == 0 { piano.drop(1, :seed, piano.hamster.x + lead) }
       before = piano.hamster
       _ = piano.run(1)

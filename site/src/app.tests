@@ -1,4 +1,4 @@
-import test_tabs { css, open_tab, role, wait }
+import test_tabs { becomes_true, css, open_tab, role, wait }
 import ./helpers { color_at, ledger, lure_home, open_piano, pour, resting_heads, striking_keys }
 
 with test_tabs
@@ -41,6 +41,42 @@ test "a trail of seeds leads him home, where they end up in his bowl" {
   lure_home(tab)
   expect tab.has_text(role(:status), "Gerald is home")
   expect (ledger(tab).jar, ledger(tab).cheeks) == (495, 0)
+}
+
+test "a pour stays fresh through a minute's pause, and then draws him away from his sneeze" {
+  set_time_limit(8m)
+  tab = open_piano()
+  tab.set_frame_rate(15)
+  for _ in 0..2 {
+    pour(tab, "Seeds", 4.0, 3300ms)
+    expect becomes_true(5s, () => ledger(tab).loose == 0)
+  }
+
+  for x in [28.0, 48.0, 68.0, 84.0] {
+    pour(tab, "Seeds", x, 0s)
+    expect becomes_true(15s, () => ledger(tab).loose == 0)
+  }
+
+  while ledger(tab).jar > 360 { pour(tab, "Seeds", 80.0, 0s) }
+  expect becomes_true(3s, () => ledger(tab).cheeks == 140)
+  pour(tab, "Chalk", 80.0, 0s)
+  wait(5s)
+  expect tab.has_text(role(:status), "stale seeds")
+
+  // He has sneezed toward the bass, and is about five hammers short of this.
+  pour(tab, "Seeds", 102.0, 500ms)
+  tab.click("Pause")
+  before = ledger(tab)
+  tab.set_frame_rate(1)
+  wait(1m)
+  expect ledger(tab) == before and color_at(tab, 94.0, 7.0).r < 130
+
+  tab.set_frame_rate(15)
+  tab.click("Pause")
+  wait(2s)
+  expect ledger(tab) == before and tab.has_text(role(:status), "follows his nose")
+  expect becomes_true(7s, () => ledger(tab).cheeks > before.cheeks)
+  expect color_at(tab, 94.0, 7.0).r > 200
 }
 
 test "starting over puts every seed back, even while the piano is paused" {

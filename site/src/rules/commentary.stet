@@ -1,8 +1,9 @@
 // A line on what's happening, and what to try next.
 import ./hamster { door_x }
 import ./piano { Piano }
+import ./scent { best_seed }
 
-// With this many seeds lying about, he's likely to ignore a trail.
+// With this many seeds lying about, stale ones can keep him busy for a long time.
 const distracting_seeds = 60
 
 pub fn commentary_on(piano: Piano) -> Str {
@@ -18,8 +19,13 @@ pub fn commentary_on(piano: Piano) -> Str {
       "He's so heavy that he silences the notes he sits on. Now for the chalk?"
     _ if piano.seeds_in_jar == 0 => "The seed jar is empty. Sweep up to fill it again."
     :asleep => "Gerald is asleep. Pour some seeds near him, and lure him to his cage."
-    _ if piano.mess.loose_seeds() >= distracting_seeds =>
-      "He means to eat all of those. Sweep up if they lead him astray."
-    else => "Gerald follows his nose. Lay a trail of seeds to his cage."
+    _ if piano.mess.loose_seeds() >= distracting_seeds and smells_only_stale_seeds(piano) =>
+      "He's making do with stale seeds. Pour fresh ones nearby to steer him."
+    else => "Gerald follows his nose. Keep pouring fresh seeds just ahead of him."
   }
+}
+
+fn smells_only_stale_seeds(piano: Piano) -> Bool {
+  best = best_seed(piano.mess, piano.hamster.x, piano.hamster.facing.sign)
+  best is some(column) and not piano.mess.has_fresh_seed(column)
 }

@@ -18,7 +18,7 @@ test "its advice gets an overfed hamster home" {
   var piano = Piano(1)
   expect comes_to_say(edit piano, "asleep")
   drop(edit piano, 120, :seed, 7.0)
-  expect comes_to_say(edit piano, "eat all of those")
+  expect comes_to_say(edit piano, "fresh seeds just ahead")
   expect comes_to_say(edit piano, "so heavy")
   expect piano.hamster.cheeks == 100
 
@@ -28,6 +28,18 @@ test "its advice gets an overfed hamster home" {
   expect comes_to_say(edit piano, "up his nose")
   expect comes_to_say(edit piano, "the whole load")
   expect comes_to_say(edit piano, "is home")
+}
+
+test "it asks for fresh seeds while he's busy with stale ones, until he can smell some" {
+  var piano = Piano(1)
+  drop(edit piano, 80, :seed, 70.0)
+  for _ in 0..150 { _ = piano.advance(4) }
+  drop(edit piano, 1, :seed, 40.0)
+  expect comes_to_say(edit piano, "stale seeds. Pour fresh ones")
+  drop(edit piano, 1, :seed, 130.0)
+  expect commentary_on(piano).contains("stale seeds")
+  drop(edit piano, 1, :seed, piano.hamster.x - 20.0)
+  expect commentary_on(piano).contains("follows his nose")
 }
 
 test "it says when the jar is empty, until that's been put right" {

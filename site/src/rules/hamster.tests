@@ -1,4 +1,5 @@
 import ./heaps { Stuff, Tile }
+import ./mood { mood_of }
 
 data Bench {
   hamster: Hamster = Hamster(),
@@ -148,6 +149,19 @@ test "he's flung less high with a load, and lands on his feet in a sulk" {
 
   expect lowest < top < highest
   expect bench.hamster.posture == :afoot and bench.hamster.is_sulking()
+}
+
+test "a hammer that flings him in his sleep wakes him for twelve seconds" {
+  var bench = standing_at(60.0)
+  bench.run(720)
+  expect bench.hamster.posture == :asleep
+  bench.hamster.fling(bench.mess, edit bench.dice)
+  while bench.hamster.landings == 0 { bench.run(1) }
+  expect mood_of(bench.hamster) == :affronted
+  bench.run(719)
+  expect bench.hamster.posture == :afoot
+  bench.run(1)
+  expect bench.hamster.posture == :asleep
 }
 
 test "honey holds him for a while, and then he tiptoes across the rest" {

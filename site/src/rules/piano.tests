@@ -1,5 +1,6 @@
 import ./hamster { Facing }
 import ./layout { Column, middle_of, ticks_per_second }
+import ./mood { mood_of }
 import ./tally { Star }
 
 fn Piano.run(edit self, ticks: Int) -> List<Note> {
@@ -363,4 +364,43 @@ test "seeds that he sneezes are stale, though they were poured only a moment ago
   }
 
   expect piano.tally.biggest_sneeze == 5
+}
+
+fn Piano.run_to_landing(edit self) {
+  landings = @hamster.landings
+  while @hamster.landings == landings { _ = @run(1) }
+}
+
+test "a sneeze in his sleep leaves him sulking, and awake for twelve seconds" {
+  var piano = Piano(1)
+
+  // He has either slept from the start, or woken for a seed that was then swept up.
+  if each(false, true) {
+    piano.drop(1, :seed, 30.0)
+    _ = piano.run(1)
+    piano.sweep()
+    _ = piano.run(13 * ticks_per_second)
+  }
+
+  expect piano.hamster.posture == :asleep
+  piano.drop(1, :chalk, 7.0)
+  piano.run_to_landing()
+  expect mood_of(piano.hamster) == :affronted
+  _ = piano.run(11 * ticks_per_second)
+  expect piano.hamster.posture == :afoot
+  _ = piano.run(2 * ticks_per_second)
+  expect piano.hamster.posture == :asleep
+}
+
+test "left on a busy hammer, he sulks after every landing" {
+  var piano = Piano(each(1, 2, 3))
+  piano.drop(1, :seed, middle_of(4))
+  _ = piano.run(5 * ticks_per_second)
+  piano.drop(1, :seed, middle_of(9))
+  for _ in 0..90 * ticks_per_second {
+    _ = piano.run(1)
+    expect not (piano.hamster.is_sulking() and piano.hamster.posture == :asleep)
+  }
+
+  expect piano.hamster.landings > 10
 }

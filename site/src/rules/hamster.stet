@@ -56,7 +56,7 @@ pub type Hamster {
   pub readonly tiptoe_ticks: Int = 0,
   goal: Column? = none,
   footing: F64 = 0.0,
-  errand_ticks: Int = 0,
+  errand_ticks: Size = 0,
   chew_ticks: Int = 0,
   sulk_ticks: Int = 0,
 }
@@ -78,6 +78,11 @@ pub spec fn Hamster.keeps_respite_of(self, before: Hamster) -> Bool {
   left = before.tiptoe_ticks - (if before.posture is :asleep | :afoot { 1 } else { 0 })
   is_caught = @posture is :stuck(:honey, _) and before.posture is not :stuck(:honey, _)
   if is_caught { left <= 0 } else { @tiptoe_ticks >= left }
+}
+
+// The fewest ticks that can pass before he's asleep.
+pub spec fn Hamster.ticks_to_sleep(self) -> Int {
+  if @posture is :asleep { 0 } else { max(ticks_to_doze - @errand_ticks, 0) }
 }
 
 pub fn Hamster.is_heavy(self) -> Bool { @cheeks >= heavy_load }

@@ -164,6 +164,23 @@ test "a hammer that flings him in his sleep wakes him for twelve seconds" {
   expect bench.hamster.posture == :asleep
 }
 
+// A sneeze in the air doesn't lengthen his flight, so it can come just as he lands.
+test "his whole sulk shows, however drowsy he was and whenever he sneezed" {
+  var bench = standing_at(60.0), sulk = 0
+  bench.run(each(0, 660, 800))
+  bench.put(1, :chalk, 60)
+  bench.run(each(1..50))
+  if each(true, false) { bench.hamster.take_off(shortest_fling, 0.0) }
+  while bench.sneezes.is_empty() { bench.run(1) }
+  expect mood_of(bench.hamster) == :sneezing
+  for _ in 0..300 {
+    bench.run(1)
+    if mood_of(bench.hamster) == :affronted { sulk += 1 }
+  }
+
+  expect sulk == 100
+}
+
 test "honey holds him for a while, and then he tiptoes across the rest" {
   var bench = standing_at(40.0)
   for column in 40..70 { bench.put(1, :honey, column) }

@@ -91,6 +91,23 @@ pub fn rests_after_sneezing(edit piano: Piano, moves: [Move]) -> Bool {
   not piano.hamster.nose.is_winding_up()
 }
 
+// Every landing leaves him on his feet and sulking, and he isn't asleep in under 12 seconds.
+pub fn stays_awake_after_landing(edit piano: Piano, moves: [Move]) -> Bool {
+  claim if not lasts(moves, 12_000) { result }
+
+  if piano.hamster.posture is not :flung(_) { return true }
+  piano.play(:tick)
+  if piano.hamster.posture is :flung(_) { return true }
+  if piano.hamster.posture is not :afoot or not piano.hamster.is_sulking() { return false }
+  for done, move in moves {
+    invariant piano.hamster.ticks_to_sleep() + ticks_in(moves[..done]) >= 720
+
+    piano.play(move)
+  }
+
+  piano.hamster.posture is not :asleep
+}
+
 // These are the four figures that the page shows.
 pub proof fn keeps_every_seed(piano: Piano) {
   claim piano.seeds_in_jar + piano.mess.loose_seeds() + piano.hamster.cheeks + piano.hamster.bowl

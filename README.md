@@ -23,6 +23,8 @@ Choose a jar (or press 1, 2 or 3), and press and hold in the piano to pour. With
 - **Honey** oozes between hammers, which then strike together until it wears off. It holds him for a moment too.
 - **Chalk** muffles the string above it. One sniff makes him sneeze his whole load toward the farther end, and the seeds trip the hammers that they land on. He then holds his breath for three seconds, so that chalk can't trap him.
 
+He dozes off after 12 seconds with no seed to smell. Each landing leaves him awake and sulking, and starts that wait again.
+
 His report opens three seconds after he gets home. Its two buttons look faded, and ignore clicks and taps, until it has been open for a whole second with no pointer down. Then they stay ready. Tab, Enter and Escape work at once.
 
 ## The rules that it keeps

@@ -9,7 +9,7 @@ import ./layout {
 import ./mess { Mess }
 import ./posture { Flight, FlightTicks, Posture, Trap, longest_flight, longest_struggle }
 import ./scent { best_seed, can_smell, can_smell_fresh_seed, level_to_eat }
-import ./sneeze { Nose, aims_at_treble, spray }
+import ./sneeze { Nose, aims_at_treble, recoil_ticks, spray }
 
 // With this many seeds in his cheeks, no hammer can lift him.
 pub const heavy_load = 100
@@ -85,6 +85,15 @@ pub spec fn Hamster.ticks_to_sleep(self) -> Int {
   if @posture is :asleep { 0 } else { max(ticks_to_doze - @errand_ticks, 0) }
 }
 
+// Over one tick, he gets at most a tick nearer to sleep, and a landing starts his wait again.
+pub spec fn Hamster.keeps_awake_from(self, before: Hamster) -> Bool {
+  if before.posture is :flung(_) and @posture is not :flung(_) {
+    @posture is :afoot and @is_sulking() and @ticks_to_sleep() == ticks_to_doze
+  } else {
+    @ticks_to_sleep() >= before.ticks_to_sleep() - 1
+  }
+}
+
 pub fn Hamster.is_heavy(self) -> Bool { @cheeks >= heavy_load }
 
 pub fn Hamster.is_home(self) -> Bool { @posture is :home(_) }
@@ -158,7 +167,7 @@ pub fn Hamster.sniff(edit self, edit mess: Mess, edit dice: Dice) -> Size? {
   mess.blow_chalk_away(@middle(), blast_range)
   mess.fliers.append(spray(load, @middle(), edit dice))
   recoil = 0.02 + 0.002 * F64(min(load, 100))
-  @take_off(45, -@facing.sign * recoil)
+  @take_off(recoil_ticks, -@facing.sign * recoil)
   load
 }
 
@@ -206,7 +215,10 @@ fn Hamster.fly(edit self, flight: Flight) {
   } else {
     @posture = :afoot
     @landings += 1
-    @sulk_ticks = ticks_to_sulk
+    @errand_ticks = 0
+
+    // If he sneezed on the way down, his sulk waits for that to be over.
+    @sulk_ticks = @nose.atchoo_ticks_left() + ticks_to_sulk
   }
 }
 

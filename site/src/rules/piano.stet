@@ -143,6 +143,7 @@ fn Piano.tick(edit self) -> List<Note> {
   // Each tick either empties his cheeks, or brings him nearer to the sneeze that will.
   claim @hamster.is_nearer_empty_than(old @hamster)
   claim @hamster.keeps_respite_of(old @hamster)
+  claim @hamster.keeps_awake_from(old @hamster)
 
   @play_tune()
   @move_tiles()
@@ -209,6 +210,7 @@ fn Piano.move_hamster(edit self, notes: [Note]) {
 
   claim @hamster.is_nearer_empty_than(old @hamster)
   claim @hamster.keeps_respite_of(old @hamster)
+  claim @hamster.keeps_awake_from(old @hamster)
 
   if notes.any(note => @hamster.sits_on(note.key)) {
     @hamster.fling(@mess, edit @dice)

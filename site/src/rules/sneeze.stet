@@ -6,6 +6,10 @@ import ./layout { Key, Point, key_count, middle_of, ticks_per_second }
 // This is the "Ah… ah…".
 pub const wind_up_ticks = 50
 
+// A sneeze throws him in the air for this long. His "ATCHOO!" is over on the last of these ticks,
+// so that he lands sulking.
+pub const recoil_ticks = 45
+
 // It's a dusty old piano, so he sneezes anyway once he has carried seeds for this long.
 pub const longest_carry: Int = 90 * ticks_per_second
 
@@ -31,9 +35,12 @@ pub spec fn Nose.ticks_of_peace(self) -> Int {
   max(min(@breath_held_for, @sneeze_in - wind_up_ticks), 0)
 }
 
-pub fn Nose.has_just_sneezed(self) -> Bool {
-  @breath_held_for > held_breath_ticks - ticks_per_second
+pub fn Nose.atchoo_ticks_left(self) -> Int {
+  since_sneeze = held_breath_ticks - @breath_held_for
+  max(recoil_ticks - 1 - since_sneeze, 0)
 }
+
+pub fn Nose.has_just_sneezed(self) -> Bool { @atchoo_ticks_left() > 0 }
 
 // Returns true on the tick that he sneezes.
 pub fn Nose.step(edit self, has_seeds: Bool, is_near_chalk: Bool) -> Bool {

@@ -1,0 +1,74 @@
+#!/usr/bin/env -S python3 -B
+"""The longest report has to show whole, in type that can be read."""
+import os
+import signal
+import unittest
+
+import chromium
+from piano import Piano
+
+# It would take many minutes to play for these marks, so they're written into a real report.
+LENGTHEN = r"""{
+  const remarks = [...document.querySelectorAll(".report dd")];
+  for (const remark of remarks) {
+    remark.textContent = remark.textContent.replace(/\d+/g, "888")
+      .replace(/\b(second|time|chord|note|seed)\b/, "$1s");
+  }
+  remarks.at(-1).textContent = "Will be writing to the governors";
+}"""
+
+MEASURE = """(() => {
+  for (const animation of document.getAnimations()) animation.finish();
+  const report = document.querySelector(".report");
+  const parts = [...report.querySelectorAll("h2, p, dt, dd, button")];
+  const shows = (part) => {
+    const { left, right, top, bottom } = part.getBoundingClientRect();
+    const [x, y] = [(left + right) / 2, (top + bottom) / 2];
+    const edges = [[left + 1, y], [right - 1, y], [x, top + 1], [x, bottom - 1]];
+    return edges.every((edge) => part.contains(document.elementFromPoint(...edge)));
+  };
+  return {
+    parts: parts.length,
+    cut_off: parts.filter((part) => !shows(part)).map((part) => part.textContent),
+    scroll: [report.scrollWidth - report.clientWidth, report.scrollHeight - report.clientHeight],
+    smallest_type: Math.min(...parts.map((part) => parseFloat(getComputedStyle(part).fontSize))),
+  };
+})()"""
+
+
+def open_longest_report(tab):
+    piano = Piano(tab, seconds=1)
+    for x in [37, 62, 82, 102, 133]:
+        piano.pour("Seeds", 1, x)
+    for _ in range(60):
+        piano.run(15)
+        if tab.run("document.querySelector('.report') !== null"):
+            return tab.run(LENGTHEN)
+    raise AssertionError("he didn't get home")
+
+
+class ReportFit(unittest.TestCase):
+    def check(self, tab, width, height, has_touch):
+        size = {"width": width, "height": height, "deviceScaleFactor": 1}
+        tab.call("Emulation.setDeviceMetricsOverride", mobile=has_touch, **size)
+        tab.call("Emulation.setTouchEmulationEnabled", enabled=has_touch)
+        report = tab.run(MEASURE)
+        self.assertEqual(report["parts"], 16)
+        self.assertEqual(report["cut_off"], [])
+        self.assertEqual(report["scroll"], [0, 0])
+        self.assertGreaterEqual(report["smallest_type"], 13)
+
+    def test_all_of_it_shows_without_scrolling(self):
+        sizes = [(667, 375), (844, 390), (390, 800), (1280, 800)]
+        with chromium.open_tab(os.environ["SITE"]) as tab:
+            open_longest_report(tab)
+            for size in sizes:
+                # Buttons are larger on a touch screen.
+                for has_touch in [False, True]:
+                    with self.subTest(size=size, has_touch=has_touch):
+                        self.check(tab, *size, has_touch)
+
+
+if __name__ == "__main__":
+    signal.alarm(600)
+    unittest.main()

@@ -1,5 +1,6 @@
 #!/usr/bin/env -S python3 -B
 """The longest report has to show whole, in type that can be read."""
+import itertools
 import os
 import signal
 import unittest
@@ -60,6 +61,11 @@ class ReportFit(unittest.TestCase):
 
     def test_all_of_it_shows_without_scrolling(self):
         sizes = [(667, 375), (844, 390), (390, 800), (1280, 800)]
+
+        # Any other phone or tablet, held either way.
+        for short, long in itertools.product(range(320, 561, 20), [568, 667, 740, 932, 1280]):
+            sizes += [(long, short), (short, long)]
+
         with chromium.open_tab(os.environ["SITE"]) as tab:
             open_longest_report(tab)
             for size in sizes:

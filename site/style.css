@@ -130,6 +130,17 @@ dialog.report { border: 6px double #7a2145; background: var(--cream); color: var
   .ghost .label { display: none }
 }
 
+/* On a small screen, the report gives up its white space, and not the size of its type. */
+@media (height < 30rem), (width < 24rem) {
+  dialog.report { width: 32rem; padding: 0.5rem 1rem }
+  .report h2 { margin: 0; line-height: 1.1 }
+  .report p { margin: 0 }
+  .report dl { margin-block: 0.2rem 0.5rem }
+  .report dl div { gap: 0.5rem; padding-block: clamp(0px, (100dvh - 20rem) / 16, 0.25rem) }
+  .report dt { font-size: 0.9rem }
+  .report button { font-size: 1rem }
+}
+
 @media (width < 34rem) {
   main > header { flex-direction: column; height: 4.8rem; justify-content: space-evenly }
   [role="status"] { min-height: 2.2em; text-align: center }

@@ -8,13 +8,6 @@ The school piano is plodding through "Morning Has Broken", seen from inside as a
 
 It's written in Stet, whose pages are experimental. It has been tried only in Chromium.
 
-## Questions for the owner
-
-- Does "never stuck for good" mean that he has to get home? It's taken to mean that nothing holds him. Without sweeping, getting him home can take a quarter of an hour or more, since he stops to eat all that's lying about. If the piano is also kept full of honey and chalk, he may never get there. He could instead ignore the seeds behind him.
-- Should a game be kept? A reload, Start over and "Let him escape again" each drop the piano and its stars without asking. The last of those appears over the piano, where a player may still be clicking.
-- Should a hammer have an outline? Its felt blends into his fullest cheeks, though its colored core and its shank show.
-- Should being flung wake him properly? If he can't smell a seed, he's asleep again as he lands, with no look of wounded dignity.
-
 ## How to play
 
 Choose a jar (or press 1, 2 or 3), and press and hold in the piano to pour. Without a pointer, tab to the piano, move the jar with the arrow keys and hold the space bar. The sound starts with your first pour. S sweeps up, which puts the loose seeds back in their jar. P pauses, and M switches the sound.
@@ -27,14 +20,21 @@ He dozes off after 12 seconds with no seed to smell. Each landing leaves him awa
 
 His report opens three seconds after he gets home. Its two buttons look faded, and ignore clicks and taps, until it has been open for a whole second with no pointer down. Then they stay ready. Tab, Enter and Escape work at once.
 
+No game is saved. A reload, Start over and "Let him escape again" each drop the piano and its stars without asking.
+
 ## The rules that it keeps
+
+"Never stuck for good" means that nothing holds him, and that he can be lured. He needn't get home by himself, or under endless chalk, and any number of flights may come in a row.
 
 | Rule | Proved | Only tested |
 |-|-|-|
-| Every note comes from a hammer that you can see striking. | A frame's notes are those of the hammers that struck in it, once each, and those hammers are still against their strings at its end, however slow the screen is. The speaker is only ever told to strike the key of one of that frame's notes. | That the canvas shows just those hammers striking, even in front of his fullest cheeks, the jar or the honey. That no note starts while the report covers them, though earlier ones ring on. That the picture comes back after the browser resets its graphics, and no note starts while it's gone. That the real speaker sounds each of the 24 keys at its own pitch, that notes die away, and that it's otherwise silent. |
+| Every note comes from a hammer that you can see striking. | A frame's notes are those of the hammers that struck in it, once each, and those hammers are still against their strings at its end, however slow the screen is. The speaker is only ever told to strike the key of one of that frame's notes. | That the canvas shows just those hammers striking, even in front of his fullest cheeks, the jar or the honey. A hammer has no outline, so against his cheeks it's the core and the shank that show. That no note starts while the report covers them, though earlier ones ring on. That the picture comes back after the browser resets its graphics, and no note starts while it's gone. That the real speaker sounds each of the 24 keys at its own pitch, that notes die away, and that it's otherwise silent. |
 | Seeds are never lost. | The seeds in the jar, the piano, his cheeks and his bowl always add up to 500. Sweeping puts back in the jar all that aren't in his cheeks or his bowl. | That the page shows those figures, and that seeds in the air come down. |
 | Each seed that goes into his cheeks comes out again. | Whatever you pour or sweep, his cheeks are empty again within 90 seconds of play. | That he eats, that he notices chalk near him, that without chalk the piano's own dust makes him sneeze at 90 seconds, and that a sneeze plays a run. |
-| He's never hurt or stuck for good. | Whatever you pour or sweep, he's free of a flight, the honey or the doorway within 3.5 seconds of play, though a new mishap may follow at once, and no proof limits how many flights come in a row. However he gets out of the honey, it can't catch him again until he has been free for 6 seconds in all. Nothing tickles his nose in under 3 seconds after a sneeze. He never passes either end of the piano. The rules have no such thing as injury. | That he can be lured home, with or without sweeping, after random mischief or with all 500 seeds in his cheeks. That he gets home unswept if the whole jar was poured out of his reach. That in a piano that's kept full of honey and chalk he goes on walking, and gets home if you sweep or stop topping it up. That he stays on top of a heap. |
+| He's never hurt or stuck for good. | Whatever you pour or sweep, he's free of a flight, the honey or the doorway within 3.5 seconds of play, though a new mishap may follow at once. However he gets out of the honey, it can't catch him again until he has been free for 6 seconds in all. Nothing tickles his nose in under 3 seconds after a sneeze. He never passes either end of the piano. The rules have no such thing as injury. | That he can be lured home, with or without sweeping, after random mischief or with all 500 seeds in his cheeks. That he gets home unswept if the whole jar was poured out of his reach. That in a piano that's kept full of honey and chalk he goes on walking, and gets home if you sweep or stop topping it up. That he stays on top of a heap. |
+| While he can smell a fresh seed, he never goes after a stale one. | On any tick when he can smell one, he chooses a place that has a fresh seed, and eats no stale one. A hammer's fling isn't aimed at a stale one either, though a flight that has begun keeps its course. He chooses only what's within 36 tiles, and except near his door, he never walks away from it. | Which seeds are fresh: that they last 10 seconds through flings and pauses, and that sneezed ones lie stale. Which of several he chooses, that he gets there, and that he goes back to the stale ones. |
+| He's never asleep within 12 seconds of a landing. | Whatever you pour or sweep, each landing leaves him on his feet with a sulk begun, and he isn't asleep in under 12 seconds of play. | That all of the sulk shows if nothing else befalls him, and that he dozes off after the 12 seconds. |
+| Clicks or taps that run on into the report never close it or start a new game. | Nothing. | All of it, with a mouse and with fingers. |
 | Hammers fling what's on them, unless he's too heavy. | A hammer that strikes is cleared of its tiles, and flings him if he sits on it. None strikes while he sits on it with 100 seeds or more, and nothing else stops one on its way up. Any other key that goes down starts its hammer, unless that's already rising or at its string. Unless he's in the air or at home, he sits on the hammer under his middle, and he never sits on one that's over 6 tiles from it. | That the tune presses the right keys, that he sits on that hammer's neighbors and no others, and how high things go. |
 | Honey makes chords, and chalk muffles. | A kick starts all the ready hammers that are glued to that one, and no others. | That honey finds the gaps, and which hammers that glues together. All of the muffling, down to a chalked note coming out of the real speaker quieter, shorter and duller. |
 
@@ -44,13 +44,13 @@ His report opens three seconds after he gets home. Its two buttons look faded, a
 - They count time in ticks, at 60 to a second, and a frame is proved to run every tick that it's given. That the page gives it 60 a second is only tested. Play stops while the page is paused or hidden, and runs slow below 15 frames a second.
 - They don't rule out a panic, which would freeze the piano. Sums and indexes that aren't proved safe, such as the report's counts and the sharing of a sneeze among the keys, are checked at run time.
 
-test/speaker.py plays the built page with a recorder in place of its AudioContext. So no test covers a browser's permission to start the sound, or a real loudspeaker, and nobody has yet listened to it. test/graphics_reset.py crashes Chromium's GPU process once, and simulates the other ways of losing a canvas.
+test/speaker.py plays the built page with a recorder in place of its AudioContext. So no test covers a browser's permission to start the sound, or a real loudspeaker, and nobody has yet listened to it. test/graphics_reset.py crashes Chromium's GPU process once, and simulates the other ways of losing a canvas. test/report_fit.py writes three-digit marks into a real report, and checks that it all shows on screens from 568 by 320 up, held either way.
 
 ## The code
 
 - site/src/rules/ is the simulation, with no vars or views. Start at piano.stet, which has the claims about a frame and a tick. promises.stet has those about a stretch of play.
 - site/src/picture/ draws it. mosaic.stet lays the tiles, and scene.stet puts the picture together.
 - site/src/ has the page's state, its controls and its sound.
-- test/ has the scripts that measure the sound and reset the graphics.
+- test/ has the scripts that measure the sound and the report, and reset the graphics.
 
 The page uses Stet's look, icons, shortcuts, tooltips and dialog. The arrow keys and the space bar have their own handlers, since shortcuts doesn't report when a key is let go.

@@ -32,7 +32,7 @@ No game is saved. A reload, Start over and "Let him escape again" each drop the 
 | Seeds are never lost. | The seeds in the jar, the piano, his cheeks and his bowl always add up to 500. Sweeping puts back in the jar all that aren't in his cheeks or his bowl. | That the page shows those figures, and that seeds in the air come down. |
 | Each seed that goes into his cheeks comes out again. | Whatever you pour or sweep, his cheeks are empty again within 90 seconds of play. | That he eats, that he notices chalk near him, that without chalk the piano's own dust makes him sneeze at 90 seconds, and that a sneeze plays a run. |
 | He's never hurt or stuck for good. | Whatever you pour or sweep, he's free of a flight, the honey or the doorway within 3.5 seconds of play, though a new mishap may follow at once. However he gets out of the honey, it can't catch him again until he has been free for 6 seconds in all. Nothing tickles his nose in under 3 seconds after a sneeze. He never passes either end of the piano. The rules have no such thing as injury. | That he can be lured home, with or without sweeping, after random mischief or with all 500 seeds in his cheeks. That he gets home unswept if the whole jar was poured out of his reach. That in a piano that's kept full of honey and chalk he goes on walking, and gets home if you sweep or stop topping it up. That he stays on top of a heap. |
-| While he can smell a fresh seed, he never goes after a stale one. | On any tick when he can smell one, he chooses a place that has a fresh seed, and eats no stale one. A hammer's fling isn't aimed at a stale one either, though a flight that has begun keeps its course. He chooses only what's within 36 tiles, and except near his door, he never walks away from it. | Which seeds are fresh: that they last 10 seconds through flings and pauses, and that sneezed ones lie stale. Which of several he chooses, that he gets there, and that he goes back to the stale ones. |
+| While he can smell a fresh seed, he never goes after a stale one. | On any tick when he can smell one, he chooses a place that has a fresh seed, and eats no stale one. Nor is he after a stale one as a hammer flings him. He chooses only what's within 36 tiles, and except near his door, he never walks away from it. | Which seeds are fresh: that they last 10 seconds through flings and pauses, and that sneezed ones lie stale. Which of several he chooses, that a fling is aimed at it (a flight that has begun keeps its course), that he gets there, and that he goes back to the stale ones. |
 | He's never asleep within 12 seconds of a landing. | Whatever you pour or sweep, each landing leaves him on his feet with a sulk begun, and he isn't asleep in under 12 seconds of play. | That all of the sulk shows if nothing else befalls him, and that he dozes off after the 12 seconds. |
 | Clicks or taps that run on into the report never close it or start a new game. | Nothing. | All of it, with a mouse and with fingers. |
 | Hammers fling what's on them, unless he's too heavy. | A hammer that strikes is cleared of its tiles, and flings him if he sits on it. None strikes while he sits on it with 100 seeds or more, and nothing else stops one on its way up. Any other key that goes down starts its hammer, unless that's already rising or at its string. Unless he's in the air or at home, he sits on the hammer under his middle, and he never sits on one that's over 6 tiles from it. | That the tune presses the right keys, that he sits on that hammer's neighbors and no others, and how high things go. |
@@ -44,7 +44,7 @@ No game is saved. A reload, Start over and "Let him escape again" each drop the 
 - They count time in ticks, at 60 to a second, and a frame is proved to run every tick that it's given. That the page gives it 60 a second is only tested. Play stops while the page is paused or hidden, and runs slow below 15 frames a second.
 - They don't rule out a panic, which would freeze the piano. Sums and indexes that aren't proved safe, such as the report's counts and the sharing of a sneeze among the keys, are checked at run time.
 
-test/speaker.py plays the built page with a recorder in place of its AudioContext. So no test covers a browser's permission to start the sound, or a real loudspeaker, and nobody has yet listened to it. test/graphics_reset.py crashes Chromium's GPU process once, and simulates the other ways of losing a canvas. test/report_fit.py writes three-digit marks into a real report, and checks that it all shows on screens from 568 by 320 up, held either way.
+test/speaker.py plays the built page with a recorder in place of its AudioContext. So no test covers a browser's permission to start the sound, or a real loudspeaker, and nobody has yet listened to it. test/graphics_reset.py crashes Chromium's GPU process once, and simulates the other ways of losing a canvas. test/report_fit.py writes three-digit marks into a real report, and checks that it all shows at over a hundred sizes of screen, from 568 by 320 up, held either way.
 
 ## The code
 

@@ -90,12 +90,15 @@ test "with every seed in his cheeks, he neither hides a hammer nor passes for on
     wait(2s)
   }
 
+  // He has to finish those first, or he'd leave the last few to go stale in his bed.
+  wait(1s)
+  expect ledger(tab).loose == 0
   for x in [25.0, 40.0, 52.0] {
     pour(tab, "Seeds", x, 200ms)
     wait(3s)
   }
 
-  wait(2s)
+  wait(1s)
   expect ledger(tab).cheeks == 500
 
   // He sits on keys 5 to 7, and his cheeks bulge over their neighbors.

@@ -1,6 +1,6 @@
 # Hamster in the School Piano
 
-The school piano is plodding through "Morning Has Broken", seen from inside as a mosaic, and Gerald the hamster is asleep at the bass end. Pour in seeds, honey and chalk, and lure him across the hammers to his cage. There are six gold stars to earn, and he gets a school report at the end.
+The school piano is plodding through its assembly tune, seen from inside as a mosaic, and Gerald the hamster is asleep at the bass end. Pour in seeds, honey and chalk, and lure him across the hammers to his cage. There are five assemblies, Monday to Friday. Each has six gold stars to earn, and he gets a school report at the end.
 
     stet run --watch       # serves it at http://127.0.0.1:8080
     stet test --scripts    # needs Node 22.15 or later, Chromium, and Python 3.10 or later
@@ -12,19 +12,37 @@ It's written in Stet, whose pages are experimental. It has been tried only in Ch
 
 Choose a jar (or press 1, 2 or 3), and press and hold in the piano to pour. Without a pointer, tab to the piano, move the jar with the arrow keys and hold the space bar. The sound starts with your first pour. S sweeps up, which puts the loose seeds back in their jar. P pauses, and M switches the sound.
 
-- **Seeds** lure him from up to about seven hammers away, so pour a few at a time, just ahead of him. They're fresh for 10 seconds of play, even if a hammer flings them, and sneezed ones never are. While he can smell a fresh seed, in front or behind, he passes the stale ones by. Otherwise he eats those. With 100 in his cheeks, he silences the notes that he sits on, and won't fit through his door.
+- **Seeds** lure him from up to about seven hammers away, so pour a few at a time, just ahead of him. They're fresh for 10 seconds of play, even if a hammer flings them, and sneezed ones never are. Fresh ones are bright, and stale ones are gray. While he can smell a fresh seed, in front or behind, he passes the stale ones by. Otherwise he eats those. With 100 in his cheeks, he silences the notes that he sits on, and won't fit through his door.
 - **Honey** oozes between hammers, which then strike together until it wears off. It holds him for a moment too.
 - **Chalk** muffles the string above it. One sniff makes him sneeze his whole load toward the farther end, and the seeds trip the hammers that they land on. He then holds his breath for three seconds, so that chalk can't trap him.
 
 He dozes off after 12 seconds with no seed to smell. Each landing leaves him awake and sulking, and starts that wait again.
 
-His report opens three seconds after he gets home. Its two buttons look faded, and ignore clicks and taps, until it has been open for a whole second with no pointer down. Then they stay ready. Tab, Enter and Escape work at once.
+### The days
 
-No game is saved. A reload, Start over and "Let him escape again" each drop the piano and its stars without asking.
+Choose any day with its button, by pointer or with Tab and Enter. Each starts with a clean piano, 500 seeds and Gerald asleep. From Tuesday on, his door is latched until the day's job is done, so do the job first. Hammers are counted from the bass.
+
+| Day and tune | The job | How to go about it |
+|-|-|-|
+| Monday, "Morning Has Broken" | None. | Lay a trail of seeds to his cage. |
+| Tuesday, "Old MacDonald" | Make the top three hammers strike at the same moment, five times in all. | The tune never plays them, so spread honey over them and the hammers just below. |
+| Wednesday, "Scarborough Fair" | Muffle 12 notes in a row. Notes that strike together each count if all are muffled, and one clear note puts the count back to 0. A note that he silences does neither. | Spread chalk to and fro along the whole piano. |
+| Thursday, "Twinkle, Twinkle, Little Star" | Have him sit on the 15th hammer, with 100 seeds or more, for 5 seconds of play on end. | Feed him in his bed, and lead him to the marked hammer with fresh seeds. Keep chalk away from him until the latch lifts. |
+| Friday, "Drunken Sailor" | Have him sneeze 100 seeds or more toward the bass, so that the seeds of that one sneeze land on at least 18 different hammers. | Feed him, and lead him to the marked hammers. Keep chalk away from him until he's there with his load, and then give him a pinch. |
+
+Sweeping keeps a job's progress, but seeds that are swept out of the air never land. While the door is latched he neither heads for it nor sticks in it, and follows seeds there as he does anywhere. Once the latch lifts it stays up for that game, though he still won't fit through with 100 in his cheeks.
+
+### The report and the chart
+
+His report opens three seconds after he gets home. It names the day, and gives a teacher's remark for each mark of zero. Except on Friday, a third button goes on to the next day. Its buttons look faded, and ignore clicks and taps, until it has been open for a whole second with no pointer down. Then they stay ready. Tab, Enter and Escape work at once.
+
+Each day's button shows the most stars with which he has been home on that day, including any earned after "Keep pouring". The browser remembers that chart, and nothing else. The page opens on the first day that he hasn't been home on, or on Monday if there's none. If the chart can't be read or saved, the game still plays, and keeps a chart for that visit.
+
+No game is saved. A reload, choosing a day, Start over and "Let him escape again" each drop the piano and its stars without asking. The last two keep the day.
 
 ## The rules that it keeps
 
-"Never stuck for good" means that nothing holds him, and that he can be lured. He needn't get home by himself, or under endless chalk, and any number of flights may come in a row.
+These hold on every day. "Never stuck for good" means that nothing holds him, and that he can be lured, and being lured home includes doing the day's job. He needn't get home by himself, or under endless chalk, and any number of flights may come in a row.
 
 | Rule | Proved | Only tested |
 |-|-|-|
@@ -34,6 +52,9 @@ No game is saved. A reload, Start over and "Let him escape again" each drop the 
 | He's never hurt or stuck for good. | Whatever you pour or sweep, he's free of a flight, the honey or the doorway within 3.5 seconds of play, though a new mishap may follow at once. However he gets out of the honey, it can't catch him again until he has been free for 6 seconds in all. Nothing tickles his nose in under 3 seconds after a sneeze. He never passes either end of the piano. The rules have no such thing as injury. | That he can be lured home, with or without sweeping, after random mischief or with all 500 seeds in his cheeks. That he gets home unswept if the whole jar was poured out of his reach. That in a piano that's kept full of honey and chalk he goes on walking, and gets home if you sweep or stop topping it up. That he stays on top of a heap. |
 | While he can smell a fresh seed, he never goes after a stale one. | On any tick when he can smell one, he chooses a place that has a fresh seed, and eats no stale one. Nor is he after a stale one as a hammer flings him. He chooses only what's within 36 tiles, and except near his door, he never walks away from it. | Which seeds are fresh: that they last 10 seconds through flings and pauses, and that sneezed ones lie stale. Which of several he chooses, that a fling is aimed at it (a flight that has begun keeps its course), that he gets there, and that he goes back to the stale ones. |
 | He's never asleep within 12 seconds of a landing. | Whatever you pour or sweep, each landing leaves him on his feet with a sulk begun, and he isn't asleep in under 12 seconds of play. | That all of the sulk shows if nothing else befalls him, and that he dozes off after the 12 seconds. |
+| He never gets through a latched door, and the latch lifts only when that day's job is done. | Nothing yet. | Nothing yet. |
+| Whatever you've poured or swept, the day can still be finished without starting over. | Nothing yet. | Nothing yet. |
+| A day's stars on the chart never go down, and only play on that day raises them. | Nothing yet. | Nothing yet. |
 | Clicks or taps that run on into the report never close it or start a new game. | Nothing. | All of it, with a mouse and with fingers. |
 | Hammers fling what's on them, unless he's too heavy. | A hammer that strikes is cleared of its tiles, and flings him if he sits on it. None strikes while he sits on it with 100 seeds or more, and nothing else stops one on its way up. Any other key that goes down starts its hammer, unless that's already rising or at its string. Unless he's in the air or at home, he sits on the hammer under his middle, and he never sits on one that's over 6 tiles from it. | That the tune presses the right keys, that he sits on that hammer's neighbors and no others, and how high things go. |
 | Honey makes chords, and chalk muffles. | A kick starts all the ready hammers that are glued to that one, and no others. | That honey finds the gaps, and which hammers that glues together. All of the muffling, down to a chalked note coming out of the real speaker quieter, shorter and duller. |

@@ -1,5 +1,6 @@
 // The whole piano. The page can change it only through the functions here, so these claims are the
 // ones that say what a player can rely on.
+import ./day { Day }
 import ./dice { Dice }
 import ./hammers { Hammers, Note, contact_ticks, strike_tick, times_sounded }
 import ./hamster { Hamster }
@@ -7,7 +8,7 @@ import ./heaps { Stuff }
 import ./layout { Key, Point, key_count }
 import ./mess { Mess }
 import ./tally { Tally }
-import ./tune { TuneTick, keys_at, ticks_per_beat, tune_ticks }
+import ./tune { keys_at, ticks_per_beat }
 
 part promises
 
@@ -21,18 +22,19 @@ pub type FrameTicks = Int where 0 <= it <= most_ticks_per_frame
 const key_down_ticks = 16
 
 pub type Piano {
+  pub readonly day: Day,
   pub readonly hammers: Hammers = Hammers(),
   pub readonly mess: Mess = Mess {},
   pub readonly hamster: Hamster = Hamster(),
   pub readonly seeds_in_jar: Size = all_seeds,
   pub readonly tally: Tally = Tally {},
-  tune_tick: TuneTick = 0,
+  tune_tick: Size = 0,
   dice: Dice,
 }
   // Seeds are never lost, and none comes from nowhere.
   claim @seeds_in_jar + @mess.seed_count() + @hamster.cheeks + @hamster.bowl == all_seeds
 
-pub fn Piano.new(seed: u16) -> Piano { Piano { dice: Dice(seed) } }
+pub fn Piano.new(seed: u16, day: Day = :monday) -> Piano { Piano { day, dice: Dice(seed) } }
 
 // Drops one tile. Seeds run out, but honey and chalk don't.
 pub fn Piano.pour(edit self, stuff: Stuff, from: Point) {
@@ -60,9 +62,9 @@ pub fn Piano.sweep(edit self) {
 pub fn Piano.is_in_run(self) -> Bool { @mess.fliers.any(tile => tile.is_sneezed) }
 
 pub fn Piano.pressed_keys(self) -> List<Key> {
-  since_beat = @tune_tick % ticks_per_beat
+  since_beat = @tune_tick % ticks_per_beat(@day)
   if not (0 < since_beat <= key_down_ticks) { return [] }
-  keys_at(@tune_tick - since_beat)
+  keys_at(@day, @tune_tick - since_beat)
 }
 
 // Runs the ticks of one frame, and returns the notes to play.
@@ -165,10 +167,10 @@ fn Piano.play_tune(edit self) {
 
   // She lets go of the keys before she stops.
   if @is_in_run() and @pressed_keys().is_empty() { return }
-  keys = keys_at(@tune_tick)
+  keys = keys_at(@day, @tune_tick)
   for key in keys { @hammers.kick(key) }
   @tally.silenced_notes += keys.count(key => @hamster.pins(key))
-  @tune_tick = (@tune_tick + 1) % tune_ticks
+  @tune_tick += 1
 }
 
 fn Piano.move_tiles(edit self) {

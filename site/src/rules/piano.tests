@@ -2,6 +2,7 @@ import ./hamster { Facing }
 import ./layout { Column, middle_of, ticks_per_second }
 import ./mood { mood_of }
 import ./tally { Star }
+import ./tune { tune_ticks }
 
 fn Piano.run(edit self, ticks: Int) -> List<Note> {
   var notes = List<Note>()
@@ -31,26 +32,36 @@ fn keys_of(notes: [Note]) -> List<Int> { notes.map(note => Int(note.key)) }
 
 test "left alone, the piano plays its tune over and over, and he sleeps through it" {
   var piano = Piano(1)
-  verse = piano.run(tune_ticks)
+  verse = piano.run(tune_ticks(:monday))
   expect keys_of(verse[..10]) == [0, 14, 9, 11, 16, 9, 11, 18, 0, 21]
-  expect piano.run(tune_ticks) == verse
+  expect piano.run(tune_ticks(:monday)) == verse
   expect piano.hamster.posture == :asleep
   expect piano.tally == Tally { ticks_at_large: 4608 } and piano.stars().is_empty()
+}
+
+test "each day has its own tune, and he sleeps through two rounds of it" {
+  var verses = Set<List<Int>>()
+  for day in Day.all {
+    var piano = Piano(1, day: day)
+    verse = piano.run(tune_ticks(day))
+    expect piano.run(tune_ticks(day)) == verse and verses.add(keys_of(verse))
+    expect piano.hamster == Hamster() and piano.stars().is_empty()
+  }
 }
 
 test "honey on a hammer makes its neighbors play too" {
   var piano = Piano(1)
   piano.drop(15, :honey, middle_of(22))
-  _ = piano.run(3 * ticks_per_beat)
-  expect keys_of(piano.run(3 * ticks_per_beat)) == [0, 21, 22, 23, 9, 11, 9, 11]
-  expect keys_of(piano.run(ticks_per_beat)) == [1, 21, 22, 23]
+  _ = piano.run(3 * ticks_per_beat(:monday))
+  expect keys_of(piano.run(3 * ticks_per_beat(:monday))) == [0, 21, 22, 23, 9, 11, 9, 11]
+  expect keys_of(piano.run(ticks_per_beat(:monday))) == [1, 21, 22, 23]
   expect piano.tally.terrible_chords == 2 and piano.stars() == [:chord]
 }
 
 test "a heap of chalk muffles its own note" {
   var piano = Piano(1)
   piano.drop(10, :chalk, middle_of(22))
-  expect keys_of(piano.run(7 * ticks_per_beat).filter(note => note.is_muffled())) == [22]
+  expect keys_of(piano.run(7 * ticks_per_beat(:monday)).filter(note => note.is_muffled())) == [22]
   expect piano.tally.muffled_notes == 1 and piano.stars() == [:muffle]
 }
 
@@ -58,7 +69,7 @@ test "the first note of a bar catapults a light hamster" {
   var piano = Piano(1)
   _ = piano.run(10)
   piano.drop(1, :seed, middle_of(4))
-  _ = piano.run(3 * ticks_per_beat - 7)
+  _ = piano.run(3 * ticks_per_beat(:monday) - 7)
   expect piano.hamster.posture == :afoot and piano.hamster.sits_on(0)
   expect keys_of(piano.run(1)) == [0, 21]
   expect piano.hamster.posture is :flung(_)
@@ -71,7 +82,7 @@ test "a feast makes him heavy enough to silence the bass, until chalk makes him 
   // It comes in two helpings, so that it doesn't spill off his bed.
   for _ in 0..2 {
     piano.drop(60, :seed, 7.0)
-    _ = piano.run((tune_ticks - 300) / 2)
+    _ = piano.run((tune_ticks(:monday) - 300) / 2)
   }
 
   piano.drop(1, :seed, middle_of(2))
@@ -109,7 +120,7 @@ test "a note sounds if he has only just stepped off its hammer" {
     ticks += 1
   }
 
-  _ = piano.run(tune_ticks - 1800 - ticks)
+  _ = piano.run(tune_ticks(:monday) - 1800 - ticks)
   piano.drop(1, :seed, 39.5)
   _ = piano.run(ticks - 1)
   expect piano.hamster.pins(0)

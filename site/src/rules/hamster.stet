@@ -98,6 +98,9 @@ pub fn Hamster.is_heavy(self) -> Bool { @cheeks >= heavy_load }
 
 pub fn Hamster.is_home(self) -> Bool { @posture is :home(_) }
 
+// He's through his door, or jammed in it.
+pub spec fn Hamster.is_in_door(self) -> Bool { @posture is :home(_) | :stuck(:doorway, _) }
+
 pub fn Hamster.is_chewing(self) -> Bool { @chew_ticks > 0 }
 
 pub fn Hamster.is_sulking(self) -> Bool { @sulk_ticks > 0 }
@@ -171,7 +174,7 @@ pub fn Hamster.sniff(edit self, edit mess: Mess, edit dice: Dice) -> Size? {
   load
 }
 
-pub fn Hamster.step(edit self, edit mess: Mess, hammers: Hammers) {
+pub fn Hamster.step(edit self, edit mess: Mess, hammers: Hammers, is_latched: Bool) {
   claim @seed_count() + mess.seed_count() == old (@seed_count() + mess.seed_count())
   claim mess.heaps.are_no_higher_than(old mess.heaps)
   claim if old @posture.ticks_to_freedom() > 0 {
@@ -187,11 +190,14 @@ pub fn Hamster.step(edit self, edit mess: Mess, hammers: Hammers) {
     mess.heaps.stale_seed_count(mess.clock) == old mess.heaps.stale_seed_count(mess.clock)
   }
 
-  // He's only ever after what he can smell. Except near his door, he never walks away from it.
+  // He's only ever after what he can smell. Except near an open door, he never walks away from it.
   claim if @goal is some(column) { can_smell(old @x, column) }
-  claim if old @posture is :afoot and old @x <= door_x - homing_range and @goal is some(column) {
+  spec is_door_out_of_mind = is_latched or old @x <= door_x - homing_range
+  claim if old @posture is :afoot and is_door_out_of_mind and @goal is some(column) {
     if (old self).offset_to(column) < 0.0 { @x <= old @x } else { @x >= old @x }
   }
+
+  claim if is_latched and not old @is_in_door() { not @is_in_door() }
 
   @chew_ticks = max(@chew_ticks - 1, 0)
   @sulk_ticks = max(@sulk_ticks - 1, 0)
@@ -200,7 +206,7 @@ pub fn Hamster.step(edit self, edit mess: Mess, hammers: Hammers) {
   @goal = best_seed(mess, @x, @facing.sign)
   match @posture {
     :asleep => if @goal is not none { @posture = :afoot }
-    :afoot => if not @nose.is_winding_up() { @potter(edit mess) }
+    :afoot => if not @nose.is_winding_up() { @potter(edit mess, is_latched) }
     :flung(flight) => @fly(flight)
     :stuck(trap, 1) => @break_free(trap)
     :stuck(trap, ticks_left) => @posture = :stuck(trap, ticks_left - 1)
@@ -230,10 +236,11 @@ fn Hamster.break_free(edit self, trap: Trap) {
   }
 }
 
-// Near his cage he forgets about seeds, unless he's too fat for the door.
-fn Hamster.potter(edit self, edit mess: Mess) {
-  is_homing =
-    @x > door_x - homing_range and (not @is_heavy() or (not @is_sulking() and @goal is none))
+// Near his cage he forgets about seeds, unless the door is latched or he's too fat for it.
+fn Hamster.potter(edit self, edit mess: Mess, is_latched: Bool) {
+  is_homing = not is_latched
+    and @x > door_x - homing_range
+    and (not @is_heavy() or (not @is_sulking() and @goal is none))
 
   if @tiptoe_ticks == 0 and mess.heaps.has(column_at(@x), :honey) {
     @posture = :stuck(:honey, longest_struggle)

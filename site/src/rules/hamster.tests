@@ -7,6 +7,7 @@ data Bench {
   hammers: Hammers = Hammers(),
   dice: Dice = Dice(1),
   sneezes: List<Int> = [],
+  is_latched: Bool = false,
 }
 
 fn standing_at(x: F64, cheeks: Size = 0) -> Bench {
@@ -25,7 +26,7 @@ fn Bench.put_fresh_seed(edit self, column: Column) {
 fn Bench.run(edit self, ticks: Int) {
   for _ in 0..ticks {
     if @hamster.sniff(edit @mess, edit @dice) is some(seeds) { @sneezes.push(seeds) }
-    @hamster.step(edit @mess, @hammers)
+    @hamster.step(edit @mess, @hammers, @is_latched)
   }
 }
 
@@ -222,6 +223,20 @@ test "with full cheeks he jams in the doorway, pops out, and can be lured away" 
   bench.put(1, :seed, 100)
   bench.run(500)
   expect bench.hamster.cheeks == 101
+}
+
+test "he doesn't head for a latched door, and follows seeds to it and away again" {
+  var bench = standing_at(126.0, cheeks: each(0, 150))
+  before = bench.hamster.cheeks
+  bench.is_latched = true
+  bench.run(100)
+  expect bench.hamster.x == 126.0
+  bench.put(1, :seed, 137)
+  bench.run(300)
+  expect bench.hamster.x > 132.0 and bench.hamster.posture == :afoot
+  bench.put(1, :seed, 108)
+  bench.run(300)
+  expect bench.hamster.x < 114.0 and bench.hamster.cheeks == before + 2
 }
 
 test "one tile of chalk makes him sneeze his whole load, once" {

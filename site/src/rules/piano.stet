@@ -5,11 +5,13 @@ import ./dice { Dice }
 import ./hammers { Hammers, Note, contact_ticks, strike_tick, times_sounded }
 import ./hamster { Hamster }
 import ./heaps { Stuff }
+import ./job { Job }
 import ./layout { Key, Point, key_count }
 import ./mess { Mess }
 import ./tally { Tally }
 import ./tune { keys_at, ticks_per_beat }
 
+part latch
 part promises
 
 pub const all_seeds = 500
@@ -23,6 +25,7 @@ const key_down_ticks = 16
 
 pub type Piano {
   pub readonly day: Day,
+  pub readonly job: Job,
   pub readonly hammers: Hammers = Hammers(),
   pub readonly mess: Mess = Mess {},
   pub readonly hamster: Hamster = Hamster(),
@@ -33,8 +36,13 @@ pub type Piano {
 }
   // Seeds are never lost, and none comes from nowhere.
   claim @seeds_in_jar + @mess.seed_count() + @hamster.cheeks + @hamster.bowl == all_seeds
+  // He never gets through a latched door, or sticks in one.
+  claim if @job.is_latched() { not @hamster.is_in_door() }
+  claim @job.day == @day
 
-pub fn Piano.new(seed: u16, day: Day = :monday) -> Piano { Piano { day, dice: Dice(seed) } }
+pub fn Piano.new(seed: u16, day: Day = :monday) -> Piano {
+  Piano { day, job: Job(day), dice: Dice(seed) }
+}
 
 // Drops one tile. Seeds run out, but honey and chalk don't.
 pub fn Piano.pour(edit self, stuff: Stuff, from: Point) {
@@ -152,6 +160,7 @@ fn Piano.tick(edit self) -> List<Note> {
   notes = @swing_hammers()
   @fling_tiles(notes)
   @move_hamster(notes)
+  @job.step(notes)
   notes
 }
 
@@ -220,6 +229,6 @@ fn Piano.move_hamster(edit self, notes: [Note]) {
   }
 
   sneezed = @hamster.sniff(edit @mess, edit @dice) else 0
-  @hamster.step(edit @mess, @hammers)
+  @hamster.step(edit @mess, @hammers, @job.is_latched())
   @tally.watch(sneezed, @hamster.is_home())
 }

@@ -46,6 +46,7 @@ test "each day has its own tune, and he sleeps through two rounds of it" {
     verse = piano.run(tune_ticks(day))
     expect piano.run(tune_ticks(day)) == verse and verses.add(keys_of(verse))
     expect piano.hamster == Hamster() and piano.stars().is_empty()
+    expect piano.job.progress == 0 and piano.job.is_latched() == (day != :monday)
   }
 }
 

@@ -9,12 +9,14 @@ import ./sneeze { longest_carry }
 // All that can happen to a piano. A frame is proved to be the same as a few ticks.
 pub type Move = pour(Stuff, Point) | sweep | tick
 
-fn Piano.play(edit self, move: Move) {
+fn Piano.play(edit self, move: Move) -> ignorable List<Note> {
   match move {
     :pour(stuff, from) => @pour(stuff, from)
     :sweep => @sweep()
-    :tick => _ = @tick()
+    :tick => return @tick()
   }
+
+  []
 }
 
 pub spec fn ticks_in(moves: [Move]) -> Int { moves.count(move => move is :tick) }

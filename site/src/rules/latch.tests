@@ -1,0 +1,122 @@
+import ./layout { middle_of, ticks_per_second }
+
+// One tick of moving the tipped jar to and fro, which takes `crossing` ticks each way.
+fn Piano.spread(edit self, stuff: Stuff, tick: Int, from: F64, to: F64, crossing: Int, y: F64) {
+  along = F64((tick % (2 * crossing) - crossing).abs()) / F64(crossing)
+  if tick % (if stuff == :chalk { 2 } else { 3 }) == 0 {
+    @pour(stuff, Point { x: to + (from - to) * along, y })
+  }
+}
+
+// Leads him with a seed a second, until he has stopped beside the last of them.
+fn Piano.lead_to(edit self, x: F64) {
+  for _ in 0..80 {
+    if (@hamster.x - x).abs() <= 5.0 and @mess.loose_seeds() == 0 { return }
+    if @mess.loose_seeds() == 0 {
+      @drop(1, :seed, x.clamp(@hamster.x - 25.0, @hamster.x + 25.0))
+    }
+
+    _ = @run(ticks_per_second)
+  }
+
+  expect false
+}
+
+// He's still in his bed.
+fn fed(day: Day, seeds: Int, seed: u16 = 1) -> Piano {
+  var piano = Piano(seed, day: day)
+  while piano.hamster.cheeks < seeds {
+    piano.drop(1, :seed, 4.0)
+    _ = piano.run(6)
+    while piano.mess.loose_seeds() > 0 { _ = piano.run(1) }
+  }
+
+  piano
+}
+
+test "on Monday, a three-second trail of seeds gets him home" {
+  var piano = Piano(u16(each(1..=12)))
+  for tick in 0..180 {
+    piano.spread(:seed, tick, 20.0, 135.0, 180, 20.0)
+    _ = piano.run(1)
+  }
+
+  _ = piano.run(40 * ticks_per_second)
+  expect piano.hamster.is_home()
+}
+
+test "he waits at a latched door without getting in or sticking, and can be lured away" {
+  var piano = fed(each(Day.tuesday, :wednesday, :thursday, :friday), each(0, 150))
+  piano.lead_to(137.5)
+  for _ in 0..30 * ticks_per_second {
+    _ = piano.run(1)
+    expect piano.hamster.posture is not (:home(_) | :stuck(_, _))
+  }
+
+  piano.lead_to(137.5)
+  lure = piano.hamster.x - 25.0
+  piano.drop(5, :seed, lure)
+  for _ in 0..10 * ticks_per_second {
+    if piano.hamster.x > lure + 8.0 { _ = piano.run(1) }
+  }
+
+  expect piano.hamster.x <= lure + 8.0 and piano.job.is_latched()
+}
+
+// Spreads honey over the top ten hammers for up to five seconds, and counts the strikes by ear.
+fn Piano.glue_until(edit self, strikes: Int, crossing: Int = 60, y: F64 = 20.0) {
+  var heard: Int = @job.progress
+  for tick in 0..30 * ticks_per_second {
+    if tick < 5 * ticks_per_second { @spread(:honey, tick, 85.0, 135.0, crossing, y) }
+    if @run(1).count(note => note.key >= 21) == 3 { heard += 1 }
+    expect @job.progress == heard and @job.is_latched() == (heard < 5)
+    if heard == strikes { return }
+  }
+
+  expect heard == strikes
+}
+
+test "on Tuesday, honey over the top ten hammers lifts the latch on their fifth strike" {
+  var piano = Piano(each(1, 2, 3), day: :tuesday)
+  piano.glue_until(5, crossing: each(30, 100, 300), y: each(8.0, 50.0))
+}
+
+test "on Tuesday, honey on just the three marked hammers is enough" {
+  var piano = Piano(each(1, 2, 3), day: :tuesday)
+  for key in 21..=23 { piano.drop(20, :honey, middle_of(key)) }
+  _ = piano.run(30 * ticks_per_second)
+  expect not piano.job.is_latched()
+}
+
+test "on Tuesday, sweeping keeps the count, and then keeps the latch up" {
+  var piano = Piano(1, day: :tuesday)
+  piano.glue_until(3)
+  piano.sweep()
+  _ = piano.run(10 * ticks_per_second)
+  expect piano.job.progress == 3
+  piano.glue_until(5)
+  piano.sweep()
+  expect not piano.job.is_latched() and piano.lure_home(60)
+}
+
+test "on Tuesday, a run over the top three hammers doesn't count" {
+  var piano = fed(:tuesday, 200)
+  piano.drop(1, :chalk, 7.0)
+  expect piano.run(4 * ticks_per_second).count(note => note.key >= 21) == 6
+  expect piano.job.progress == 0
+}
+
+test "on Wednesday, chalk spread to and fro lifts the latch within a minute, and for good" {
+  set_time_limit(2m)
+  var piano = Piano(each(1, 2), day: :wednesday)
+  (crossing, y) = (each(30, 70, 180, 400), each(8.0, 50.0))
+  for tick in 0..60 * ticks_per_second {
+    if not piano.job.is_latched() { break }
+    piano.spread(:chalk, tick, 1.0, 137.0, crossing, y)
+    _ = piano.run(1)
+  }
+
+  expect not piano.job.is_latched()
+  piano.sweep()
+  expect piano.lure_home(60)
+}

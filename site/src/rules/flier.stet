@@ -1,6 +1,6 @@
 // A tile in the air. Its speeds are in tiles a tick.
 import ./heaps { Stuff, Tile }
-import ./layout { floor_width }
+import ./layout { Key, column_at, floor_width, key_under }
 
 pub const gravity = 0.028
 
@@ -31,6 +31,13 @@ pub fn Flier.fly(edit self) {
     @x = inside
     @dx *= -0.5
   }
+}
+
+// The hammer that this lands on in the next tick, if it's a sneezed seed. It's for claims alone.
+pub fn Flier.hammer_it_trips(self) -> Key? {
+  var next = self
+  next.fly()
+  if @is_sneezed and not (next.dy > 0.0 or next.y > 0.0) { key_under(column_at(next.x)) } else { none }
 }
 
 pub fn seeds_in(fliers: [Flier]) -> Size { fliers.count(flier => flier.stuff == :seed) }

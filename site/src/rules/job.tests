@@ -24,7 +24,7 @@ test "on Wednesday, notes that strike together count only if they're all muffled
     (chord([0, 6], is_sat_on: true), 10),
   ] {
     var job = Job { day: :wednesday, progress: 10 }
-    job.step(notes)
+    job.step(notes, [], Hamster(), Hamster())
     expect job.progress == progress and job.is_latched() == (progress < 12)
   }
 }

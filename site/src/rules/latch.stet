@@ -3,6 +3,8 @@
 // to be up just when that says that the job is done.
 part of piano
 
+import ./sneeze { aims_at_treble }
+
 pub fn lifts_on_tuesday(seed: u16, moves: [Move]) -> Bool {
   claim result
 
@@ -28,6 +30,50 @@ pub fn lifts_on_wednesday(seed: u16, moves: [Move]) -> Bool {
     notes = piano.play(move)
     row = if notes.any(note => not note.is_muffled()) { 0 } else { row + notes.size }
     if row >= 12 { is_done = true }
+  }
+
+  piano.job.is_latched() == not is_done
+}
+
+pub fn lifts_on_thursday(seed: u16, moves: [Move]) -> Bool {
+  claim result
+
+  var piano = Piano(seed, day: :thursday), ticks = 0, is_done = false
+  for move in moves {
+    invariant piano.day == :thursday and piano.job.progress == (if is_done { 300 } else { ticks })
+    invariant is_done or ticks < 300
+
+    piano.play(move)
+    if move is not :tick { continue }
+    ticks = if piano.hamster.cheeks >= 100 and piano.hamster.sits_on(14) { ticks + 1 } else { 0 }
+    if ticks >= 300 { is_done = true }
+  }
+
+  piano.job.is_latched() == not is_done
+}
+
+// Each sneeze starts the score again. That the seeds of the one before are all down is only tested.
+pub fn lifts_on_friday(seed: u16, moves: [Move]) -> Bool {
+  claim result
+
+  var piano = Piano(seed, day: :friday), hit = Set<Key>(), counts = false, is_done = false
+  for move in moves {
+    invariant piano.day == :friday and piano.job.progress == (if is_done { 18 } else { hit.size })
+    invariant is_done or (hit.size < 18 and (counts or hit.is_empty()))
+    invariant is_done or piano.job.hammers_hit == (if counts { some(hit) } else { none })
+
+    before = piano.hamster
+    landings = piano.mess.fliers.filter_map(tile => tile.hammer_it_trips())
+    piano.play(move)
+    if move is not :tick { continue }
+    if before.nose.is_winding_up() and not piano.hamster.nose.is_winding_up() {
+      counts = before.cheeks >= 100 and not aims_at_treble(before.x)
+      hit = Set<Key>()
+    } else if counts {
+      for key in landings { _ = hit.add(key) }
+    }
+
+    if hit.size >= 18 { is_done = true }
   }
 
   piano.job.is_latched() == not is_done

@@ -120,3 +120,143 @@ test "on Wednesday, chalk spread to and fro lifts the latch within a minute, and
   piano.sweep()
   expect piano.lure_home(60)
 }
+
+// His last seed is on the 15th hammer, and he has sat there with it for four seconds.
+fn four_seconds_into_thursday() -> Piano {
+  var piano = fed(:thursday, 100)
+  piano.lead_to(70.0)
+  piano.drop(1, :seed, middle_of(14))
+  while not piano.hamster.sits_on(14) {
+    expect piano.job.progress == 0
+    _ = piano.run(1)
+  }
+
+  _ = piano.run(239)
+  expect piano.job.progress == 240
+  piano
+}
+
+test "on Thursday, the latch lifts after five seconds, and he still has to sneeze to get in" {
+  var piano = four_seconds_into_thursday()
+  piano.sweep()
+  _ = piano.run(59)
+  expect piano.job.is_latched()
+  _ = piano.run(1)
+  expect not piano.job.is_latched()
+
+  piano.lead_to(137.5)
+  while not piano.hamster.is_home() and piano.hamster.posture is not :stuck(:doorway, _) {
+    _ = piano.run(1)
+  }
+
+  expect not piano.hamster.is_home()
+  piano.drop(1, :chalk, piano.hamster.x)
+  expect piano.lure_home(10)
+}
+
+test "on Thursday, walking off or sneezing at four seconds puts the progress back to 0" {
+  var piano = four_seconds_into_thursday()
+  if each(true, false) {
+    piano.drop(1, :seed, 60.0)
+  } else {
+    piano.drop(1, :chalk, piano.hamster.x)
+  }
+
+  _ = piano.run(59)
+  expect piano.job.progress == 0
+}
+
+// Feeds him in his bed, and leads him to stand near `x` with just this many seeds.
+fn standing_with(day: Day, seeds: Int, x: F64) -> Piano {
+  var piano = fed(day, seeds - 12)
+  piano.lead_to(x + 5.0)
+  while piano.hamster.cheeks < seeds or piano.hamster.posture != :afoot {
+    if piano.mess.loose_seeds() == 0 and piano.hamster.cheeks < seeds {
+      piano.drop(1, :seed, x + 5.0)
+    }
+
+    _ = piano.run(1)
+  }
+
+  expect piano.hamster.cheeks == seeds and (piano.hamster.x - x).abs() < 7.0
+  piano
+}
+
+test "on Thursday, with 99 seeds it never starts" {
+  var piano = standing_with(:thursday, 99, middle_of(14)), ticks_sat = 0
+  for _ in 0..15 * ticks_per_second {
+    _ = piano.run(1)
+    if piano.hamster.sits_on(14) { ticks_sat += 1 }
+    expect piano.job.progress == 0
+  }
+
+  expect ticks_sat > 0
+}
+
+fn Piano.sneeze(edit self) {
+  @drop(3, :chalk, @hamster.x)
+  while not @is_in_run() { _ = @run(1) }
+}
+
+test "on Friday, a sneeze from the 22nd hammer lifts the latch as it lands on its 18th" {
+  var piano = standing_with(:friday, each(100, 120), middle_of(21))
+  expect 120.0 <= piano.hamster.x < 125.0
+  piano.sneeze()
+
+  // The run's first wave lands on a new hammer every four ticks.
+  _ = piano.run(19)
+  for hammers in 0..18 {
+    expect piano.job.progress == hammers and piano.job.is_latched()
+    _ = piano.run(1)
+    expect piano.job.progress == hammers + 1
+    if hammers < 17 { _ = piano.run(3) }
+  }
+
+  expect not piano.job.is_latched() and piano.lure_home(10)
+}
+
+// Sweeps up all his seeds, and does Friday's job from where he is.
+fn Piano.try_friday_again(edit self) {
+  _ = @run(4 * ticks_per_second)
+  @sweep()
+  @lead_to(132.0)
+  while not @hamster.is_heavy() {
+    @drop(1, :seed, 132.0)
+    _ = @run(6)
+  }
+
+  @sneeze()
+  expect @lure_home(20)
+}
+
+test "on Friday, a sneeze that's too small or from the wrong place leaves it for another try" {
+  (seeds, x, progress) = each((99, 122.5, 0), (120, 7.0, 0), (120, 87.5, 13))
+  var piano = if x == 7.0 { fed(:friday, seeds) } else { standing_with(:friday, seeds, x) }
+  piano.sneeze()
+  _ = piano.run(125)
+  expect piano.tally.biggest_sneeze == seeds and not piano.is_in_run()
+  expect piano.job.progress == progress and piano.job.is_latched()
+  piano.try_friday_again()
+}
+
+test "on Friday, seeds that are swept out of the air never land, and don't add to the next try" {
+  var piano = standing_with(:friday, 120, middle_of(21))
+  piano.sneeze()
+  while piano.job.progress < 10 { _ = piano.run(1) }
+  piano.sweep()
+  _ = piano.run(3 * ticks_per_second)
+  expect piano.job.progress == 10
+
+  // These land on hammers 1 to 13, and the first try's landed on 11 to 20.
+  piano.lead_to(82.5)
+  while not piano.hamster.is_heavy() or (piano.hamster.x - 87.5).abs() > 2.0 {
+    piano.drop(1, :seed, if piano.hamster.x < 85.5 { 92.5 } else { 82.5 })
+    _ = piano.run(6)
+  }
+
+  piano.sweep()
+  piano.sneeze()
+  _ = piano.run(125)
+  expect piano.job.progress == 13
+  piano.try_friday_again()
+}

@@ -84,11 +84,14 @@ fn Mess.fling_column(edit self, column: Column, edit dice: Dice) {
   }
 }
 
-// Moves the tiles that are in the air, and heaps up those that land.
-pub fn Mess.fly(edit self, edit hammers: Hammers) {
+// Moves the tiles that are in the air, and heaps up those that land. Returns the hammer under
+// each sneezed seed that lands.
+pub fn Mess.fly(edit self, edit hammers: Hammers) -> ignorable List<Key> {
   claim @seed_count() == old @seed_count()
   claim hammers.keep_swings_of(old hammers)
+  claim result == (old @fliers).filter_map(tile => tile.hammer_it_trips())
 
+  var tripped = List<Key>()
   for before in replace(edit @fliers, []) {
     var tile = before
     tile.fly()
@@ -100,9 +103,14 @@ pub fn Mess.fly(edit self, edit hammers: Hammers) {
       @fliers.push(tile)
     } else {
       @heaps.add(column, tile.as_tile())
-      if tile.is_sneezed and key_under(column) is some(key) { hammers.kick(key) }
+      if tile.is_sneezed and key_under(column) is some(key) {
+        hammers.kick(key)
+        tripped.push(key)
+      }
     }
   }
+
+  tripped
 }
 
 // The height of the top of a column, which rides up and down on its hammer.

@@ -155,12 +155,13 @@ fn Piano.tick(edit self) -> List<Note> {
   claim @hamster.keeps_respite_of(old @hamster)
   claim @hamster.keeps_awake_from(old @hamster)
 
+  before = @hamster
   @play_tune()
-  @move_tiles()
+  tripped = @move_tiles()
   notes = @swing_hammers()
   @fling_tiles(notes)
   @move_hamster(notes)
-  @job.step(notes)
+  @job.step(notes, tripped, before, @hamster)
   notes
 }
 
@@ -182,12 +183,13 @@ fn Piano.play_tune(edit self) {
   @tune_tick += 1
 }
 
-fn Piano.move_tiles(edit self) {
+fn Piano.move_tiles(edit self) -> List<Key> {
   claim identical(@hamster, old @hamster) and @hammers.keep_swings_of(old @hammers)
 
   @mess.clock += 1
-  @mess.fly(edit @hammers)
+  tripped = @mess.fly(edit @hammers)
   @mess.settle(edit @hammers, edit @dice)
+  tripped
 }
 
 fn Piano.swing_hammers(edit self) -> List<Note> {

@@ -37,3 +37,12 @@ test "an empty sneeze plays nothing" { expect run_of(0, Point { x: 70.0, y: 4.0 
 test "wherever he stands, there are keys in front of him to sneeze at" {
   expect run_of(3, Point { x: F64(each(5..134)), y: 4.0 }).size == 3
 }
+
+// Friday's job relies on this to tell one sneeze's seeds from the next's.
+test "the longest run is over before he can sneeze again" {
+  var dice = Dice(1), hammers = Hammers()
+  from = Point { x: F64(each(5..134)), y: each(4.0, 46.0) }
+  var mess = Mess { fliers: spray(48, from, edit dice) }
+  for _ in 0..held_breath_ticks { mess.fly(edit hammers) }
+  expect mess.fliers.is_empty()
+}

@@ -14,17 +14,41 @@ fn Piano.drop(edit self, tiles: Int, stuff: Stuff, x: F64) {
   for _ in 0..tiles { @pour(stuff, Point { x, y: 2.0 }) }
 }
 
-// Plays as a patient child would. Returns false if he isn't home in time.
+// A second's work on the day's job.
+fn Piano.work_on_job(edit self) {
+  x = @hamster.x
+  match @day {
+    :monday => {}
+    :tuesday => for key in 17..24 { @drop(1, :honey, middle_of(key)) }
+    :wednesday => for key in 0..24 { @drop(2, :chalk, middle_of(key)) }
+    _ if @is_in_run() => {}
+    :friday if @hamster.is_heavy() and x > 115.0 => @drop(2, :chalk, x)
+    :thursday | :friday => {
+      mark = if @day == :thursday { 87.5 } else { 127.5 }
+      @drop(if @hamster.is_heavy() { 1 } else { 8 }, :seed, mark.clamp(x - 10.0, x + 10.0))
+    }
+  }
+}
+
+// Plays as a patient child would, who does the job first. Returns false if he isn't home in time.
 fn Piano.lure_home(edit self, seconds: Int, sweeps: Bool = true) -> Bool {
   for second in 0..seconds {
     if @hamster.is_home() { return true }
     if sweeps and second % 10 == 9 { @sweep() }
-    @drop(1, :seed, @hamster.x + 15.0)
+    if @job.is_latched() {
+      @work_on_job()
+    } else {
+      if @day == :thursday and @hamster.is_heavy() { @drop(1, :chalk, @hamster.x) }
+      @drop(1, :seed, @hamster.x + 15.0)
+    }
+
     _ = @run(ticks_per_second)
   }
 
   false
 }
+
+fn each_day() -> Day { Day.all[each(0..5)] }
 
 fn Piano.stars(self) -> List<Star> { Star.all.filter(star => @tally.has_earned(star)) }
 
@@ -171,7 +195,7 @@ fn Piano.suffer(edit self, prank: Prank) {
 
 test "he can be lured home after any mischief" (seed: u16, pranks: [Prank; 12]) {
   set_time_limit(5m)
-  var piano = Piano(seed)
+  var piano = Piano(seed, day: each_day())
   for prank in pranks { piano.suffer(prank) }
   expect piano.lure_home(300)
 }
@@ -182,7 +206,7 @@ test "he can be lured home after any mischief by a player who never sweeps" (
   pranks: [Prank; 12],
 ) {
   set_time_limit(10m)
-  var piano = Piano(seed)
+  var piano = Piano(seed, day: each_day())
   for prank in pranks.filter(prank => prank != :sweep) { piano.suffer(prank) }
   expect piano.lure_home(3600, sweeps: false)
 }
@@ -195,7 +219,11 @@ fn Piano.flood(edit self) {
 }
 
 test "he can be lured across a piano that's kept full of honey and chalk" {
-  var piano = Piano(each(1, 2, 3))
+  set_time_limit(5m)
+  var piano = Piano(each(1, 2, 3), day: each_day())
+
+  // Chalk that's always topped up never lets him gather the load that these two jobs need.
+  while piano.day is :thursday | :friday and piano.job.is_latched() { _ = piano.lure_home(1) }
   for _ in 0..60 {
     piano.sweep()
     piano.flood()
@@ -208,7 +236,7 @@ test "he can be lured across a piano that's kept full of honey and chalk" {
 // He's led to and fro, so that he doesn't get home before the flood is over.
 test "in a flood that's never swept he keeps walking, and he can be lured home once it stops" {
   set_time_limit(5m)
-  var piano = Piano(each(1, 2, 3)), lead = 15.0
+  var piano = Piano(each(1, 2, 3), day: each_day()), lead = 15.0
   for _ in 0..6 {
     var walked = 0.0
     for tick in 0..30 * ticks_per_second {
@@ -231,9 +259,11 @@ test "in a flood that's never swept he keeps walking, and he can be lured home o
 }
 
 // Feeds him in his bed, and once he has finished, leads him to a place with the last of the jar.
-fn holding_every_seed_at(x: F64, seed: u16) -> Piano {
-  var piano = Piano(seed)
-  for _ in 0..79 {
+fn holding_every_seed_at(x: F64, seed: u16, day: Day) -> Piano {
+  var piano = Piano(seed, day: day)
+  for second in 0..79 {
+    // A hammer may have flung a seed behind him.
+    if second == 72 { piano.sweep() }
     if piano.seeds_in_jar > 32 {
       piano.drop(12, :seed, 4.0)
     } else if piano.hamster.cheeks >= 500 - 32 {
@@ -249,7 +279,7 @@ fn holding_every_seed_at(x: F64, seed: u16) -> Piano {
 
 test "with every seed in his cheeks, a pinch of chalk gets them back" {
   set_time_limit(5m)
-  var piano = holding_every_seed_at(each(4.0, 70.0, 137.0), 1)
+  var piano = holding_every_seed_at(each(4.0, 70.0, 137.0), 1, each_day())
   piano.sweep()
   expect piano.seeds_in_jar == 0
   piano.drop(5, :chalk, piano.hamster.x)
@@ -261,14 +291,14 @@ test "with every seed in his cheeks, a pinch of chalk gets them back" {
 
 test "with every seed in his cheeks and no chalk or sweeping, he still gets home" {
   set_time_limit(5m)
-  var piano = holding_every_seed_at(each(4.0, 70.0, 137.0), each(1, 2))
+  var piano = holding_every_seed_at(each(4.0, 70.0, 137.0), each(1, 2), each_day())
   expect piano.lure_home(3600, sweeps: false)
   expect piano.tally.biggest_sneeze == 500
 }
 
 test "with every seed in his cheeks he jams in his door again and again, but only until he sneezes" {
   set_time_limit(5m)
-  var piano = holding_every_seed_at(137.0, 1), jams = 0
+  var piano = holding_every_seed_at(137.0, 1, :monday), jams = 0
   while piano.hamster.cheeks > 0 {
     _ = piano.run(1)
     if piano.hamster.posture is :stuck(:doorway, 1) { jams += 1 }
@@ -281,9 +311,10 @@ test "with every seed in his cheeks he jams in his door again and again, but onl
 
 test "if the whole jar is poured where he can't smell it, the hammers bring him a seed in the end" {
   set_time_limit(5m)
-  var piano = Piano(each(1, 2))
+  var piano = Piano(each(1, 2), day: each_day())
   piano.drop(500, :seed, 137.0)
-  expect not piano.lure_home(30, sweeps: false) and piano.hamster.posture == :asleep
+  _ = piano.run(30 * ticks_per_second)
+  expect piano.hamster.posture == :asleep
   expect piano.lure_home(3600, sweeps: false)
 }
 

@@ -16,16 +16,29 @@ html, body { background: var(--ink) }
 main.dark {
   container-type: inline-size;
   display: grid;
+  grid-template-columns: minmax(0, 1fr) auto;
   gap: 0.6rem;
-  width: min(100% - 1.5rem, max(34rem, 2 * (100dvh - var(--bars, 11.5rem))));
+  width: min(100% - 1.5rem, max(34rem, 2 * (100dvh - var(--bars, 14.5rem))));
   margin-inline: auto;
   padding-block: 0.7rem;
   background: none;
   color: var(--cream);
 }
 
+main > * { grid-column: 1 / -1 }
 main > header { display: flex; gap: 0 1.5rem; align-items: center; justify-content: space-between; height: 2.4rem }
-h1 { flex: none; margin: 0; color: var(--gold); font-size: 1.6rem }
+h1 { grid-area: 1 / 1; align-self: center; margin: 0; color: var(--gold); font-size: 1.6rem }
+
+.week { grid-area: 1 / 2; display: flex; gap: 0.3rem }
+.week button { gap: 0 0.4rem; min-height: 2.4rem; padding: 0 0.6rem; border-color: #5c4580; background: #39265a; color: var(--cream) }
+.week [aria-current="true"] { background: var(--cream); color: var(--ink) }
+
+.job { flex: none; font-size: 1rem; line-height: 1.2 }
+.job p { margin: 0 }
+.job strong { color: var(--gold) }
+.score { display: flex; gap: 0.4rem; align-items: center; font-variant-numeric: tabular-nums }
+.score progress { width: 6em; height: 0.6em; margin: 0; background: #5c4580 }
+.done .score { color: #8ee88a }
 
 [role="status"] { margin: 0; font: italic 1.15rem / 1.1 var(--font-heading); text-align: end }
 
@@ -117,17 +130,31 @@ dialog.report { border: 6px double #7a2145; background: var(--cream); color: var
   .ghost + .ghost .label { display: none }
   h1 { font-size: 1.25rem }
   [role="status"] { font-size: 1rem }
+  .job { font-size: 0.875rem }
+  .week .rest { display: none }
 }
 
 @container (width < 52rem) {
+  main > header { gap: 0 0.75rem }
+  .job { font-size: 0.8125rem }
+  [role="status"] { font-size: 0.875rem }
   .ledger { order: 1; flex-basis: 100%; justify-content: space-around }
   .stars { display: grid; grid-template-columns: repeat(auto-fit, minmax(10.4rem, 1fr)); column-gap: 0; font-size: 0.8rem }
 }
 
-/* On a phone that's held sideways, the piano matters more than the figures under it. */
+/* On a phone that's held sideways, the piano and its job matter more than the title or the figures,
+   and the days go down the side. */
 @media (height < 30rem) {
   :root { --bars: 7.4rem }
   .ghost .label { display: none }
+}
+
+@media (height < 30rem) and (width >= 34rem) {
+  main.dark { width: min(100% - 1.5rem, max(40rem, 2 * (100dvh - var(--bars)) + 3.6rem)) }
+  h1 { position: absolute; clip-path: inset(50%) }
+  canvas { grid-area: 2 / 1; justify-self: center; max-width: max(25rem, 2 * (100dvh - var(--bars))) }
+  .week { grid-area: 2 / 2; flex-direction: column; width: 3rem }
+  .week button { flex: 1; flex-direction: column; min-height: 0; padding: 0; line-height: 1.1 }
 }
 
 /* On a small screen, the report gives up its white space, and not the size of its type. */
@@ -142,8 +169,12 @@ dialog.report { border: 6px double #7a2145; background: var(--cream); color: var
 }
 
 @media (width < 34rem) {
-  main > header { flex-direction: column; height: 4.8rem; justify-content: space-evenly }
-  [role="status"] { min-height: 2.2em; text-align: center }
+  h1 { grid-column: 1 / -1; text-align: center }
+  .week { grid-area: 2 / 1 / auto / -1 }
+  .week button { flex: 1; flex-direction: column; min-height: 2.75rem; padding: 0 }
+  main > header { flex-direction: column; height: 5.2rem; justify-content: space-between; text-align: center }
+  .score { justify-content: center }
+  [role="status"] { min-height: 2.2em; font-size: 1rem; text-align: center }
   .controls { justify-content: center }
   .turn-hint { display: block }
 }

@@ -1,5 +1,6 @@
 import ./controls { Controls }
 import ./game
+import ./job_card { JobCard }
 import ./piano_view { PianoView }
 import ./pointers
 import ./report { Report }
@@ -7,6 +8,7 @@ import ./rules/commentary { commentary_on }
 import ./sound
 import ./speaker { Speaker, WebAudio }
 import ./star_chart { StarChart }
+import ./week { Week }
 
 with Speaker = WebAudio {}
 
@@ -24,12 +26,18 @@ fn status_line() -> Str {
 
 view Page() {
   <main class="dark" on.keydown={controls.hear_key(event)} on.mount={pointers.watch()}>
+    <h1>"Hamster in the School Piano"</h1>
     <header>
-      <h1>"Hamster in the School Piano"</h1>
+      <JobCard
+        day={game.piano.day}
+        progress={game.piano.job.progress}
+        is_latched={game.piano.job.is_latched()}
+      />
       <p role="status">{@commentary}</p>
     </header>
     <PianoView/>
     <Controls/>
+    <Week/>
     <StarChart/>
     <p class="turn-hint">"Turn your phone sideways for a bigger piano."</p>
     if game.shows_report { <Report tally={game.piano.tally}/> }

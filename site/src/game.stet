@@ -1,5 +1,6 @@
 // The piano that's being played, and all the ways in which the page changes it.
 import ./jar { Grip }
+import ./rules/day { Day }
 import ./rules/hammers { Note }
 import ./rules/heaps { Stuff }
 import ./rules/layout { ticks_per_second }
@@ -11,7 +12,7 @@ pub data Echo { note: Note, age: Int = 0 }
 
 pub const echo_ticks = 70
 
-pub var piano = new_piano()
+pub var piano = new_piano(:monday)
 pub var echoes: List<Echo> = []
 pub var clock = 0
 pub var is_paused = false
@@ -24,7 +25,7 @@ pub live shows_report =
 // The part of a tick that the last frame left over.
 var spare_ticks = 0.0
 
-fn new_piano() -> Piano { Piano(u16(Random.below(65_536))) }
+fn new_piano(day: Day) -> Piano { Piano(u16(Random.below(65_536)), day: day) }
 
 // After a long gap, as when the tab has been hidden, the piano goes on from where it was.
 pub fn run_frame(milliseconds: F64) {
@@ -75,8 +76,10 @@ pub fn toggle_pause() { @is_paused = not @is_paused }
 
 pub fn close_report() { @has_read_report = true }
 
-pub fn start_over() {
-  @piano = new_piano()
+pub fn start_over() { start(@piano.day) }
+
+pub fn start(day: Day) {
+  @piano = new_piano(day)
   @echoes = []
   @is_paused = false
   @has_read_report = false

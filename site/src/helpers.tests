@@ -77,3 +77,23 @@ pub fn lure_home(tab: BrowserTab) {
   for x in [37.0, 62.0, 82.0, 102.0, 133.0] { pour(tab, "Seeds", x, 0s) }
   expect becomes_true(60s, () => ledger(tab).bowl > 0)
 }
+
+pub fn choose_day(tab: BrowserTab, day: Str) { tab.click(css(".week [aria-label^={day}]")) }
+
+pub fn job_of(tab: BrowserTab) -> Text { tab.texts(css(".job p")).join(". ") }
+
+// Moves the tipped jar to and fro, a hammer at a time, until the time is up or `is_enough` says so.
+pub fn spread(tab: BrowserTab, jar: Str, from: Int, to: Int, time: Duration, is_enough: fn() -> Bool) {
+  tab.click(jar)
+  point_at(tab, F64(from), 12.0)
+  tab.pointer_down()
+  for step in 0..time.ms() / 100 {
+    if is_enough() { break }
+    span = to - from
+    point_at(tab, F64(to - (5 * step % (2 * span) - span).abs()), 12.0)
+    wait(100ms)
+  }
+
+  tab.pointer_up()
+  point_at(tab, 70.0, 50.0)
+}

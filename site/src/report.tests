@@ -63,8 +63,8 @@ test "the report interrupts a pour, and doesn't come back once it's closed" with
 
 // Where the buttons appear, in pixels from the piano's top left corner.
 table Button   | label: Str             | left: F64 | top: F64 {
-  escape_again | "Let him escape again" | 508.0     | 489.0
-  keep_pouring | "Keep pouring"         | 648.0     | 489.0
+  escape_again | "Let him escape again" | 460.0     | 441.0
+  keep_pouring | "Keep pouring"         | 600.0     | 441.0
 }
 
 fn is_in_its_place(tab: BrowserTab, button: Button) -> Bool {

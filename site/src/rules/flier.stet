@@ -37,7 +37,11 @@ pub fn Flier.fly(edit self) {
 pub fn Flier.hammer_it_trips(self) -> Key? {
   var next = self
   next.fly()
-  if @is_sneezed and not (next.dy > 0.0 or next.y > 0.0) { key_under(column_at(next.x)) } else { none }
+  if @is_sneezed and not (next.dy > 0.0 or next.y > 0.0) {
+    key_under(column_at(next.x))
+  } else {
+    none
+  }
 }
 
 pub fn seeds_in(fliers: [Flier]) -> Size { fliers.count(flier => flier.stuff == :seed) }

@@ -23,8 +23,8 @@ fn Piano.lead_to(edit self, x: F64) {
 }
 
 // He's still in his bed.
-fn fed(day: Day, seeds: Int, seed: u16 = 1) -> Piano {
-  var piano = Piano(seed, day: day)
+fn fed(day: Day, seeds: u8) -> Piano {
+  var piano = Piano(1, day: day)
   while piano.hamster.cheeks < seeds {
     piano.drop(1, :seed, 4.0)
     _ = piano.run(6)
@@ -167,7 +167,7 @@ test "on Thursday, walking off or sneezing at four seconds puts the progress bac
 }
 
 // Feeds him in his bed, and leads him to stand near `x` with just this many seeds.
-fn standing_with(day: Day, seeds: Int, x: F64) -> Piano {
+fn standing_with(day: Day, seeds: u8, x: F64) -> Piano {
   var piano = fed(day, seeds - 12)
   piano.lead_to(x + 5.0)
   while piano.hamster.cheeks < seeds or piano.hamster.posture != :afoot {
@@ -230,7 +230,7 @@ fn Piano.try_friday_again(edit self) {
 }
 
 test "on Friday, a sneeze that's too small or from the wrong place leaves it for another try" {
-  (seeds, x, progress) = each((99, 122.5, 0), (120, 7.0, 0), (120, 87.5, 13))
+  (seeds, x, progress) = each((u8(99), 122.5, 0), (120, 7.0, 0), (120, 87.5, 13))
   var piano = if x == 7.0 { fed(:friday, seeds) } else { standing_with(:friday, seeds, x) }
   piano.sneeze()
   _ = piano.run(125)

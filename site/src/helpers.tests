@@ -83,7 +83,14 @@ pub fn choose_day(tab: BrowserTab, day: Str) { tab.click(css(".week [aria-label^
 pub fn job_of(tab: BrowserTab) -> Text { tab.texts(css(".job p")).join(". ") }
 
 // Moves the tipped jar to and fro, a hammer at a time, until the time is up or `is_enough` says so.
-pub fn spread(tab: BrowserTab, jar: Str, from: Int, to: Int, time: Duration, is_enough: fn() -> Bool) {
+pub fn spread(
+  tab: BrowserTab,
+  jar: Str,
+  from: Int,
+  to: Int,
+  time: Duration,
+  is_enough: fn() -> Bool,
+) {
   tab.click(jar)
   point_at(tab, F64(from), 12.0)
   tab.pointer_down()

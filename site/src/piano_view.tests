@@ -1,6 +1,6 @@
 // These read the picture back. The sky has little red in it, and all that they look for has plenty.
-import test_tabs { BrowserTab, wait }
-import ./helpers { color_at, ledger, lure_home, open_piano, pour }
+import test_tabs { BrowserTab, TestColor, wait }
+import ./helpers { choose_day, color_at, job_of, ledger, lure_home, open_piano, pour, spread }
 
 with test_tabs
 
@@ -46,4 +46,49 @@ test "the seeds that he brings home are drawn in his bowl" {
   lure_home(tab)
   wait(2s)
   expect color_at(tab, 140.0, 3.4) != empty
+}
+
+fn are_plainly_different(one: TestColor, other: TestColor) -> Bool {
+  (one.r - other.r).abs() + (one.g - other.g).abs() + (one.b - other.b).abs() > 90
+}
+
+// The hammers that have a blue wall behind them, counted from 1.
+fn marked_hammers(tab: BrowserTab) -> List<Int> {
+  List
+    .filled_by(24, key => key + 1)
+    .filter(at => color_at(tab, 10.5 + 5.0 * F64(at), -10.5).b > 200)
+}
+
+fn shows_padlock(tab: BrowserTab) -> Bool { color_at(tab, 143.5, 7.5).r < 80 }
+
+test "each day has its own sky, and shows its latch and its marks" {
+  set_time_limit(3m)
+  tab = open_piano()
+  var skies = List<TestColor>()
+  for (day, marks) in [
+    ("Tuesday", List.filled_by(3, at => 22 + at)),
+    ("Wednesday", []),
+    ("Thursday", [15]),
+    ("Friday", [22, 23, 24]),
+    ("Monday", []),
+  ] {
+    choose_day(tab, day)
+    wait(100ms)
+    sky = color_at(tab, 70.0, 30.0)
+    expect skies.all(other => are_plainly_different(sky, other))
+    skies.push(sky)
+    expect marked_hammers(tab) == marks and shows_padlock(tab) == (day != "Monday")
+  }
+}
+
+test "the padlock and the marks go when the job is done" {
+  set_time_limit(3m)
+  tab = open_piano()
+  choose_day(tab, "Tuesday")
+  spread(tab, "Honey", 87, 132, 20s, () => job_of(tab).contains("4 of 5"))
+  expect shows_padlock(tab)
+  spread(tab, "Honey", 87, 132, 20s, () => job_of(tab).contains("unlatched"))
+  tab.click("Sweep up")
+  wait(100ms)
+  expect not shows_padlock(tab) and marked_hammers(tab).is_empty()
 }

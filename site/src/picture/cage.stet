@@ -2,7 +2,7 @@
 import browser
 import math { tau }
 import ../rules/hamster { Hamster }
-import ./glazes { beech, crimson, gold, ivory }
+import ./glazes { beech, crimson, ebony, gold, ivory }
 import ./loose_tiles { LooseTiles }
 import ./mosaic { Area, Glaze, angles_around, grout, lay_block, lay_tile, wobble }
 import ./sprite { Sprite, placed }
@@ -17,7 +17,7 @@ const wire = Glaze(262.0, 55.0, 42.0)
 const sawdust = beech.lighter(16.0)
 const tray = Glaze(150.0, 62.0, 40.0)
 
-pub type Cage { frame: Sprite, wheel: Sprite, bowl: Sprite }
+pub type Cage { frame: Sprite, wheel: Sprite, bowl: Sprite, latched_door: Sprite }
 
 pub fn Cage.new() -> Cage {
   bowl_area = Area(139.0, -3.0, 9.0, 3.0)
@@ -28,6 +28,7 @@ pub fn Cage.new() -> Cage {
     }),
     wheel: Sprite(Area(-12.0, -12.0, 24.0, 24.0), pen => lay_wheel(pen)),
     bowl: Sprite(bowl_area, pen => lay_block(pen, bowl_area, bowl_glaze)),
+    latched_door: Sprite(Area(138.0, -14.0, 10.0, 14.0), pen => lay_latched_door(pen)),
   }
 }
 
@@ -46,6 +47,25 @@ fn lay_bars_and_roof(pen: CanvasRenderingContext2D) {
   lay_block(pen, Area(137.0, -13.0, 3.0, 1.0), (_, _) => crimson)
   lay_block(pen, Area(136.0, -31.0, 29.0, 8.0), (column, row) => {
     if (column - 14).abs() > 2 * row { none } else { wire.lighter(F64(row % 2) * 16.0) }
+  })
+}
+
+// The door has been slid down, and a padlock hangs on it.
+fn lay_latched_door(pen: CanvasRenderingContext2D) {
+  lay_block(pen, Area(138.0, -13.0, 2.0, 13.0), (_, _) => crimson)
+  pen.stroke_style = grout
+  pen.line_width = 1.6
+  pen.begin_path()
+  pen.arc(143.5, -10.0, 2.0, tau / 2.0, tau)
+  pen.stroke()
+  pen.stroke_style = "#e6ecf5"
+  pen.line_width = 0.9
+  pen.stroke()
+
+  pen.fill_style = grout
+  pen.fill_rect(139.6, -10.4, 7.8, 5.8)
+  lay_block(pen, Area(140.0, -10.0, 7.0, 5.0), (column, row) => {
+    if column == 3 and row is 1..=3 { ebony } else { gold }
   })
 }
 
@@ -111,3 +131,5 @@ pub fn Cage.draw_bowl(self, pen: CanvasRenderingContext2D, seeds: Size, tiles: L
 
   @bowl.stamp(pen)
 }
+
+pub fn Cage.draw_latched_door(self, pen: CanvasRenderingContext2D) { @latched_door.stamp(pen) }

@@ -2,6 +2,7 @@
 import browser
 import ../game
 import ../jar
+import ../rules/day { Day }
 import ../rules/hamster { Hamster }
 import ../rules/mood { remark_of }
 import ../rules/piano { all_seeds }
@@ -10,12 +11,15 @@ import ./bubble { draw_bubble }
 import ./cage { Cage, feet_of }
 import ./keyboard { Keyboard }
 import ./loose_tiles { LooseTiles, draw_jar }
+import ./marks { draw_marks, lay_mark }
 import ./portrait { Portrait }
 import ./sprite { Sprite, aim_at }
 import ./strings { draw_strings }
 
 pub type Scene {
+  day: Day,
   backdrop: Sprite,
+  mark: Sprite,
   keyboard: Keyboard,
   tiles: LooseTiles,
   portrait: Portrait,
@@ -25,7 +29,9 @@ pub type Scene {
 
 pub fn Scene.new() -> Scene {
   Scene {
-    backdrop: lay_backdrop(),
+    day: game.piano.day,
+    backdrop: lay_backdrop(game.piano.day),
+    mark: lay_mark(),
     keyboard: Keyboard(),
     tiles: LooseTiles(),
     portrait: Portrait(),
@@ -34,15 +40,22 @@ pub fn Scene.new() -> Scene {
   }
 }
 
-pub fn Scene.draw(self, pen: CanvasRenderingContext2D) {
+pub fn Scene.draw(edit self, pen: CanvasRenderingContext2D) {
   piano = game.piano
+  if @day != piano.day {
+    @day = piano.day
+    @backdrop = lay_backdrop(@day)
+  }
+
   aim_at(pen, stage)
   @backdrop.stamp(pen)
   @cage.draw(pen, piano.hamster, game.clock)
   draw_strings(pen, piano.hammers, game.echoes)
+  if piano.job.is_latched() { draw_marks(pen, @mark, piano.day) }
   @tiles.draw(pen, piano.mess, piano.hammers)
   @draw_hamster(pen, piano.hamster)
   @cage.draw_bowl(pen, piano.hamster.bowl, @tiles)
+  if piano.job.is_latched() { @cage.draw_latched_door(pen) }
   draw_held_jar(pen)
 
   // The hammers go in front of all that moves, so that nothing can hide one as it strikes.

@@ -92,3 +92,18 @@ test "the padlock and the marks go when the job is done" {
   wait(100ms)
   expect not shows_padlock(tab) and marked_hammers(tab).is_empty()
 }
+
+test "a seed is drawn bright for ten seconds, and then gray" {
+  set_time_limit(3m)
+  tab = open_piano()
+  tab.set_frame_rate(15)
+
+  // Monday's tune never plays this hammer.
+  pour(tab, "Seeds", 102.5, 400ms)
+  wait(9s)
+  fresh = color_at(tab, 102.5, 0.5)
+  wait(1200ms)
+  stale = color_at(tab, 102.5, 0.5)
+  expect fresh.r > fresh.b + 100 and (stale.r - stale.b).abs() < 20
+  expect are_plainly_different(fresh, stale)
+}

@@ -123,7 +123,7 @@ pub fn Cage.draw_bowl(self, pen: CanvasRenderingContext2D, seeds: Size, tiles: L
   for row in 0..bowl_rows {
     for place in 0..min(bowl_rows - row, left) {
       (x, y) = (140.0 + 0.27 * F64(row + 2 * place), -3.2 - 0.4 * F64(row))
-      tiles.draw_one(pen, :seed, x, y, wobble(x, y))
+      tiles.draw_seed(pen, x, y, wobble(x, y))
     }
 
     left = max(left - (bowl_rows - row), 0)

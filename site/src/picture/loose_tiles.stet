@@ -1,32 +1,26 @@
 // The seeds, honey and chalk that are lying or flying about, and what they're poured from.
 import browser
 import ../rules/hammers { Hammers }
-import ../rules/heaps { Stuff }
+import ../rules/heaps { Stuff, Tile }
 import ../rules/layout { Point, floor_width }
 import ../rules/mess { Mess }
 import ./glazes { beech, crimson, ivory }
 import ./mosaic { Area, Glaze, Oval, fill_oval, grout, lay_block, lay_tile, wobble }
 import ./sprite { Sprite, placed }
 
-pub type LooseTiles { tiles: List<Sprite> }
+pub type LooseTiles { tiles: List<Sprite>, stale_seed: Sprite }
 
 pub fn LooseTiles.new() -> LooseTiles {
+  area = Area(-1.0, -1.0, 2.0, 2.0)
   LooseTiles {
-    tiles: Stuff.all.map(stuff => Sprite(Area(-1.0, -1.0, 2.0, 2.0), pen => lay(pen, stuff))),
+    tiles: Stuff.all.map(stuff => Sprite(area, pen => lay(pen, stuff))),
+    stale_seed: Sprite(area, pen => lay_seed(pen, "#a8a5b0", "#55505e")),
   }
 }
 
 fn lay(pen: CanvasRenderingContext2D, stuff: Stuff) {
   match stuff {
-    :seed => {
-      for (across, down, color) in [
-        (0.92, 0.62, grout),
-        (0.76, 0.47, "#f6dfae"),
-        (0.7, 0.15, "#6b4226"),
-      ] {
-        fill_oval(pen, Oval { across, down }, color)
-      }
-    }
+    :seed => lay_seed(pen, "#fff06e", "#c98a1b")
     :honey => {
       lay_tile(pen, 0.0, 0.0, 1.35, glazes.honey.lighter(-18.0))
       lay_tile(pen, 0.0, 0.0, 1.1, glazes.honey)
@@ -39,31 +33,37 @@ fn lay(pen: CanvasRenderingContext2D, stuff: Stuff) {
   }
 }
 
+fn lay_seed(pen: CanvasRenderingContext2D, husk: Str, stripe: Str) {
+  for (across, down, color) in [(0.92, 0.62, grout), (0.76, 0.47, husk), (0.7, 0.15, stripe)] {
+    fill_oval(pen, Oval { across, down }, color)
+  }
+}
+
 pub fn LooseTiles.draw(self, pen: CanvasRenderingContext2D, mess: Mess, hammers: Hammers) {
   for column in 0..floor_width {
     (x, lift) = (F64(column) + 0.5, hammers.lift_at(column))
     for level, tile in mess.heaps.columns[column] {
       tilt = if tile.stuff == :seed { 0.6 * wobble(x, F64(level)) } else { 0.0 }
-      @draw_one(pen, tile.stuff, x, -lift - F64(level) - 0.5, tilt)
+      draw_tile(pen, @sprite_of(tile, mess.clock), x, -lift - F64(level) - 0.5, tilt)
     }
   }
 
   for tile in mess.fliers {
     if tile.is_sneezed { draw_streak(pen, tile.x, -tile.y, tile.dx, -tile.dy) }
     spin = if tile.stuff == :honey { 0.0 } else { tile.x + 4.0 * tile.dy }
-    @draw_one(pen, tile.stuff, tile.x, -tile.y, spin)
+    draw_tile(pen, @sprite_of(tile.as_tile(), mess.clock), tile.x, -tile.y, spin)
   }
 }
 
-pub fn LooseTiles.draw_one(
-  self,
-  pen: CanvasRenderingContext2D,
-  stuff: Stuff,
-  x: F64,
-  y: F64,
-  angle: F64,
-) {
-  sprite = @tiles[Int(stuff)]
+fn LooseTiles.sprite_of(self, tile: Tile, now: Size) -> read Sprite {
+  if tile.stuff == :seed and not tile.is_fresh_seed(now) { @stale_seed } else { @tiles[Int(tile.stuff)] }
+}
+
+pub fn LooseTiles.draw_seed(self, pen: CanvasRenderingContext2D, x: F64, y: F64, angle: F64) {
+  draw_tile(pen, @tiles[Int(Stuff.seed)], x, y, angle)
+}
+
+fn draw_tile(pen: CanvasRenderingContext2D, sprite: Sprite, x: F64, y: F64, angle: F64) {
   if angle == 0.0 {
     sprite.stamp(pen, x: x, y: y)
   } else {

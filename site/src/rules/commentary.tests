@@ -1,3 +1,4 @@
+import ./day { Day }
 import ./heaps { Stuff }
 import ./layout { Point }
 
@@ -56,4 +57,74 @@ test "it says when he's in the honey, and when he's out again" {
   drop(edit piano, 1, :seed, 35.0)
   expect comes_to_say(edit piano, "in the honey")
   expect comes_to_say(edit piano, "follows his nose")
+}
+
+// Does just what the line says, for a second.
+fn obey(edit piano: Piano) {
+  (line, x) = (Text(commentary_on(piano)), piano.hamster.x)
+  if line.contains("Sweep up") {
+    piano.sweep()
+  } else if line.contains("Spread honey") {
+    for key in 20..24 { drop(edit piano, 4, :honey, middle_of(key)) }
+  } else if line.contains("Spread chalk") {
+    for key in 0..24 { drop(edit piano, 1, :chalk, middle_of(key)) }
+  } else if line.contains("chalk") {
+    drop(edit piano, 2, :chalk, x)
+  } else if line.contains("until he has 100") {
+    drop(edit piano, 12, :seed, x)
+  } else if piano.job.is_latched() and piano.day is :thursday | :friday {
+    mark = if piano.day == :thursday { 87.5 } else { 122.5 }
+    drop(edit piano, 1, :seed, mark.clamp(x - 15.0, x + 15.0))
+  } else {
+    drop(edit piano, 1, :seed, x + 15.0)
+  }
+
+  for _ in 0..15 { _ = piano.advance(4) }
+}
+
+test "its advice gets each day's job done and him home, from a clean piano or a buried one" {
+  set_time_limit(2m)
+  var piano = Piano(each(1, 2), day: each(Day.tuesday, :wednesday, :thursday, :friday))
+  if each(false, true) {
+    drop(edit piano, 500, :seed, 130.0)
+    for key in 0..24 { drop(edit piano, 4, :chalk, middle_of(key)) }
+  }
+
+  for _ in 0..120 {
+    if not piano.hamster.is_home() { obey(edit piano) }
+  }
+
+  expect piano.hamster.is_home()
+}
+
+test "it says what to do with a heavy hamster who's beside a latched door" {
+  (day, words) = each(
+    (Day.tuesday, "Lure him off"),
+    (:wednesday, "Spread chalk"),
+    (:thursday, "Lead him to the marked hammer"),
+    (:friday, "pinch of chalk"),
+  )
+
+  var piano = Piano(1, day: day)
+  for _ in 0..1000 {
+    x = piano.hamster.x
+    if x > 130.0 { break }
+    if piano.mess.loose_seeds() == 0 {
+      drop(edit piano, 1, :seed, if piano.hamster.is_heavy() { x + 30.0 } else { 4.0 })
+    }
+
+    _ = piano.advance(4)
+  }
+
+  expect piano.hamster.x > 130.0 and commentary_on(piano).contains(words)
+}
+
+test "it doesn't ask for seeds or a sweep when he has them all" {
+  var piano = Piano(1, day: each(Day.thursday, :friday))
+  while piano.hamster.cheeks < 500 {
+    if piano.mess.loose_seeds() < 5 { drop(edit piano, 1, :seed, 4.0) }
+    _ = piano.advance(4)
+  }
+
+  expect commentary_on(piano).contains("He has every seed")
 }

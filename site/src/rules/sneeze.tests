@@ -46,3 +46,8 @@ test "the longest run is over before he can sneeze again" {
   for _ in 0..held_breath_ticks { mess.fly(edit hammers) }
   expect mess.fliers.is_empty()
 }
+
+test "from anywhere that he sits on one of Friday's marked hammers, a run covers 18 bass keys" {
+  x = F64(each(114..134))
+  expect not aims_at_treble(x) and keys_of_run(x).size >= 18
+}

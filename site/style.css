@@ -32,6 +32,9 @@ h1 { grid-area: 1 / 1; align-self: center; margin: 0; color: var(--gold); font-s
 .week { grid-area: 1 / 2; display: flex; gap: 0.3rem }
 .week button { gap: 0 0.4rem; min-height: 2.4rem; padding: 0 0.6rem; border-color: #5c4580; background: #39265a; color: var(--cream) }
 .week [aria-current="true"] { background: var(--cream); color: var(--ink) }
+.best { display: flex; gap: 0.1rem; align-items: center; font-weight: 700 }
+.best svg { width: 1em; height: 1em; color: #c88a00; fill: var(--gold) }
+.best.unearned svg { color: #8b76ad; fill: none }
 
 .job { flex: none; font-size: 1rem; line-height: 1.2 }
 .job p { margin: 0 }

@@ -9,6 +9,7 @@ import ./sound
 import ./speaker { Speaker, WebAudio }
 import ./star_chart { StarChart }
 import ./week { Week }
+import ./saved_chart
 
 with Speaker = WebAudio {}
 
@@ -16,6 +17,9 @@ with Speaker = WebAudio {}
 // make one.
 claim never uses Speaker.strike except [sound.play]
 claim never uses Speaker.strike except [game.run_frame]
+
+// Nothing is saved but the chart, and that only by a frame of play.
+claim never uses Storage.set except [saved_chart.record]
 
 live commentary = Text(status_line())
 

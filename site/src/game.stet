@@ -5,6 +5,7 @@ import ./rules/hammers { Note }
 import ./rules/heaps { Stuff }
 import ./rules/layout { ticks_per_second }
 import ./rules/piano { Piano, most_ticks_per_frame }
+import ./saved_chart
 import ./sound
 
 // A note whose string is still shaking.
@@ -12,7 +13,7 @@ pub data Echo { note: Note, age: Int = 0 }
 
 pub const echo_ticks = 70
 
-pub var piano = new_piano(:monday)
+pub var piano = new_piano(saved_chart.best.opening_day())
 pub var echoes: List<Echo> = []
 pub var clock = 0
 pub var is_paused = false
@@ -46,6 +47,7 @@ pub fn run_frame(milliseconds: F64) {
   }
 
   notes = @piano.advance(ticks)
+  saved_chart.record(@piano)
   for edit echo in @echoes { echo.age += ticks }
   @echoes.retain(echo => echo.age < echo_ticks)
   for note in notes {

@@ -26,7 +26,6 @@ fn subjects_of(tally: Tally) -> List<(Text, Text)> {
 }
 
 pub view Report(tally: Tally) {
-  live stars = Star.all.count(star => tally.has_earned(star))
   var is_ready = false
 
   task wait_for_rest {
@@ -50,7 +49,7 @@ pub view Report(tally: Tally) {
     on.mousedown={if not @is_ready { event.prevent_default() }}
   >
     <h2 id="report-title" tabindex="-1" autofocus>"Gerald's school report"</h2>
-    <p>"Home, unhurt, with {@stars} of {Star.all.size} gold stars."</p>
+    <p>"Home, unhurt, with {tally.star_count()} of {Star.all.size} gold stars."</p>
     <dl>
       for (subject, remark) in subjects_of(tally) key subject {
         <div><dt>{subject}</dt><dd>{remark}</dd></div>

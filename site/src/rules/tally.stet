@@ -45,3 +45,5 @@ pub fn Tally.has_earned(self, star: Star) -> Bool {
     :home => @is_home
   }
 }
+
+pub fn Tally.star_count(self) -> Size { Star.all.count(star => @has_earned(star)) }

@@ -30,7 +30,7 @@ main > header { display: flex; gap: 0 1.5rem; align-items: center; justify-conte
 h1 { grid-area: 1 / 1; align-self: center; margin: 0; color: var(--gold); font-size: 1.6rem }
 
 .week { grid-area: 1 / 2; display: flex; gap: 0.3rem }
-.week button { gap: 0 0.4rem; min-height: 2.4rem; padding: 0 0.6rem; border-color: #5c4580; background: #39265a; color: var(--cream) }
+.week button { gap: 0 0.4rem; min-height: 2.4rem; padding: 0 0.6rem; border-color: #5c4580; background: #39265a; color: var(--cream); font-size: 0.875rem }
 .week [aria-current="true"] { background: var(--cream); color: var(--ink) }
 .best { display: flex; gap: 0.1rem; align-items: center; font-weight: 700 }
 .best svg { width: 1em; height: 1em; color: #c88a00; fill: var(--gold) }
@@ -115,13 +115,22 @@ canvas {
   from { transform: scale(3) rotate(-140deg) }
 }
 
-dialog.report { border: 6px double #7a2145; background: var(--cream); color: var(--ink) }
+dialog.report { width: 32rem; border: 6px double #7a2145; background: var(--cream); color: var(--ink) }
 .report::backdrop { background: #24153755; backdrop-filter: none }
 .report h2 { margin: 0 0 0.6rem; outline: none; color: #7a2145; font: bold 1.7rem var(--font-heading) }
 .report dl { display: block; margin-block: 1rem }
 .report dl div { display: flex; gap: 1rem; align-items: baseline; padding-block: 0.4rem; border-bottom: 1px solid #b9c6e4 }
 .report dt { flex: 0 0 5.5rem; color: inherit; font-weight: 600 }
 .report dd { margin: 0; color: #1d3a9b; font: italic 1.15rem var(--font-heading) }
+
+/* Where the three buttons lack room, their words wrap, since a second row would be taller. */
+.report .row { flex-wrap: nowrap; align-items: stretch; gap: 0.4rem }
+.report button { flex: 0 1 auto; padding: 0 0.5rem; line-height: 1; white-space: normal }
+
+@media (width < 23rem) {
+  .report .row { display: grid; grid-template-columns: auto auto }
+  .report .primary { grid-column: 1 / -1 }
+}
 
 .turn-hint { display: none; color: var(--lilac); text-align: center }
 
@@ -162,7 +171,7 @@ dialog.report { border: 6px double #7a2145; background: var(--cream); color: var
 
 /* On a small screen, the report gives up its white space, and not the size of its type. */
 @media (height < 30rem), (width < 24rem) {
-  dialog.report { width: 32rem; padding: 0.5rem 1rem }
+  dialog.report { padding: 0.5rem 1rem }
   .report h2 { margin: 0; line-height: 1.1 }
   .report p { margin: 0 }
   .report dl { margin-block: 0.2rem 0.5rem }

@@ -9,14 +9,28 @@ import chromium
 from piano import Piano
 
 # It would take many minutes to play for these marks, so they're written into a real report.
-LENGTHEN = r"""{
-  const remarks = [...document.querySelectorAll(".report dd")];
-  for (const remark of remarks) {
-    remark.textContent = remark.textContent.replace(/\d+/g, "888")
-      .replace(/\b(second|time|chord|note|seed)\b/, "$1s");
+# Wednesday has the longest name, so it's both the report's day and the next one.
+WRITE = """(marks) => {
+  document.querySelectorAll(".report dd").forEach((dd, at) => dd.textContent = marks[at]);
+  for (const part of document.querySelectorAll(".report h2, .report button")) {
+    part.textContent = part.textContent.replace(/\\w+day/, "Wednesday");
   }
-  remarks.at(-1).textContent = "Will be writing to the governors";
 }"""
+
+FIGURES = [
+    "888 seconds late", "Catapulted 888 times", "888 terrible chords",
+    "888 notes muffled, 888 sat on", "888 seeds in one sneeze", "Will be writing to the governors",
+]
+
+REMARKS = [
+    "On time, for once", "Forgot his kit again", "Far too tuneful",
+    "Can be heard in the corridor", "Must learn to share", "Intact, somehow",
+]
+
+HALF_REMARKS = [
+    [*FIGURES[:3], quiet_work, *FIGURES[4:]]
+    for quiet_work in ["888 notes muffled, but fidgets", "Never mumbles, 888 sat on"]
+]
 
 MEASURE = """(() => {
   for (const animation of document.getAnimations()) animation.finish();
@@ -37,14 +51,14 @@ MEASURE = """(() => {
 })()"""
 
 
-def open_longest_report(tab):
+def open_report(tab):
     piano = Piano(tab, seconds=1)
     for x in [37, 62, 82, 102, 133]:
         piano.pour("Seeds", 1, x)
     for _ in range(60):
         piano.run(15)
         if tab.run("document.querySelector('.report') !== null"):
-            return tab.run(LENGTHEN)
+            return
     raise AssertionError("he didn't get home")
 
 
@@ -53,21 +67,23 @@ class ReportFit(unittest.TestCase):
         size = {"width": width, "height": height, "deviceScaleFactor": 1}
         tab.call("Emulation.setDeviceMetricsOverride", mobile=has_touch, **size)
         tab.call("Emulation.setTouchEmulationEnabled", enabled=has_touch)
-        report = tab.run(MEASURE)
-        self.assertEqual(report["parts"], 16)
-        self.assertEqual(report["cut_off"], [])
-        self.assertEqual(report["scroll"], [0, 0])
-        self.assertGreaterEqual(report["smallest_type"], 13)
+        for marks in [FIGURES, REMARKS, *HALF_REMARKS]:
+            tab.run(f"({WRITE})({marks})")
+            report = tab.run(MEASURE)
+            self.assertEqual(report["parts"], 17)
+            self.assertEqual(report["cut_off"], [])
+            self.assertEqual(report["scroll"], [0, 0])
+            self.assertGreaterEqual(report["smallest_type"], 13)
 
     def test_all_of_it_shows_without_scrolling(self):
-        sizes = [(667, 375), (844, 390), (390, 800), (1280, 800)]
+        sizes = [(667, 375), (844, 390), (390, 800), (280, 653), (412, 480), (1280, 800)]
 
         # Any other phone or tablet, held either way.
         for short, long in itertools.product(range(320, 561, 20), [568, 667, 740, 932, 1280]):
             sizes += [(long, short), (short, long)]
 
         with chromium.open_tab(os.environ["SITE"]) as tab:
-            open_longest_report(tab)
+            open_report(tab)
             for size in sizes:
                 # Buttons are larger on a touch screen.
                 for has_touch in [False, True]:

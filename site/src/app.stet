@@ -44,6 +44,6 @@ view Page() {
     <Week/>
     <StarChart/>
     <p class="turn-hint">"Turn your phone sideways for a bigger piano."</p>
-    if game.shows_report { <Report tally={game.piano.tally}/> }
+    if game.shows_report { <Report day={game.piano.day} tally={game.piano.tally}/> }
   </main>
 }

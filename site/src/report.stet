@@ -2,6 +2,7 @@
 import widgets/dialog
 import ./game
 import ./pointers
+import ./rules/day { Day }
 import ./rules/layout { ticks_per_second }
 import ./rules/tally { Star, Tally }
 
@@ -12,20 +13,38 @@ table dignity_after(flings: Int) -> Str {
   else   => "Will be writing to the governors"
 }
 
+fn quiet_work_of(tally: Tally) -> Text {
+  muffled = tally.muffled_notes.with_noun("note", "notes")
+  match (tally.muffled_notes, tally.silenced_notes) {
+    (0, 0) => "Can be heard in the corridor"
+    (0, sat_on) => "Never mumbles, {sat_on} sat on"
+    (_, 0) => "{muffled} muffled, but fidgets"
+    (_, sat_on) => "{muffled} muffled, {sat_on} sat on"
+  }
+}
+
+// A mark of zero gets a teacher's remark in place of its figure.
+fn mark_of(count: Int, figure: Str, remark: Str) -> Text {
+  if count == 0 { remark } else { figure }
+}
+
 fn subjects_of(tally: Tally) -> List<(Text, Text)> {
   seconds = tally.ticks_at_large / ticks_per_second
-  muffled = tally.muffled_notes.with_noun("note", "notes")
+  late = "{seconds.with_noun("second", "seconds")} late"
+  flung = "Catapulted {tally.flings.with_noun("time", "times")}"
+  chords = tally.terrible_chords.with_noun("terrible chord", "terrible chords")
+  sneezed = "{tally.biggest_sneeze.with_noun("seed", "seeds")} in one sneeze"
   [
-    ("Punctuality", "{seconds.with_noun("second", "seconds")} late"),
-    ("Gymnastics", "Catapulted {tally.flings.with_noun("time", "times")}"),
-    ("Music", tally.terrible_chords.with_noun("terrible chord", "terrible chords")),
-    ("Quiet work", "{muffled} muffled, {tally.silenced_notes} sat on"),
-    ("Sharing", "{tally.biggest_sneeze.with_noun("seed", "seeds")} in one sneeze"),
+    ("Punctuality", mark_of(seconds, late, "On time, for once")),
+    ("Gymnastics", mark_of(tally.flings, flung, "Forgot his kit again")),
+    ("Music", mark_of(tally.terrible_chords, chords, "Far too tuneful")),
+    ("Quiet work", quiet_work_of(tally)),
+    ("Sharing", mark_of(tally.biggest_sneeze, sneezed, "Must learn to share")),
     ("Dignity", dignity_after(tally.flings)),
   ]
 }
 
-pub view Report(tally: Tally) {
+pub view Report(day: Day, tally: Tally) {
   var is_ready = false
 
   task wait_for_rest {
@@ -48,7 +67,7 @@ pub view Report(tally: Tally) {
     on.close={game.close_report()}
     on.mousedown={if not @is_ready { event.prevent_default() }}
   >
-    <h2 id="report-title" tabindex="-1" autofocus>"Gerald's school report"</h2>
+    <h2 id="report-title" tabindex="-1" autofocus>"{day.label}'s report"</h2>
     <p>"Home, unhurt, with {tally.star_count()} of {Star.all.size} gold stars."</p>
     <dl>
       for (subject, remark) in subjects_of(tally) key subject {
@@ -71,6 +90,15 @@ pub view Report(tally: Tally) {
       >
         "Keep pouring"
       </button>
+      if day.next() is some(next) {
+        <button
+          type="button"
+          aria-disabled={not @is_ready}
+          on.click={if is_meant(event) { game.start(next) }}
+        >
+          "On to {next.label}"
+        </button>
+      }
     </div>
   </dialog.AlertDialog>
 }

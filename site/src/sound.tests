@@ -123,7 +123,7 @@ test "nothing is heard while the report covers the hammers" {
   set_time_limit(5m)
   tab = open_piano()
   lure_home(tab)
-  expect becomes_true(4s, () => tab.is_visible("Gerald's school report"))
+  expect becomes_true(4s, () => tab.is_visible("Monday's report"))
   expect keys_heard_in(2s).is_empty()
   tab.click("Keep pouring")
   expect not keys_heard_in(1s).is_empty()

@@ -56,7 +56,11 @@ pub fn LooseTiles.draw(self, pen: CanvasRenderingContext2D, mess: Mess, hammers:
 }
 
 fn LooseTiles.sprite_of(self, tile: Tile, now: Size) -> read Sprite {
-  if tile.stuff == :seed and not tile.is_fresh_seed(now) { @stale_seed } else { @tiles[Int(tile.stuff)] }
+  if tile.stuff == :seed and not tile.is_fresh_seed(now) {
+    @stale_seed
+  } else {
+    @tiles[Int(tile.stuff)]
+  }
 }
 
 pub fn LooseTiles.draw_seed(self, pen: CanvasRenderingContext2D, x: F64, y: F64, angle: F64) {

@@ -7,3 +7,5 @@ pub table Day | label: Str {
   thursday    | "Thursday"
   friday      | "Friday"
 }
+
+pub fn Day.next(self) -> Day? { Day.all.get(Int(self) + 1) }

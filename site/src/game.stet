@@ -47,7 +47,6 @@ pub fn run_frame(milliseconds: F64) {
   }
 
   notes = @piano.advance(ticks)
-  saved_chart.record(@piano)
   for edit echo in @echoes { echo.age += ticks }
   @echoes.retain(echo => echo.age < echo_ticks)
   for note in notes {

@@ -5,6 +5,7 @@ import ./jar
 import ./picture/backdrop { stage }
 import ./picture/scene { Scene }
 import ./picture/sprite { pixels_in }
+import ./saved_chart
 import ./sound
 
 pub const key_hint = "The arrow keys move the jar, and the space bar pours."
@@ -33,6 +34,7 @@ fn animate(canvas: HTMLCanvasElement) {
     }
 
     if not @is_canvas_lost { game.run_frame(now - last_frame) }
+    saved_chart.record(game.piano)
     last_frame = now
   }
 }

@@ -16,17 +16,17 @@ pub fn Chart.new() -> Chart { Chart {} }
 pub fn Chart.stars_on(self, day: Day) -> Stars { @stars[Int(day)] }
 
 pub fn Chart.record(edit self, piano: Piano) {
-  claim if piano.tally.is_home {
+  claim if piano.hamster.is_home() {
     @stars_on(piano.day) == max(old @stars_on(piano.day), piano.tally.star_count())
   }
 
   // No day's stars go down, and only a game that got him home on that day raises them.
   claim every day: Day { @stars_on(day) >= old @stars_on(day) }
   claim every day: Day {
-    if @stars_on(day) != old @stars_on(day) { day == piano.day and piano.tally.is_home }
+    if @stars_on(day) != old @stars_on(day) { day == piano.day and piano.hamster.is_home() }
   }
 
-  if piano.tally.is_home { @raise(piano.day, piano.tally.star_count()) }
+  if piano.hamster.is_home() { @raise(piano.day, piano.tally.star_count()) }
 }
 
 // Takes in what another tab or an earlier visit has earned.

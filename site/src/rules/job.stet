@@ -2,7 +2,7 @@
 import ./day { Day }
 import ./hammers { Note }
 import ./hamster { Hamster }
-import ./layout { Key, ticks_per_second }
+import ./layout { Key, all_keys, ticks_per_second }
 import ./sneeze { aims_at_treble }
 
 pub const top_three: List<Key> = [21, 22, 23]
@@ -20,18 +20,45 @@ pub table target_of(day: Day) -> Size {
 pub type Job {
   pub readonly day: Day,
   pub readonly progress: Size = 0,
-  // The hammers that his last sneeze has landed on, if that was one that counts on Friday.
-  pub readonly hammers_hit: Set<Key>? = none,
+  // The hammer that each seed of his last sneeze has landed on, if that sneeze counts on Friday.
+  pub readonly landings: List<Key>? = none,
 }
   claim @progress <= target_of(@day)
+  claim if @day == :friday {
+    @progress == (if @landings is some(keys) { min(hammers_among(keys), 18) } else { 0 })
+  }
 
 pub fn Job.new(day: Day) -> Job { Job { day } }
 
 pub fn Job.is_latched(self) -> Bool { @progress < target_of(@day) }
 
+// Over one tick of Friday's job, a sneeze starts the landings again, and otherwise they're added
+// to.
+pub spec fn Job.follows_sneeze_from(
+  self,
+  earlier: Job,
+  tripped: [Key],
+  before: Hamster,
+  after: Hamster,
+) -> Bool {
+  if earlier.day != :friday or not earlier.is_latched() { return true }
+  if before.nose.is_winding_up() and not after.nose.is_winding_up() {
+    if before.cheeks >= 100 and not aims_at_treble(before.x) {
+      @landings is some(keys) and keys.is_empty()
+    } else {
+      @landings is none
+    }
+  } else if earlier.landings is some(so_far) {
+    @landings is some(keys) and keys == so_far + tripped
+  } else {
+    @landings is none
+  }
+}
+
 // Counts one tick, in which sneezed seeds landed on the `tripped` hammers.
 pub fn Job.step(edit self, notes: [Note], tripped: [Key], before: Hamster, after: Hamster) {
   claim if not old @is_latched() { identical(self, old self) }
+  claim @follows_sneeze_from(old self, tripped, before, after)
 
   if not @is_latched() { return }
   progress = match @day {
@@ -39,7 +66,7 @@ pub fn Job.step(edit self, notes: [Note], tripped: [Key], before: Hamster, after
     :monday | :tuesday => @progress
     :wednesday => if notes.all(note => note.is_muffled()) { @progress + notes.size } else { 0 }
     :thursday => if after.pins(thursdays_seat) { @progress + 1 } else { 0 }
-    :friday => @follow_sneeze(tripped, before, after)
+    :friday => follow_sneeze(edit @landings, tripped, before, after)
   }
 
   // Several notes or seeds at once can go past the target.
@@ -48,16 +75,24 @@ pub fn Job.step(edit self, notes: [Note], tripped: [Key], before: Hamster, after
 
 // Returns how many hammers have been hit. A run is over long before he can sneeze again, so any
 // sneezed seed that lands is from his last sneeze.
-fn Job.follow_sneeze(edit self, tripped: [Key], before: Hamster, after: Hamster) -> Size {
+fn follow_sneeze(
+  edit landings: List<Key>?,
+  tripped: [Key],
+  before: Hamster,
+  after: Hamster,
+) -> Size {
   if before.nose.is_winding_up() and not after.nose.is_winding_up() {
-    @hammers_hit = if before.is_heavy() and not aims_at_treble(before.x) {
-      Set<Key>()
-    } else {
-      none
-    }
-  } else if edit @hammers_hit is some(keys) {
-    for key in tripped { _ = keys.add(key) }
+    landings = if before.is_heavy() and not aims_at_treble(before.x) { List<Key>() } else { none }
+  } else if edit landings is some(keys) {
+    keys.extend(tripped)
   }
 
-  @hammers_hit?.size else 0
+  if landings is some(keys) { hammers_among(keys) } else { 0 }
+}
+
+pub fn hammers_among(keys: [Key]) -> Size {
+  claim result == range_list(0, 24).count(hammer => keys.any(key => key == hammer))
+  claim if keys.is_empty() { result == 0 }
+
+  all_keys.count(key => keys.has(key))
 }

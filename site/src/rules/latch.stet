@@ -3,6 +3,7 @@
 // to be up just when that says that the job is done.
 part of piano
 
+import ./job { hammers_among }
 import ./sneeze { aims_at_treble }
 
 pub fn lifts_on_tuesday(seed: u16, moves: [Move]) -> Bool {
@@ -56,24 +57,26 @@ pub fn lifts_on_thursday(seed: u16, moves: [Move]) -> Bool {
 pub fn lifts_on_friday(seed: u16, moves: [Move]) -> Bool {
   claim result
 
-  var piano = Piano(seed, day: :friday), hit = Set<Key>(), counts = false, is_done = false
+  var piano = Piano(seed, day: :friday), landed = List<Key>(), counts = false, is_done = false
   for move in moves {
-    invariant piano.day == :friday and piano.job.progress == (if is_done { 18 } else { hit.size })
-    invariant is_done or (hit.size < 18 and (counts or hit.is_empty()))
-    invariant is_done or piano.job.hammers_hit == (if counts { some(hit) } else { none })
+    invariant piano.day == :friday and piano.job.is_latched() == not is_done
+    invariant counts or landed.is_empty()
+    invariant is_done or piano.job.landings == (if counts { some(landed) } else { none })
 
     before = piano.hamster
-    landings = piano.mess.fliers.filter_map(tile => tile.hammer_it_trips())
+    landing = piano.mess.fliers.filter_map(tile => tile.hammer_it_trips())
     piano.play(move)
     if move is not :tick { continue }
     if before.nose.is_winding_up() and not piano.hamster.nose.is_winding_up() {
       counts = before.cheeks >= 100 and not aims_at_treble(before.x)
-      hit = Set<Key>()
+      landed = []
     } else if counts {
-      for key in landings { _ = hit.add(key) }
+      landed.extend(landing)
     }
 
-    if hit.size >= 18 { is_done = true }
+    prove is_done or piano.job.landings == (if counts { some(landed) } else { none })
+    prove is_done or piano.job.progress == min(hammers_among(landed), 18)
+    if hammers_among(landed) >= 18 { is_done = true }
   }
 
   piano.job.is_latched() == not is_done

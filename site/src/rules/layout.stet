@@ -13,6 +13,8 @@ pub const floor_width: Int = bed_width + key_count * key_width + doorstep_width
 // The white keys from C3 to E6. Each has one hammer and one string.
 pub type Key = Int where 0 <= it < key_count
 
+pub const all_keys = List.filled_by(key_count, key => Key(key))
+
 // A strip of the floor that's one tile wide.
 pub type Column = Int where 0 <= it < floor_width
 

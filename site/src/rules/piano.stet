@@ -155,6 +155,9 @@ fn Piano.tick(edit self) -> List<Note> {
   claim @hamster.keeps_respite_of(old @hamster)
   claim @hamster.keeps_awake_from(old @hamster)
 
+  spec landing = (old @mess.fliers).filter_map(tile => tile.hammer_it_trips())
+  claim @job.follows_sneeze_from(old @job, landing, old @hamster, @hamster)
+
   before = @hamster
   @play_tune()
   tripped = @move_tiles()
@@ -185,6 +188,7 @@ fn Piano.play_tune(edit self) {
 
 fn Piano.move_tiles(edit self) -> List<Key> {
   claim identical(@hamster, old @hamster) and @hammers.keep_swings_of(old @hammers)
+  claim result == (old @mess.fliers).filter_map(tile => tile.hammer_it_trips())
 
   @mess.clock += 1
   tripped = @mess.fly(edit @hammers)

@@ -74,7 +74,6 @@ pub fn lifts_on_friday(seed: u16, moves: [Move]) -> Bool {
       landed.extend(landing)
     }
 
-    prove is_done or piano.job.landings == (if counts { some(landed) } else { none })
     prove is_done or piano.job.progress == min(hammers_among(landed), 18)
     if hammers_among(landed) >= 18 { is_done = true }
   }

@@ -17,10 +17,11 @@ const wire = Glaze(262.0, 55.0, 42.0)
 const sawdust = beech.lighter(16.0)
 const tray = Glaze(150.0, 62.0, 40.0)
 
-pub type Cage { frame: Sprite, wheel: Sprite, bowl: Sprite, latched_door: Sprite }
+pub type Cage { frame: Sprite, wheel: Sprite, bowl: Sprite, door: Sprite, padlock: Sprite }
 
 pub fn Cage.new() -> Cage {
   bowl_area = Area(139.0, -3.0, 9.0, 3.0)
+  door_area = Area(138.0, -13.0, 2.0, 13.0)
   Cage {
     frame: Sprite(Area(134.0, -33.0, 31.0, 46.0), pen => {
       lay_bars_and_roof(pen)
@@ -28,7 +29,8 @@ pub fn Cage.new() -> Cage {
     }),
     wheel: Sprite(Area(-12.0, -12.0, 24.0, 24.0), pen => lay_wheel(pen)),
     bowl: Sprite(bowl_area, pen => lay_block(pen, bowl_area, bowl_glaze)),
-    latched_door: Sprite(Area(138.0, -14.0, 10.0, 14.0), pen => lay_latched_door(pen)),
+    door: Sprite(door_area, pen => lay_block(pen, door_area, (_, _) => crimson)),
+    padlock: Sprite(Area(139.0, -14.0, 9.0, 10.0), pen => lay_padlock(pen)),
   }
 }
 
@@ -50,9 +52,7 @@ fn lay_bars_and_roof(pen: CanvasRenderingContext2D) {
   })
 }
 
-// The door has been slid down, and a padlock hangs on it.
-fn lay_latched_door(pen: CanvasRenderingContext2D) {
-  lay_block(pen, Area(138.0, -13.0, 2.0, 13.0), (_, _) => crimson)
+fn lay_padlock(pen: CanvasRenderingContext2D) {
   pen.stroke_style = grout
   pen.line_width = 1.6
   pen.begin_path()
@@ -132,4 +132,6 @@ pub fn Cage.draw_bowl(self, pen: CanvasRenderingContext2D, seeds: Size, tiles: L
   @bowl.stamp(pen)
 }
 
-pub fn Cage.draw_latched_door(self, pen: CanvasRenderingContext2D) { @latched_door.stamp(pen) }
+pub fn Cage.draw_shut_door(self, pen: CanvasRenderingContext2D) { @door.stamp(pen) }
+
+pub fn Cage.draw_padlock(self, pen: CanvasRenderingContext2D) { @padlock.stamp(pen) }

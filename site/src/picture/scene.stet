@@ -51,11 +51,15 @@ pub fn Scene.draw(edit self, pen: CanvasRenderingContext2D) {
   @backdrop.stamp(pen)
   @cage.draw(pen, piano.hamster, game.clock)
   draw_strings(pen, piano.hammers, game.echoes)
-  if piano.job.is_latched() { draw_marks(pen, @mark, piano.day) }
+  if piano.job.is_latched() {
+    @cage.draw_shut_door(pen)
+    draw_marks(pen, @mark, piano.day)
+  }
+
   @tiles.draw(pen, piano.mess, piano.hammers)
   @draw_hamster(pen, piano.hamster)
   @cage.draw_bowl(pen, piano.hamster.bowl, @tiles)
-  if piano.job.is_latched() { @cage.draw_latched_door(pen) }
+  if piano.job.is_latched() { @cage.draw_padlock(pen) }
   draw_held_jar(pen)
 
   // The hammers go in front of all that moves, so that nothing can hide one as it strikes.

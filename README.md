@@ -8,6 +8,13 @@ The school piano is plodding through its assembly tune, seen from inside as a mo
 
 It's written in Stet, whose pages are experimental. It has been tried only in Chromium.
 
+## Open questions
+
+- Should a day be choosable while the report is open? It isn't, since the report covers the page and no stray tap may close it. Close it first, or use its third button.
+- Should Thursday need his middle over the 15th hammer? It doesn't. He sits on it whenever he'd silence it, which includes standing on a neighbor.
+- Should Friday show his best sneeze? It shows the latest, so any new sneeze puts the count back to 0.
+- Should the latch wake him as it lifts? It doesn't. If he has dozed off beside it, one seed gets him in.
+
 ## How to play
 
 Choose a jar (or press 1, 2 or 3), and press and hold in the piano to pour. Without a pointer, tab to the piano, move the jar with the arrow keys and hold the space bar. The sound starts with your first pour. S sweeps up, which puts the loose seeds back in their jar. P pauses, and M switches the sound.
@@ -20,7 +27,7 @@ He dozes off after 12 seconds with no seed to smell. Each landing leaves him awa
 
 ### The days
 
-Choose any day with its button, by pointer or with Tab and Enter. Each starts with a clean piano, 500 seeds and Gerald asleep. From Tuesday on, his door is latched until the day's job is done, so do the job first. Hammers are counted from the bass.
+Choose any day with its button, by pointer or with Tab and Enter. Choosing the same day starts it again. Each starts with a clean piano, 500 seeds and Gerald asleep. From Tuesday on, his door is latched until the day's job is done, so do the job first. It shows above the piano, with its progress, and blue arrows mark its hammers. Hammers are counted from the bass.
 
 | Day and tune | The job | How to go about it |
 |-|-|-|
@@ -42,19 +49,20 @@ No game is saved. A reload, choosing a day, Start over and "Let him escape again
 
 ## The rules that it keeps
 
-These hold on every day. "Never stuck for good" means that nothing holds him, and that he can be lured, and being lured home includes doing the day's job. He needn't get home by himself, or under endless chalk, and any number of flights may come in a row.
+These hold on every day. "Never stuck for good" means that nothing holds him, and that he can be lured, and being lured home includes doing the day's job. He needn't get home by himself, or under endless chalk, which also stops Thursday's and Friday's jobs, and any number of flights may come in a row.
 
 | Rule | Proved | Only tested |
 |-|-|-|
 | Every note comes from a hammer that you can see striking. | A frame's notes are those of the hammers that struck in it, once each, and those hammers are still against their strings at its end, however slow the screen is. The speaker is only ever told to strike the key of one of that frame's notes. | That the canvas shows just those hammers striking, even in front of his fullest cheeks, the jar or the honey. A hammer has no outline, so against his cheeks it's the core and the shank that show. That no note starts while the report covers them, though earlier ones ring on. That the picture comes back after the browser resets its graphics, and no note starts while it's gone. That the real speaker sounds each of the 24 keys at its own pitch, that notes die away, and that it's otherwise silent. |
 | Seeds are never lost. | The seeds in the jar, the piano, his cheeks and his bowl always add up to 500. Sweeping puts back in the jar all that aren't in his cheeks or his bowl. | That the page shows those figures, and that seeds in the air come down. |
 | Each seed that goes into his cheeks comes out again. | Whatever you pour or sweep, his cheeks are empty again within 90 seconds of play. | That he eats, that he notices chalk near him, that without chalk the piano's own dust makes him sneeze at 90 seconds, and that a sneeze plays a run. |
-| He's never hurt or stuck for good. | Whatever you pour or sweep, he's free of a flight, the honey or the doorway within 3.5 seconds of play, though a new mishap may follow at once. However he gets out of the honey, it can't catch him again until he has been free for 6 seconds in all. Nothing tickles his nose in under 3 seconds after a sneeze. He never passes either end of the piano. The rules have no such thing as injury. | That he can be lured home, with or without sweeping, after random mischief or with all 500 seeds in his cheeks. That he gets home unswept if the whole jar was poured out of his reach. That in a piano that's kept full of honey and chalk he goes on walking, and gets home if you sweep or stop topping it up. That he stays on top of a heap. |
-| While he can smell a fresh seed, he never goes after a stale one. | On any tick when he can smell one, he chooses a place that has a fresh seed, and eats no stale one. Nor is he after a stale one as a hammer flings him. He chooses only what's within 36 tiles, and except near his door, he never walks away from it. | Which seeds are fresh: that they last 10 seconds through flings and pauses, and that sneezed ones lie stale. Which of several he chooses, that a fling is aimed at it (a flight that has begun keeps its course), that he gets there, and that he goes back to the stale ones. |
+| He's never hurt or stuck for good. | Whatever you pour or sweep, he's free of a flight, the honey or the doorway within 3.5 seconds of play, though a new mishap may follow at once. However he gets out of the honey, it can't catch him again until he has been free for 6 seconds in all. Nothing tickles his nose in under 3 seconds after a sneeze. He never passes either end of the piano. The rules have no such thing as injury. | That he can be lured home, with or without sweeping, after random mischief or with all 500 seeds in his cheeks. That he gets home unswept if the whole jar was poured out of his reach. That in a piano that's kept full of honey and chalk he goes on walking, and gets home if you stop topping it up, or if you sweep between top-ups once Thursday's or Friday's job is done. That he stays on top of a heap. |
+| While he can smell a fresh seed, he never goes after a stale one. | On any tick when he can smell one, he chooses a place that has a fresh seed, and eats no stale one. Nor is he after a stale one as a hammer flings him. He chooses only what's within 36 tiles, and except near an unlatched door, he never walks away from it. | Which seeds are fresh: that they last 10 seconds through flings and pauses, that sneezed ones lie stale, and that the two look different. Which of several he chooses, that a fling is aimed at it (a flight that has begun keeps its course), that he gets there, and that he goes back to the stale ones. |
 | He's never asleep within 12 seconds of a landing. | Whatever you pour or sweep, each landing leaves him on his feet with a sulk begun, and he isn't asleep in under 12 seconds of play. | That all of the sulk shows if nothing else befalls him, and that he dozes off after the 12 seconds. |
-| He never gets through a latched door, and the latch lifts only when that day's job is done. | Nothing yet. | Nothing yet. |
-| Whatever you've poured or swept, the day can still be finished without starting over. | Nothing yet. | Nothing yet. |
-| A day's stars on the chart never go down, and only play on that day raises them. | Nothing yet. | Nothing yet. |
+| He never gets through a latched door, and the latch lifts only when that day's job is done. | While it's latched, he's neither home nor stuck in the door. Whatever you pour or sweep from the start of a game, the latch is up just when the job has been done at some point, by the figures above. On Friday, that counts the sneezed seeds that have landed since his last sneeze. | Which notes are muffled, which way a sneeze goes and where its seeds fly, and that they're all down before he can sneeze again. That he doesn't head for a latched door. That the page shows the job, its progress, the marks and the padlock. |
+| Whatever you've poured or swept, the day can still be finished without starting over. | Nothing. | That a scripted player finishes each day, with or without sweeping, after random mischief, a flood, or with every seed in his cheeks or out of his reach. That Friday can be tried again after each way of failing it. |
+| A day's stars on the chart never go down, and only play on that day raises them. | Recording a game changes only its own day, only if he's home, and to the better of the two scores. Merging two charts keeps the better of each day. Nothing but recording a game saves anything. | The count of a game's stars. That the page records and merges when it should, and shows the result: after a reload, with two tabs, with rubbish saved, and with storage full. If two tabs save within a few milliseconds, the browser may lose one's stars until that tab next saves. |
+| Advice never urges chalk while he needs his load, or sends him to a latched door. | While the door is latched, the status line never says "cage", "door" or "ahead of him". On Thursday and Friday it then says "chalk" only on Friday, when he has 100 seeds and is on or just short of the marks. | That following it gets each job done and him home. |
 | Clicks or taps that run on into the report never close it or start a new game. | Nothing. | All of it, with a mouse and with fingers. |
 | Hammers fling what's on them, unless he's too heavy. | A hammer that strikes is cleared of its tiles, and flings him if he sits on it. None strikes while he sits on it with 100 seeds or more, and nothing else stops one on its way up. Any other key that goes down starts its hammer, unless that's already rising or at its string. Unless he's in the air or at home, he sits on the hammer under his middle, and he never sits on one that's over 6 tiles from it. | That the tune presses the right keys, that he sits on that hammer's neighbors and no others, and how high things go. |
 | Honey makes chords, and chalk muffles. | A kick starts all the ready hammers that are glued to that one, and no others. | That honey finds the gaps, and which hammers that glues together. All of the muffling, down to a chalked note coming out of the real speaker quieter, shorter and duller. |
@@ -65,13 +73,13 @@ These hold on every day. "Never stuck for good" means that nothing holds him, an
 - They count time in ticks, at 60 to a second, and a frame is proved to run every tick that it's given. That the page gives it 60 a second is only tested. Play stops while the page is paused or hidden, and runs slow below 15 frames a second.
 - They don't rule out a panic, which would freeze the piano. Sums and indexes that aren't proved safe, such as the report's counts and the sharing of a sneeze among the keys, are checked at run time.
 
-test/speaker.py plays the built page with a recorder in place of its AudioContext. So no test covers a browser's permission to start the sound, or a real loudspeaker, and nobody has yet listened to it. test/graphics_reset.py crashes Chromium's GPU process once, and simulates the other ways of losing a canvas. test/report_fit.py writes three-digit marks into a real report, and checks that it all shows at over a hundred sizes of screen, from 568 by 320 up, held either way.
+test/speaker.py plays the built page with a recorder in place of its AudioContext. So no test covers a browser's permission to start the sound, or a real loudspeaker, and nobody has yet listened to it, or checked the tunes by ear. They're simplified to one note a beat. test/graphics_reset.py crashes Chromium's GPU process once, and simulates the other ways of losing a canvas. test/report_fit.py writes three-digit marks, the remarks for zeros and the longest day's name into a real report, and checks that it all shows at over a hundred sizes of screen, from 568 by 320 up, held either way.
 
 ## The code
 
-- site/src/rules/ is the simulation, with no vars or views. Start at piano.stet, which has the claims about a frame and a tick. promises.stet has those about a stretch of play.
+- site/src/rules/ is the simulation, with no vars or views. Start at piano.stet, which has the claims about a frame and a tick. promises.stet has those about a stretch of play, and latch.stet those about the jobs in job.stet.
 - site/src/picture/ draws it. mosaic.stet lays the tiles, and scene.stet puts the picture together.
-- site/src/ has the page's state, its controls and its sound.
+- site/src/ has the page's state, its controls, its saved chart and its sound. saved/ records the chart's layout.
 - test/ has the scripts that measure the sound and the report, and reset the graphics.
 
-The page uses Stet's look, icons, shortcuts, tooltips and dialog. The arrow keys and the space bar have their own handlers, since shortcuts doesn't report when a key is let go.
+The page uses Stet's look, icons, shortcuts, tooltips and dialog. The arrow keys and the space bar have their own handlers, since shortcuts doesn't report when a key is let go. The days are plain buttons and not widgets/tabs, whose arrow keys would drop a game just by passing over a day.

@@ -10,14 +10,13 @@ It's written in Stet, whose pages are experimental. It has been tried only in Ch
 
 ## Open questions
 
-- Should a day be choosable while the report is open? It isn't, since the report covers the page and no stray tap may close it. Close it first, or use its third button.
-- Should Thursday need his middle over the 15th hammer? It doesn't. He sits on it whenever he'd silence it, which includes standing on a neighbor.
-- Should Friday show his best sneeze? It shows the latest, so any new sneeze puts the count back to 0.
-- Should the latch wake him as it lifts? It doesn't. If he has dozed off beside it, one seed gets him in.
+- Should your notes count toward a job or a star? They do, as hers do, so three fingers or a very quick slide can do Tuesday's job with no honey. Only "Glue a terrible chord" still needs honey.
+- Should a key play while the game is paused? It ends the pause, as a pour does, since a note needs its hammer to move.
+- What if you and Mrs Plumley want the same hammer at once? If it's already rising, you share one note. If it's at its string, your note follows as soon as it's free. Hers never waits, so yours stands in for it.
 
 ## How to play
 
-Choose a jar (or press 1, 2 or 3), and press and hold in the piano to pour. Without a pointer, tab to the piano, move the jar with the arrow keys and hold the space bar. The sound starts with your first pour. S sweeps up, which puts the loose seeds back in their jar. P pauses, and M switches the sound.
+Choose a jar (or press 1, 2 or 3), and press and hold in the piano to pour. Without a pointer, tab to the piano, move the jar with the arrow keys and hold the space bar. The sound starts with your first pour or your first key, unless you've switched it off. S sweeps up, which puts the loose seeds back in their jar. P pauses, and M switches the sound.
 
 - **Seeds** lure him from up to about seven hammers away, so pour a few at a time, just ahead of him. They're fresh for 10 seconds of play, even if a hammer flings them, and sneezed ones never are. Fresh ones are bright, and stale ones are gray. While he can smell a fresh seed, in front or behind, he passes the stale ones by. Otherwise he eats those. With 100 in his cheeks, he silences the notes that he sits on, and won't fit through his door.
 - **Honey** oozes between hammers, which then strike together until it wears off. It holds him for a moment too.
@@ -25,9 +24,15 @@ Choose a jar (or press 1, 2 or 3), and press and hold in the piano to pour. With
 
 He dozes off after 12 seconds with no seed to smell. Each landing leaves him awake and sulking, and starts that wait again.
 
+### The keys
+
+Press a white key, by mouse or finger, to play along with Mrs Plumley, who goes on at her own pace. It plays one note, and stays down until you let go. Slide along the keys to play each one that you come to. Several fingers can play at once, and one can play while another pours. A press on a black key counts for the white key beneath that spot. Without a pointer, tab to the piano and press Enter, which plays the key below the jar, or the nearest one if the jar is past the end.
+
+A press that starts on the keys pours nothing and leaves the jar where it is, wherever it slides. One that starts anywhere else, even on the wood around them, pours and plays no key. Your keys work the same hammers as hers, so they fling, honey glues them, chalk muffles them and he can silence them. All your keys come up if you leave the tab or the report opens.
+
 ### The days
 
-Choose any day with its button, by pointer or with Tab and Enter. Choosing the same day starts it again. Each starts with a clean piano, 500 seeds and Gerald asleep. From Tuesday on, his door is latched until the day's job is done, so do the job first. It shows above the piano, with its progress, and blue arrows mark its hammers. Hammers are counted from the bass.
+Choose any day with its button, by pointer or with Tab and Enter. Choosing the same day starts it again. No day can be chosen while the report is open, so close it first, or use its third button. Each starts with a clean piano, 500 seeds and Gerald asleep. From Tuesday on, his door is latched until the day's job is done, so do the job first. It shows above the piano, with its progress, and blue arrows mark its hammers. Hammers are counted from the bass.
 
 | Day and tune | The job | How to go about it |
 |-|-|-|
@@ -37,7 +42,9 @@ Choose any day with its button, by pointer or with Tab and Enter. Choosing the s
 | Thursday, "Twinkle, Twinkle, Little Star" | Have him sit on the 15th hammer, with 100 seeds or more, for 5 seconds of play on end. | Feed him in his bed, and lead him to the marked hammer with fresh seeds. Keep chalk away from him until the latch lifts. |
 | Friday, "Drunken Sailor" | Have him sneeze 100 seeds or more toward the bass, so that the seeds of that one sneeze land on at least 18 different hammers. | Feed him, and lead him to the marked hammers. Keep chalk away from him until he's there with his load, and then give him a pinch. |
 
-Sweeping keeps a job's progress, but seeds that are swept out of the air never land. While the door is latched he neither heads for it nor sticks in it, and follows seeds there as he does anywhere. Once the latch lifts it stays up for that game, though he still won't fit through with 100 in his cheeks.
+On Thursday he sits on the 15th hammer whenever he'd silence it, which includes standing on a neighbor. Friday shows his latest sneeze, so any new one puts the count back to 0.
+
+Sweeping keeps a job's progress, but seeds that are swept out of the air never land. While the door is latched he neither heads for it nor sticks in it, and follows seeds there as he does anywhere. Once the latch lifts it stays up for that game, though he still won't fit through with 100 in his cheeks. It doesn't wake him as it lifts, so if he has dozed off beside it, one seed gets him in.
 
 ### The report and the chart
 

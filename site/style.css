@@ -41,6 +41,7 @@ h1 { grid-area: 1 / 1; align-self: center; margin: 0; color: var(--gold); font-s
 .job strong { color: var(--gold) }
 .score { display: flex; gap: 0.4rem; align-items: center; font-variant-numeric: tabular-nums }
 .score progress { width: 6em; height: 0.6em; margin: 0; background: #5c4580 }
+.score progress::-webkit-progress-bar { height: 100% }
 .done .score { color: #8ee88a }
 
 [role="status"] { margin: 0; font: italic 1.15rem / 1.1 var(--font-heading); text-align: end }

@@ -447,3 +447,32 @@ test "left on a busy hammer, he sulks after every landing" {
 
   expect piano.hamster.landings > 10
 }
+
+// A minute of mischief, boiled down to a checksum of each note and its tick, and the tally.
+fn record_of(day: Day) -> List<Int> {
+  var piano = Piano(7, day: day), checksum = 0
+  for tick in 0..60 * ticks_per_second {
+    if tick % 50 == 0 { piano.drop(12, :seed, piano.hamster.x + 6.0) }
+    if tick % 20 == 0 { piano.drop(3, :honey, F64(40 + tick % 97)) }
+    if tick % 300 == 0 { piano.drop(10, :chalk, F64(130 - tick / 30)) }
+    if tick % 673 == 0 { piano.sweep() }
+    for note in piano.run(1) {
+      checksum = (checksum * 31 + tick * 1000 + 24 * Int(note.dust) + note.key) % 1_000_000_007
+    }
+  }
+
+  tally = piano.tally
+  [checksum, tally.flings, tally.terrible_chords, tally.muffled_notes, tally.silenced_notes]
+}
+
+// These figures were recorded before the keys could be played.
+test "with the keys left alone, every day plays as it always has" {
+  set_time_limit(2m)
+  expect Day.all.map(record_of) == [
+    [510_647_130, 9, 108, 15, 7],
+    [663_384_217, 8, 119, 17, 14],
+    [114_762_983, 7, 80, 11, 7],
+    [261_488_617, 9, 96, 12, 13],
+    [903_559_239, 10, 139, 20, 21],
+  ]
+}

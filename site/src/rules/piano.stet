@@ -32,6 +32,8 @@ pub type Piano {
   pub readonly seeds_in_jar: Size = all_seeds,
   pub readonly tally: Tally = Tally {},
   tune_tick: Size = 0,
+  // The keys that the player has pressed, and whose hammers have yet to strike.
+  awaited: List<Key> = [],
   dice: Dice,
 }
   // Seeds are never lost, and none comes from nowhere.
@@ -55,6 +57,9 @@ pub fn Piano.pour(edit self, stuff: Stuff, from: Point) {
 
   @mess.pour(stuff, from, edit @dice)
 }
+
+// The player presses a key. Its note comes from its hammer, on a later tick.
+pub fn Piano.press(edit self, key: Key) { @awaited.push(key) }
 
 // Puts the loose seeds back in the jar, and cleans off the honey and the chalk.
 pub fn Piano.sweep(edit self) {
@@ -160,6 +165,7 @@ fn Piano.tick(edit self) -> List<Note> {
 
   before = @hamster
   @play_tune()
+  @play_along()
   tripped = @move_tiles()
   notes = @swing_hammers()
   @fling_tiles(notes)
@@ -186,6 +192,17 @@ fn Piano.play_tune(edit self) {
   @tune_tick += 1
 }
 
+// A press shares the strike of a hammer that's rising, and waits for one that's at its string.
+fn Piano.play_along(edit self) {
+  claim identical(@hamster, old @hamster) and @hammers.keep_swings_of(old @hammers)
+
+  for key in @awaited {
+    if @hammers.row[key].is_ready() { @hammers.kick(key) }
+  }
+
+  @tally.silenced_notes += @awaited.count(key => @hamster.pins(key))
+}
+
 fn Piano.move_tiles(edit self) -> List<Key> {
   claim identical(@hamster, old @hamster) and @hammers.keep_swings_of(old @hammers)
   claim result == (old @mess.fliers).filter_map(tile => tile.hammer_it_trips())
@@ -207,8 +224,10 @@ fn Piano.swing_hammers(edit self) -> List<Note> {
   claim identical(@hamster, old @hamster)
 
   for key in 0..key_count { @hammers.pin(key, @hamster.pins(key)) }
+  glue = @hammers.glue
   notes = @hammers.step()
-  @tally.hear(notes)
+  @tally.hear(notes, glue, @awaited)
+  @awaited.retain(key => not (@hammers.row[key].is_pinned or @hammers.row[key].is_striking()))
   notes
 }
 

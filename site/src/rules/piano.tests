@@ -183,11 +183,12 @@ test "one lure isn't enough for the hammers to carry him home" {
   expect not piano.hamster.is_home()
 }
 
-type Prank = pour(Stuff, Column, u8) | wait(u8) | sweep
+type Prank = pour(Stuff, Column, u8) | press(Key) | wait(u8) | sweep
 
 fn Piano.suffer(edit self, prank: Prank) {
   match prank {
     :pour(stuff, column, tiles) => @drop(tiles, stuff, F64(column))
+    :press(key) => @press(key)
     :wait(ticks) => _ = @run(ticks)
     :sweep => @sweep()
   }
@@ -475,4 +476,101 @@ test "with the keys left alone, every day plays as it always has" {
     [261_488_617, 9, 96, 12, 13],
     [903_559_239, 10, 139, 20, 21],
   ]
+}
+
+// The ticks from now on which this key sounds.
+fn Piano.strikes_of(edit self, key: Key, ticks: Int) -> List<Int> {
+  var heard = List<Int>()
+  for tick in 1..=ticks {
+    if @run(1).any(note => note.key == key) { heard.push(tick) }
+  }
+
+  heard
+}
+
+test "a pressed key sounds once, four ticks later" {
+  var piano = Piano(1, day: :tuesday)
+  piano.press(23)
+  expect piano.strikes_of(23, 120) == [4]
+}
+
+test "a press shares the note of a rising hammer, and waits for one that's at its string" {
+  for delay, strike in [4, 3, 2, 1, 8, 7, 6, 5, 4, 4] {
+    // She begins with this G, and plays it again on her next beat.
+    var piano = Piano(1, day: :tuesday)
+    _ = piano.run(delay)
+    piano.press(18)
+    expect piano.strikes_of(18, 32 - delay) == [strike, 32 - delay]
+  }
+}
+
+test "she loses no note and no time to the keys that her tune leaves alone" (presses: [u8; 60]) {
+  var alone = Piano(1, day: :tuesday), duet = Piano(1, day: :tuesday)
+  for press in presses {
+    duet.press(21 + press % 3)
+    for _ in 0..press % 7 {
+      expect duet.run(1).filter(note => note.key < 21) == alone.run(1)
+      expect duet.pressed_keys() == alone.pressed_keys()
+    }
+  }
+}
+
+test "the player's hammer flings him, and chalk muffles its note" {
+  var piano = Piano(1, day: :tuesday)
+  piano.drop(10, :chalk, middle_of(23))
+  piano.drop(1, :seed, middle_of(1))
+  _ = piano.run(90)
+  expect piano.hamster.sits_on(0) and piano.stars().is_empty()
+  for key in [Key(0), 23] { piano.press(key) }
+  expect keys_of(piano.run(4)) == [0, 23] and piano.stars() == [:fling, :muffle]
+}
+
+test "he silences the player's note, and it doesn't sound once he has moved on" {
+  var piano = Piano(1, day: :tuesday)
+  while not piano.hamster.is_heavy() {
+    piano.drop(12, :seed, 4.0)
+    _ = piano.run(ticks_per_second)
+  }
+
+  // Tuesday's tune never plays this F.
+  piano.drop(1, :seed, middle_of(4))
+  while not piano.hamster.sits_on(3) { _ = piano.run(1) }
+  before = piano.tally.silenced_notes
+  piano.press(3)
+  expect piano.run(1).is_empty() and piano.tally.silenced_notes == before + 1
+  piano.drop(1, :seed, middle_of(9))
+  expect piano.strikes_of(3, 8 * ticks_per_second).is_empty() and not piano.hamster.sits_on(3)
+}
+
+test "the player can play while she has stopped for a run" {
+  var piano = Piano(1)
+  piano.drop(3, :seed, 7.0)
+  _ = piano.run(50)
+  piano.drop(1, :chalk, 7.0)
+  _ = piano.run(69)
+  piano.press(23)
+  expect piano.strikes_of(23, 4) == [4] and piano.is_in_run()
+}
+
+test "neighbors that the player presses together are a terrible chord only if they're glued" {
+  var piano = Piano(1, day: :tuesday)
+  for key in [Key(19), 22, 23] { piano.press(key) }
+  expect keys_of(piano.run(10)) == [4, 18, 19, 22, 23] and piano.stars().is_empty()
+  piano.drop(8, :honey, 130.0)
+  _ = piano.run(2 * ticks_per_second)
+  piano.press(23)
+  expect keys_of(piano.run(4)).has(22) and piano.tally.terrible_chords == 1
+}
+
+test "the player's keys count toward Tuesday's job only if all three strike together" {
+  var piano = Piano(1, day: :tuesday)
+  for gap in [1, 0] {
+    for key in [Key(21), 22, 23] {
+      piano.press(key)
+      _ = piano.run(gap)
+    }
+
+    _ = piano.run(20)
+    expect piano.job.progress == 1 - gap
+  }
 }

@@ -7,11 +7,12 @@ import ./posture { longest_mishap }
 import ./sneeze { longest_carry }
 
 // All that can happen to a piano. A frame is proved to be the same as a few ticks.
-pub type Move = pour(Stuff, Point) | sweep | tick
+pub type Move = pour(Stuff, Point) | press(Key) | sweep | tick
 
 fn Piano.play(edit self, move: Move) -> ignorable List<Note> {
   match move {
     :pour(stuff, from) => @pour(stuff, from)
+    :press(key) => @press(key)
     :sweep => @sweep()
     :tick => return @tick()
   }

@@ -1,6 +1,7 @@
 // A count of all that has gone wrong in this assembly, and the gold stars that it earns.
-import ./hammers { Note }
+import ./hammers { Glue, Note }
 import ./hamster { heavy_load }
+import ./layout { Key }
 
 pub data Tally {
   ticks_at_large: Int = 0,
@@ -13,10 +14,15 @@ pub data Tally {
 }
 
 // Counts the notes of one tick. Neither the tune nor a run ever plays two neighbors at once, so
-// that has to be the honey's doing.
-pub fn Tally.hear(edit self, notes: [Note]) {
+// that has to be the honey's doing, unless the player pressed one and there was no glue between.
+pub fn Tally.hear(edit self, notes: [Note], glue: [Glue], pressed: [Key]) {
   @muffled_notes += notes.count(note => note.is_muffled())
-  if notes.any(low => notes.any(high => high.key == low.key + 1)) { @terrible_chords += 1 }
+  is_terrible = notes.any(low => notes.any(high => {
+    high.key == low.key + 1
+      and (glue[low.key] > 0 or not (pressed.has(low.key) or pressed.has(high.key)))
+  }))
+
+  if is_terrible { @terrible_chords += 1 }
 }
 
 // Counts one tick of the hamster's day.

@@ -1,4 +1,5 @@
 import ./controls { Controls }
+import ./fingers
 import ./game
 import ./job_card { JobCard }
 import ./piano_view { PianoView }
@@ -29,7 +30,10 @@ fn status_line() -> Str {
 }
 
 view Page() {
-  <main class="dark" on.keydown={controls.hear_key(event)} on.mount={pointers.watch()}>
+  <main class="dark" on.keydown={controls.hear_key(event)} on.mount={
+    pointers.watch()
+    fingers.watch()
+  }>
     <h1>"Hamster in the School Piano"</h1>
     <header>
       <JobCard

@@ -1,9 +1,10 @@
 // The piano that's being played, and all the ways in which the page changes it.
+import ./fingers
 import ./jar { Grip }
 import ./rules/day { Day }
 import ./rules/hammers { Note }
 import ./rules/heaps { Stuff }
-import ./rules/layout { ticks_per_second }
+import ./rules/layout { Key, ticks_per_second }
 import ./rules/piano { Piano, most_ticks_per_frame }
 import ./saved_chart
 import ./sound
@@ -35,7 +36,11 @@ pub fn run_frame(milliseconds: F64) {
   claim Piano.advance.calls.size <= 1
 
   // The report covers the hammers, so none may strike while it's open.
-  if @shows_report { return jar.put_down() }
+  if @shows_report {
+    fingers.lift_all()
+    return jar.put_down()
+  }
+
   if @is_paused { return }
 
   due = @spare_ticks + milliseconds * F64(ticks_per_second) / 1000.0
@@ -69,6 +74,12 @@ pub fn start_pouring(grip: Grip) {
   sound.start_unless_off()
   jar.tip(grip)
   pour_tile()
+}
+
+pub fn play_key(key: Key) {
+  @is_paused = false
+  sound.start_unless_off()
+  @piano.press(key)
 }
 
 pub fn sweep() { @piano.sweep() }

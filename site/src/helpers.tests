@@ -54,6 +54,22 @@ pub fn point_at(tab: BrowserTab, x: F64, y: F64) {
   tab.point_at(css("canvas"), left, top)
 }
 
+pub fn touch(tab: BrowserTab, finger: Int, x: F64, y: F64) {
+  (left, top) = pixel_of(tab, x, y)
+  tab.finger_down(css("canvas"), left, top, finger: finger)
+}
+
+pub fn slide_finger(tab: BrowserTab, finger: Int, x: F64, y: F64) {
+  (left, top) = pixel_of(tab, x, y)
+  tab.finger_move(css("canvas"), left, top, finger: finger)
+}
+
+// Whether a key is drawn in its color, and not in ivory.
+pub fn is_key_down(tab: BrowserTab, key: Int) -> Bool {
+  color = color_at(tab, 17.5 + 5.0 * F64(key), -17.5)
+  min(color.r, min(color.g, color.b)) < 170
+}
+
 pub fn pour(tab: BrowserTab, jar: Str, x: F64, time: Duration) {
   tab.click(jar)
   point_at(tab, x, 8.0)

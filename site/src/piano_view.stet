@@ -1,19 +1,24 @@
-// The canvas, with the loop that runs and draws the piano, and the handlers that pour into it.
+// The canvas, with the loop that runs and draws the piano, and the handlers that pour into it and
+// play its keys.
 import browser
+import ./fingers
 import ./game
 import ./jar
 import ./picture/backdrop { stage }
 import ./picture/scene { Scene }
 import ./picture/sprite { pixels_in }
+import ./rules/hand { key_at }
+import ./rules/layout { Point }
 import ./saved_chart
 import ./sound
 
 pub const key_hint = "The arrow keys move the jar, and the space bar pours."
 const arrow_step = 2.5
 
-// A pointer tips the jar as it gives the piano the focus, so only a keyboard's player needs this.
+// A pointer tips the jar or plays a key as it gives the piano the focus, so only a keyboard's player
+// needs this.
 var has_focus = false
-pub live needs_key_hint = @has_focus and not jar.has_been_tipped
+pub live needs_key_hint = @has_focus and not (jar.has_been_tipped or fingers.has_pointed)
 
 // While a browser is resetting its graphics, the canvas may show nothing.
 var is_canvas_lost = false
@@ -39,15 +44,37 @@ fn animate(canvas: HTMLCanvasElement) {
   }
 }
 
-fn follow(event: PointerEvent) {
-  if jar.grip is some(:pointer(id)) and id != event.id { return }
+fn place_of(event: PointerEvent) -> Point {
   scale = stage.width / event.width
-  jar.move_to(stage.left + event.x * scale, -(stage.top + event.y * scale))
+  Point { x: stage.left + event.x * scale, y: -(stage.top + event.y * scale) }
+}
+
+// Where a press starts settles whether it plays or pours, until it's let go.
+fn press(event: PointerEvent) {
+  if event.button != 0 { return follow(event) }
+
+  // The end of this pointer's last press may never have been reported.
+  let_go(event)
+  if key_at(place_of(event)) is some(key) { return fingers.press(:pointer(event.id), key) }
+  follow(event)
+  game.start_pouring(:pointer(event.id))
+}
+
+fn follow(event: PointerEvent) {
+  place = place_of(event)
+  if fingers.hand.fingers.has(:pointer(event.id)) { return fingers.slide(:pointer(event.id), place) }
+  if jar.grip is some(:pointer(id)) and id != event.id { return }
+  jar.move_to(place.x, place.y)
+}
+
+fn let_go(event: PointerEvent) {
+  jar.let_go(:pointer(event.id))
+  fingers.lift(:pointer(event.id))
 }
 
 // A finger doesn't count as a press that allows sound until it's lifted.
 fn lift(event: PointerEvent) {
-  jar.let_go(:pointer(event.id))
+  let_go(event)
   sound.start_unless_off()
 }
 
@@ -73,14 +100,11 @@ pub view PianoView() {
     role="application"
     aria-label="Inside the piano. {key_hint}"
     tabindex="0"
-    on.pointerdown={
-      follow(event)
-      if event.button == 0 { game.start_pouring(:pointer(event.id)) }
-    }
+    on.pointerdown={press(event)}
     on.pointermove={follow(event)}
     on.pointerup={lift(event)}
-    on.pointercancel={jar.let_go(:pointer(event.id))}
-    on.contextmenu={if jar.grip is not none { event.prevent_default() }}
+    on.pointercancel={let_go(event)}
+    on.contextmenu={if jar.grip is not none or not fingers.hand.fingers.is_empty() { event.prevent_default() }}
     on.keydown={press_key(event)}
     on.keyup={if event.key == " " { jar.let_go(:space_bar) }}
     on.focus={@has_focus = true}

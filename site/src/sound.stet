@@ -8,7 +8,7 @@ type Setting = waiting | on | off
 var setting = Setting.waiting
 pub live is_on = @setting == :on
 
-// Pouring starts the sound, unless the player has turned it off.
+// Pouring or playing a key starts the sound, unless the player has turned it off.
 pub fn start_unless_off() {
   if @setting != :off { turn_on() }
 }

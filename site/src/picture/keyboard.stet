@@ -1,6 +1,7 @@
 // The hammers, the honey between them, and the keys that work them.
 import browser
 import ../rules/hammers { Hammers, most_glue }
+import ../rules/hand { key_length, key_top }
 import ../rules/layout { Key, first_column, key_count, key_width }
 import ../rules/tune { letter_of }
 import ./glazes { beech, ebony, ivory }
@@ -66,7 +67,7 @@ pub fn Keyboard.draw(self, pen: CanvasRenderingContext2D, hammers: Hammers, pres
     @keys[key].stamp(pen, x: left, y: if pressed.has(key) { 0.8 } else { 0.0 })
     if pressed.has(key) {
       pen.fill_style = glazes.of_key(key).faded(0.55)
-      pen.fill_rect(left, 14.0, width, 10.0)
+      pen.fill_rect(left, key_top, width, key_length)
     }
 
     if letter_of(key) is not "C" | "F" { @black_key.stamp(pen, x: left) }

@@ -1,5 +1,6 @@
 // The whole picture, from the back to the front.
 import browser
+import ../fingers
 import ../game
 import ../jar
 import ../rules/day { Day }
@@ -63,7 +64,7 @@ pub fn Scene.draw(edit self, pen: CanvasRenderingContext2D) {
   draw_held_jar(pen)
 
   // The hammers go in front of all that moves, so that nothing can hide one as it strikes.
-  @keyboard.draw(pen, piano.hammers, piano.pressed_keys())
+  @keyboard.draw(pen, piano.hammers, piano.pressed_keys() + fingers.hand.keys_down())
   @case.stamp(pen)
 }
 

@@ -1,0 +1,203 @@
+// Tuesday's tune leaves the top three keys alone, so all that's heard of them is the player's.
+import test_tabs { BrowserTab, becomes_true, css, role, wait }
+import ./helpers {
+  choose_day, color_at, is_key_down, ledger, lure_home, open_piano, point_at, resting_heads,
+  slide_finger, striking_keys, touch,
+}
+import ./rules/layout { Key }
+import ./speaker { Speaker }
+
+type Silence {}
+
+Silence is Speaker {
+  fn switch_on(self) {}
+  fn strike(self, _key: Key, _clearness: F64) {}
+  fn damp(self) {}
+}
+
+with test_tabs, Speaker = Silence {}
+
+const top_c = 122.5
+const top_d = 127.5
+const top_e = 132.5
+const on_keys = -21.0
+
+fn open_tuesday() -> BrowserTab {
+  tab = open_piano()
+  choose_day(tab, "Tuesday")
+  tab
+}
+
+fn all_heard() -> List<Int> { Speaker.strike.calls.map(call => Int(call.args.key)) }
+
+fn heard() -> List<Int> { all_heard().filter(key => key >= 21) }
+
+// This waits for the next frame to be drawn.
+fn keys_down(tab: BrowserTab) -> List<Int> {
+  wait(50ms)
+  [21, 22, 23].filter(key => is_key_down(tab, key))
+}
+
+fn press_at(tab: BrowserTab, x: F64, y: F64) {
+  point_at(tab, x, y)
+  tab.pointer_down()
+}
+
+fn is_pouring(tab: BrowserTab) -> Bool {
+  before = ledger(tab).jar
+  wait(300ms)
+  ledger(tab).jar < before
+}
+
+test "a held key starts the sound, plays one note at once, and stays down until it's let go" {
+  set_time_limit(2m)
+  tab = open_tuesday()
+  tab.click("Seeds")
+  press_at(tab, top_e, on_keys)
+  expect tab.attribute("Sound", "aria-pressed") == "true"
+  wait(200ms)
+  expect heard() == [23]
+  for _ in 0..36 { expect keys_down(tab) == [23] }
+  tab.pointer_up()
+  expect keys_down(tab).is_empty() and heard() == [23] and ledger(tab).jar == 500
+  expect all_heard().filter(key => key < 21) == [4, 18, 6, 8, 18, 4, 18, 6, 8, 15, 0, 16]
+
+  // The hint is only for keyboard players.
+  expect tab.has_text(role(:status), "Spread honey")
+}
+
+test "the player's note comes from a hammer that's drawn striking" {
+  set_time_limit(2m)
+  heads = resting_heads()
+  tab = open_tuesday()
+  wait(200ms)
+  press_at(tab, top_e, on_keys)
+  wait(50ms)
+  expect heard().is_empty() and striking_keys(tab, heads).is_empty()
+  wait(50ms)
+  expect heard() == [23] and striking_keys(tab, heads) == [23]
+}
+
+test "a slide plays each key once, and pours nothing when it goes up among the strings" {
+  set_time_limit(2m)
+  tab = open_tuesday()
+  press_at(tab, top_c, on_keys)
+  for at, x in [top_c, top_d, top_e] {
+    point_at(tab, x, on_keys)
+    expect keys_down(tab) == [21 + at]
+    point_at(tab, x + 1.0, on_keys)
+    wait(450ms)
+  }
+
+  point_at(tab, 100.0, 20.0)
+  expect keys_down(tab).is_empty()
+  wait(500ms)
+  tab.pointer_up()
+  point_at(tab, top_c, on_keys)
+  wait(300ms)
+  expect heard() == [21, 22, 23] and ledger(tab).jar == 500 and keys_down(tab).is_empty()
+}
+
+test "each half of a black key plays the white key beneath it" {
+  tab = open_tuesday()
+  wait(50ms)
+  for x in [124.3, 125.7] {
+    expect color_at(tab, x, -16.5).r < 80
+    press_at(tab, x, -16.5)
+    tab.pointer_up()
+    wait(1s)
+  }
+
+  expect heard() == [21, 22] and ledger(tab).jar == 500
+}
+
+test "a pour that slides onto a key goes on, and the key stays up" {
+  tab = open_tuesday()
+  press_at(tab, top_d, 20.0)
+  point_at(tab, top_d, on_keys)
+  expect is_pouring(tab) and keys_down(tab).is_empty() and heard().is_empty()
+}
+
+test "a press on the wood at either side of the keys pours, even if it slides onto them" {
+  tab = open_tuesday()
+  press_at(tab, each(14.5, 135.5), on_keys)
+  expect ledger(tab).jar == 499
+  point_at(tab, top_e, on_keys)
+  expect is_pouring(tab) and keys_down(tab).is_empty() and heard().is_empty()
+}
+
+// This looks for its red rim.
+fn shows_tipped_jar(tab: BrowserTab, x: F64, y: F64) -> Bool {
+  color = color_at(tab, x - 0.37, y + 0.33)
+  color.r > color.g + 100
+}
+
+test "two fingers play while a third pours, whichever came first" {
+  set_time_limit(2m)
+  tab = open_tuesday()
+  pours_first = each(true, false)
+  if pours_first { touch(tab, 1, 72.5, 30.0) }
+  touch(tab, 2, top_c, on_keys)
+  touch(tab, 3, top_e, on_keys)
+  if not pours_first { touch(tab, 1, 72.5, 30.0) }
+  expect is_pouring(tab) and heard() == [21, 23] and keys_down(tab) == [21, 23]
+  expect shows_tipped_jar(tab, 72.5, 30.0)
+  tab.finger_up(finger: 2)
+  expect is_pouring(tab) and keys_down(tab) == [23]
+  slide_finger(tab, 3, top_d, on_keys)
+  expect is_pouring(tab) and keys_down(tab) == [22] and shows_tipped_jar(tab, 72.5, 30.0)
+  tab.finger_up(finger: 1)
+  expect not is_pouring(tab) and keys_down(tab) == [22] and not shows_tipped_jar(tab, 72.5, 30.0)
+  tab.cancel_touch()
+  expect keys_down(tab).is_empty() and heard() == [21, 23, 22]
+}
+
+test "a key leaves the sound off if it was switched off, and comes up if the tab is left" {
+  tab = open_tuesday()
+  for _ in 0..2 { tab.click("Sound") }
+  press_at(tab, top_e, on_keys)
+  wait(300ms)
+  expect keys_down(tab) == [23]
+  tab.hide()
+  wait(1s)
+  tab.show()
+  expect keys_down(tab).is_empty() and all_heard().is_empty()
+  expect tab.attribute("Sound", "aria-pressed") == "false"
+}
+
+test "a key comes up when it's let go outside the piano, or in a pause" {
+  tab = open_tuesday()
+  press_at(tab, top_e, on_keys)
+  expect keys_down(tab) == [23]
+  if each(true, false) { point_at(tab, 170.0, -30.0) } else { tab.press("p") }
+  tab.pointer_up()
+  expect keys_down(tab).is_empty()
+  point_at(tab, top_d, on_keys)
+  expect keys_down(tab).is_empty()
+}
+
+test "a key ends a pause" {
+  tab = open_tuesday()
+  tab.click("Pause")
+  press_at(tab, top_e, on_keys)
+  wait(200ms)
+  expect heard() == [23] and tab.attribute("Pause", "aria-pressed") == "false"
+}
+
+test "a right click plays nothing" {
+  tab = open_tuesday()
+  point_at(tab, top_e, on_keys)
+  tab.right_click(css("canvas"))
+  wait(200ms)
+  expect heard().is_empty() and keys_down(tab).is_empty()
+}
+
+test "a key that's held as the report opens comes up" {
+  set_time_limit(5m)
+  tab = open_piano()
+  lure_home(tab)
+  press_at(tab, top_e, on_keys)
+  expect keys_down(tab).has(23)
+  expect becomes_true(4s, () => tab.is_visible("Monday's report"))
+  expect not keys_down(tab).has(23)
+}

@@ -201,3 +201,52 @@ test "a key that's held as the report opens comes up" {
   expect becomes_true(4s, () => tab.is_visible("Monday's report"))
   expect not keys_down(tab).has(23)
 }
+
+test "Enter holds the key nearest the jar, but only while the piano has the focus" {
+  set_time_limit(2m)
+  tab = open_tuesday()
+  while not tab.is_focused(css("canvas")) { tab.press("shift+tab") }
+  for _ in 0..45 { tab.press("right") }
+  tab.key_down("enter")
+  for _ in 0..10 {
+    wait(150ms)
+    tab.key_repeat("enter")
+    expect keys_down(tab) == [23] and heard() == [23]
+  }
+
+  tab.key_up("enter")
+  expect keys_down(tab).is_empty() and ledger(tab).jar == 500
+  expect tab.has_text(role(:status), "Enter plays")
+  tab.press("space")
+  expect ledger(tab).jar == 499
+  tab.press_in("Sweep up", "enter")
+  wait(300ms)
+  expect ledger(tab).jar == 500 and heard() == [23]
+}
+
+test "Enter's key stays put as the jar moves and pours, and comes up when the focus goes" {
+  tab = open_tuesday()
+  point_at(tab, top_c, 30.0)
+  tab.focus(css("canvas"))
+  tab.key_down("enter")
+  for _ in 0..2 { tab.press("right") }
+  tab.key_repeat("enter")
+  tab.key_down("space")
+  expect is_pouring(tab) and keys_down(tab) == [21] and heard() == [21]
+  tab.press("tab")
+  expect keys_down(tab).is_empty()
+}
+
+test "the hint for keyboard players fits between the job and the piano on any screen" {
+  set_time_limit(3m)
+  tab = open_piano()
+  choose_day(tab, each("Monday", "Tuesday", "Friday"))
+  tab.focus(css("canvas"))
+  expect tab.has_text(role(:status), "Enter plays")
+  for (width, height) in [(568, 320), (667, 375), (320, 568), (640, 500), (1280, 800)] {
+    tab.resize(width, height)
+    hint = tab.bounding_box(role(:status))
+    expect hint.y >= 0.0 and hint.x + hint.width <= F64(width)
+    expect not tab.bounding_boxes(css(".job, canvas, .week")).any(box => box.overlaps(hint))
+  }
+}

@@ -72,7 +72,8 @@ test "the arrow keys move the jar, and the space bar pours" {
 test "a player who tabs to the piano is shown how to pour, until they have" {
   tab = open_piano()
   tab.press("tab")
-  expect tab.texts(role(:status)) == ["The arrow keys move the jar, and the space bar pours."]
+  expect tab.texts(role(:status))
+    == ["The arrow keys move the jar, the space bar pours, and Enter plays the key below."]
   tab.press("tab")
   expect tab.has_text(role(:status), "Gerald is asleep")
   tab.press("shift+tab")

@@ -8,11 +8,11 @@ import ./picture/backdrop { stage }
 import ./picture/scene { Scene }
 import ./picture/sprite { pixels_in }
 import ./rules/hand { key_at }
-import ./rules/layout { Point }
+import ./rules/layout { Point, column_at, nearest_key }
 import ./saved_chart
 import ./sound
 
-pub const key_hint = "The arrow keys move the jar, and the space bar pours."
+pub const key_hint = "The arrow keys move the jar, the space bar pours, and Enter plays the key below."
 const arrow_step = 2.5
 
 // A pointer tips the jar or plays a key as it gives the piano the focus, so only a keyboard's player
@@ -87,10 +87,16 @@ fn press_key(event: KeyEvent) {
     "ArrowUp" => jar.move_to(x, y + arrow_step)
     "ArrowDown" => jar.move_to(x, y - arrow_step)
     " " => game.start_pouring(:space_bar)
+    "Enter" => if not event.repeat { fingers.press(:enter, nearest_key(column_at(x))) }
     else => return
   }
 
   event.prevent_default()
+}
+
+fn lift_key(event: KeyEvent) {
+  if event.key == " " { jar.let_go(:space_bar) }
+  if event.key == "Enter" { fingers.lift(:enter) }
 }
 
 pub view PianoView() {
@@ -106,11 +112,12 @@ pub view PianoView() {
     on.pointercancel={let_go(event)}
     on.contextmenu={if jar.grip is not none or not fingers.hand.fingers.is_empty() { event.prevent_default() }}
     on.keydown={press_key(event)}
-    on.keyup={if event.key == " " { jar.let_go(:space_bar) }}
+    on.keyup={lift_key(event)}
     on.focus={@has_focus = true}
     on.blur={
       @has_focus = false
       jar.let_go(:space_bar)
+      fingers.lift(:enter)
     }
     on.mount={await animate(element)}
   ></canvas>

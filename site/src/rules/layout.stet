@@ -30,6 +30,10 @@ pub fn column_at(x: F64) -> Column { x.floor().to_int_clamped(0, floor_width - 1
 // The bed and the doorstep have no key.
 pub fn key_under(column: Column) -> Key? { Key.of((column - bed_width).floor_div(key_width)) }
 
+pub fn nearest_key(column: Column) -> Key {
+  key_under(column) else (if column < bed_width { 0 } else { key_count - 1 })
+}
+
 pub fn first_column(key: Key) -> Column { bed_width + key * key_width }
 
 pub fn middle_of(key: Key) -> F64 { F64(first_column(key)) + F64(key_width) / 2.0 }

@@ -78,6 +78,12 @@ function fitEar(seconds, sampleRate) {
     allowsSound: true,
     canvases,
 
+    // The browser gets around to starting the sound that it was asked for.
+    async start() {
+      ear.allowsSound = true;
+      await context.resume();
+    },
+
     // Runs a slow screen's frame, which is four ticks, and returns the keys that it shows striking.
     async frame() {
       while (waitingForFrame.length === 0) await nextTask();

@@ -29,6 +29,9 @@ class Piano:
         for _ in range(tiles):
             self.tab.click("canvas", (x + 2) / 168, 0.6)
 
+    def play(self, key):
+        self.tab.click("canvas", (19.5 + 5 * key) / 168, 79 / 84)
+
     def run(self, frames):
         """Returns the keys that were drawn striking."""
         return [key for _ in range(frames) for key in self.tab.run("ear.frame()")]

@@ -118,6 +118,27 @@ class Speaker(unittest.TestCase):
         self.assertEqual(peak(recording[before]), 0)
         self.assertGreater(peak(recording[after]), AUDIBLE)
 
+    def test_the_first_key_waits_for_the_browser_to_start_the_sound(self):
+        piano = Piano(tab, seconds=2)
+        piano.next_strike()
+        tab.run("ear.allowsSound = false")
+        piano.play(23)
+        self.assertEqual(piano.run(3), [])
+        tab.run("ear.start()")
+        self.assertEqual(piano.next_strike(), [23])
+        note = piano.listen(1)
+        sound = piano.recording()[note]
+        self.assertEqual([pitch for pitch in range(36, 89) if level(sound, pitch) > 0.03], [88])
+
+    def test_if_the_sound_never_starts_only_the_first_key_waits(self):
+        piano = Piano(tab, seconds=1)
+        tab.run("ear.allowsSound = false")
+        piano.play(23)
+        self.assertNotIn(23, piano.run(5))
+        self.assertIn(23, piano.run(2))
+        piano.play(17)
+        self.assertIn(17, piano.run(1))
+
     def test_chalk_makes_its_own_note_quieter_shorter_and_duller(self):
         clean_notes = Piano(tab, seconds=76).sneeze()
         piano = Piano(tab, seconds=76)

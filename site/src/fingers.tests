@@ -11,6 +11,7 @@ type Silence {}
 
 Silence is Speaker {
   fn switch_on(self) {}
+  fn is_starting(self) -> Bool { false }
   fn strike(self, _key: Key, _clearness: F64) {}
   fn damp(self) {}
 }

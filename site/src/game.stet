@@ -79,6 +79,14 @@ pub fn start_pouring(grip: Grip) {
 pub fn play_key(key: Key) {
   @is_paused = false
   sound.start_unless_off()
+  press_when_audible(key)
+}
+
+// The key that starts the sound would otherwise strike too soon to be heard.
+action press_when_audible(key: Key) {
+  queue if running
+
+  await sound.wait_for_start()
   @piano.press(key)
 }
 

@@ -5,12 +5,24 @@ import ./speaker { Speaker }
 // A browser allows sound only after a press, so the page starts out waiting for one.
 type Setting = waiting | on | off
 
+const longest_wait_ms = 500.0
+
 var setting = Setting.waiting
+var has_waited = false
 pub live is_on = @setting == :on
 
 // Pouring or playing a key starts the sound, unless the player has turned it off.
 pub fn start_unless_off() {
   if @setting != :off { turn_on() }
+}
+
+// A browser may take a moment to start the sound, or never do so. So this waits only once.
+pub fn wait_for_start() {
+  if @has_waited or not (@is_on and Speaker.is_starting()) { return }
+  @has_waited = true
+  began = await Window.next_frame()
+  var now = began
+  while Speaker.is_starting() and now - began < longest_wait_ms { now = await Window.next_frame() }
 }
 
 pub fn toggle() {

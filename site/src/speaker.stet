@@ -5,6 +5,7 @@ import ./voice { Voice }
 
 pub port Speaker {
   switch_on()
+  is_starting() -> Bool
   strike(key: Key, clearness: F64)
   damp()
 }
@@ -19,6 +20,8 @@ pub WebAudio is Speaker {
     if speaker.audio is none and window.supports("AudioContext") { string_piano() }
     resume()
   }
+
+  fn is_starting(self) -> Bool { speaker.audio is some(context) and context.state != :running }
 
   // A note that's sent to a suspended context would sound later, when its hammer had gone.
   fn strike(self, key: Key, clearness: F64) {

@@ -1,0 +1,49 @@
+#!/usr/bin/env -S python3 -B
+"""A page test can't hold two of the mouse's buttons, or let go of one unheard."""
+import os
+import signal
+import unittest
+
+import chromium
+from piano import Piano
+
+# As in site/src/helpers.tests.
+TOP_KEYS_DOWN = """[21, 22, 23].filter((key) => {
+  const canvas = document.querySelector("canvas");
+  const [x, y] = [19.5 + 5 * key, 75.5].map((tiles) => (tiles * canvas.width) / 168);
+  return Math.min(...canvas.getContext("2d").getImageData(x, y, 1, 1).data) < 170;
+})"""
+
+
+def mouse(event, key, button, buttons):
+    box = tab.run("document.querySelector('canvas').getBoundingClientRect().toJSON()")
+    x, y = box["x"] + box["width"] * (19.5 + 5 * key) / 168, box["y"] + box["height"] * 79 / 84
+    tab.call("Input.dispatchMouseEvent", type=event, x=x, y=y, button=button, buttons=buttons)
+
+
+class MouseButtons(unittest.TestCase):
+    def setUp(self):
+        self.piano = Piano(tab, seconds=1)
+        mouse("mousePressed", 23, "left", buttons=1)
+        self.expect(struck=[23], down=[23])
+
+    def expect(self, struck, down):
+        self.assertEqual([key for key in self.piano.run(2) if key >= 21], struck)
+        self.assertEqual(tab.run(TOP_KEYS_DOWN), down)
+
+    def test_a_key_comes_up_with_the_main_button_though_another_is_held(self):
+        mouse("mousePressed", 23, "right", buttons=3)
+        self.expect(struck=[], down=[23])
+        mouse("mouseReleased", 23, "left", buttons=2)
+        self.expect(struck=[], down=[])
+        mouse("mouseReleased", 23, "right", buttons=0)
+
+    def test_a_key_comes_up_at_the_next_move_if_the_release_was_never_reported(self):
+        mouse("mouseMoved", 22, "none", buttons=0)
+        self.expect(struck=[], down=[])
+
+
+if __name__ == "__main__":
+    signal.alarm(600)
+    with chromium.open_tab(os.environ["SITE"]) as tab:
+        unittest.main()

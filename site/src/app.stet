@@ -6,6 +6,7 @@ import ./piano_view { PianoView }
 import ./pointers
 import ./report { Report }
 import ./rules/commentary { commentary_on }
+import ./rules/piano { Piano }
 import ./sound
 import ./speaker { Speaker, WebAudio }
 import ./star_chart { StarChart }
@@ -19,6 +20,9 @@ with Speaker = WebAudio {}
 claim never uses Speaker.strike except [sound.play]
 claim never uses Speaker.strike except [game.run_frame]
 
+// Only a finger of the hand can press a key.
+claim never uses Piano.press except [fingers.press, fingers.slide]
+
 // Nothing is saved but the chart, and that only by a frame of play.
 claim never uses Storage.set except [saved_chart.record]
 
@@ -30,10 +34,14 @@ fn status_line() -> Str {
 }
 
 view Page() {
-  <main class="dark" on.keydown={controls.hear_key(event)} on.mount={
-    pointers.watch()
-    fingers.watch()
-  }>
+  <main
+    class="dark"
+    on.keydown={controls.hear_key(event)}
+    on.mount={
+      pointers.watch()
+      fingers.watch()
+    }
+  >
     <h1>"Hamster in the School Piano"</h1>
     <header>
       <JobCard

@@ -12,11 +12,13 @@ import ./rules/layout { Point, column_at, nearest_key }
 import ./saved_chart
 import ./sound
 
-pub const key_hint = "The arrow keys move the jar, the space bar pours, and Enter plays the key below."
+pub const key_hint =
+  "The arrow keys move the jar, the space bar pours, and Enter plays the key below."
+
 const arrow_step = 2.5
 
-// A pointer tips the jar or plays a key as it gives the piano the focus, so only a keyboard's player
-// needs this.
+// A pointer tips the jar or plays a key as it gives the piano the focus, so only a keyboard's
+// player needs this.
 var has_focus = false
 pub live needs_key_hint = @has_focus and not (jar.has_been_tipped or fingers.has_pointed)
 
@@ -51,6 +53,9 @@ fn place_of(event: PointerEvent) -> Point {
 
 // Where a press starts settles whether it plays or pours, until it's let go.
 fn press(event: PointerEvent) {
+  claim before game.start_pouring(_) { last key_at returned none }
+  claim before fingers.press(_, key) { last key_at returned found and found == key }
+
   if event.button != 0 { return follow(event) }
 
   // The end of this pointer's last press may never have been reported.
@@ -61,8 +66,13 @@ fn press(event: PointerEvent) {
 }
 
 fn follow(event: PointerEvent) {
+  claim game.start_pouring never called and fingers.press never called
+
   place = place_of(event)
-  if fingers.hand.fingers.has(:pointer(event.id)) { return fingers.slide(:pointer(event.id), place) }
+  if fingers.hand.fingers.has(:pointer(event.id)) {
+    return fingers.slide(:pointer(event.id), place)
+  }
+
   if jar.grip is some(:pointer(id)) and id != event.id { return }
   jar.move_to(place.x, place.y)
 }
@@ -110,7 +120,9 @@ pub view PianoView() {
     on.pointermove={follow(event)}
     on.pointerup={lift(event)}
     on.pointercancel={let_go(event)}
-    on.contextmenu={if jar.grip is not none or not fingers.hand.fingers.is_empty() { event.prevent_default() }}
+    on.contextmenu={
+      if jar.grip is not none or not fingers.hand.fingers.is_empty() { event.prevent_default() }
+    }
     on.keydown={press_key(event)}
     on.keyup={lift_key(event)}
     on.focus={@has_focus = true}

@@ -57,6 +57,12 @@ pub spec fn Hammer.follows_on_from(self, before: Hammer) -> Bool {
 // A hammer can be kicked again as soon as it has left its string.
 pub fn Hammer.is_ready(self) -> Bool { @swing >= strike_tick + contact_ticks }
 
+// How long it needs to strike next, if it's kicked as soon as it's ready.
+pub spec fn Hammer.ticks_to_strike(self) -> Int {
+  if @swing < strike_tick { return strike_tick - @swing }
+  strike_tick + max(strike_tick + contact_ticks - @swing, 0)
+}
+
 // How far the hammer is above its rest.
 pub fn Hammer.lift(self) -> F64 {
   claim if @is_touching_string() { result == string_height }

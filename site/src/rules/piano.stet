@@ -59,7 +59,11 @@ pub fn Piano.pour(edit self, stuff: Stuff, from: Point) {
 }
 
 // The player presses a key. Its note comes from its hammer, on a later tick.
-pub fn Piano.press(edit self, key: Key) { @awaited.push(key) }
+pub fn Piano.press(edit self, key: Key) {
+  claim identical(self, Piano { ..old self, awaited: @awaited })
+
+  @awaited.push(key)
+}
 
 // Puts the loose seeds back in the jar, and cleans off the honey and the chalk.
 pub fn Piano.sweep(edit self) {
@@ -150,6 +154,18 @@ fn Piano.tick(edit self) -> List<Note> {
     }
   }
 
+  // Unless he silences it, a key that the player has pressed sounds, or gets nearer to sounding.
+  claim every key in old @awaited {
+    (old @hamster.cheeks >= 100 and (old @hamster).sits_on(key))
+      or result.any(note => note.key == key)
+      or (@awaited.has(key)
+        and @hammers.row[key].ticks_to_strike() < old @hammers.row[key].ticks_to_strike())
+  }
+
+  // A press is over once it has sounded, and she keeps her pace whatever is pressed.
+  claim every key in @awaited { (old @awaited).has(key) and times_sounded(result, key) == 0 }
+  claim if not old @is_in_run() { @tune_tick == old @tune_tick + 1 }
+
   // He's never stuck for good, since each tick of a mishap brings him nearer to its end.
   claim if old @hamster.posture.ticks_to_freedom() > 0 {
     @hamster.posture.ticks_to_freedom() < old @hamster.posture.ticks_to_freedom()
@@ -195,6 +211,11 @@ fn Piano.play_tune(edit self) {
 // A press shares the strike of a hammer that's rising, and waits for one that's at its string.
 fn Piano.play_along(edit self) {
   claim identical(@hamster, old @hamster) and @hammers.keep_swings_of(old @hammers)
+  claim every key in @awaited {
+    if old @hammers.row[key].is_ready() { @hammers.row[key].swing == 0 }
+  }
+
+  claim if @awaited.is_empty() { identical(self, old self) }
 
   for key in @awaited {
     if @hammers.row[key].is_ready() { @hammers.kick(key) }
@@ -219,6 +240,10 @@ fn Piano.swing_hammers(edit self) -> List<Note> {
     if old @hammers.row[key].swing < strike_tick and not @hamster.pins(key) {
       @hammers.row[key].swing == old @hammers.row[key].swing + 1
     }
+  }
+
+  claim every key in old @awaited {
+    @hamster.pins(key) or result.any(note => note.key == key) or @awaited.has(key)
   }
 
   claim identical(@hamster, old @hamster)

@@ -111,6 +111,22 @@ pub fn stays_awake_after_landing(edit piano: Piano, moves: [Move]) -> Bool {
   piano.hamster.posture is not :asleep
 }
 
+// Whatever else you do, a key that you press sounds within 0.15 seconds, unless he silences it.
+pub fn sounds_when_pressed(edit piano: Piano, key: Key, moves: [Move]) -> Bool {
+  claim if lasts(moves, 150) { result }
+
+  piano.press(key)
+  for done, move in moves {
+    invariant piano.awaited.has(key)
+    invariant piano.hammers.row[key].ticks_to_strike() + ticks_in(moves[..done]) <= 8
+
+    if piano.hamster.cheeks >= 100 and piano.hamster.sits_on(key) { return true }
+    if piano.play(move).any(note => note.key == key) { return true }
+  }
+
+  false
+}
+
 // These are the four figures that the page shows.
 pub proof fn keeps_every_seed(piano: Piano) {
   claim piano.seeds_in_jar + piano.mess.loose_seeds() + piano.hamster.cheeks + piano.hamster.bowl

@@ -30,6 +30,8 @@ Press a white key, by mouse or finger, to play along with Mrs Plumley, who goes 
 
 A press that starts on the keys pours nothing and leaves the jar where it is, wherever it slides. One that starts anywhere else, even on the wood around them, pours and plays no key. Your keys work the same hammers as hers, so they fling, honey glues them, chalk muffles them and he can silence them. All your keys come up if you leave the tab or the report opens.
 
+If the browser is slow to start the sound, your first note waits for it, for up to half a second. A browser may allow no sound until the first finger of a visit has been lifted, so if that one is held for longer, its note goes unheard.
+
 ### The days
 
 Choose any day with its button, by pointer or with Tab and Enter. Choosing the same day starts it again. No day can be chosen while the report is open, so close it first, or use its third button. Each starts with a clean piano, 500 seeds and Gerald asleep. From Tuesday on, his door is latched until the day's job is done, so do the job first. It shows above the piano, with its progress, and blue arrows mark its hammers. Hammers are counted from the bass.
@@ -56,7 +58,7 @@ No game is saved. A reload, choosing a day, Start over and "Let him escape again
 
 ## The rules that it keeps
 
-These hold on every day. "Never stuck for good" means that nothing holds him, and that he can be lured, and being lured home includes doing the day's job. He needn't get home by himself, or under endless chalk, which also stops Thursday's and Friday's jobs, and any number of flights may come in a row.
+These hold on every day, and "whatever you pour or sweep" includes any keys that you play. "Never stuck for good" means that nothing holds him, and that he can be lured, and being lured home includes doing the day's job. He needn't get home by himself, or under endless chalk, which also stops Thursday's and Friday's jobs, and any number of flights may come in a row.
 
 | Rule | Proved | Only tested |
 |-|-|-|
@@ -71,8 +73,12 @@ These hold on every day. "Never stuck for good" means that nothing holds him, an
 | A day's stars on the chart never go down, and only play on that day raises them. | Recording a game changes only its own day, only if he's home, and to the better of the two scores. Merging two charts keeps the better of each day. Nothing but recording a game saves anything. | The count of a game's stars. That the page records and merges when it should, and shows the result: after a reload, with two tabs, with rubbish saved, and with storage full. If two tabs save within a few milliseconds, the browser may lose one's stars until that tab next saves. |
 | Advice never urges chalk while he needs his load, or sends him to a latched door. | While the door is latched, the status line never says "cage", "door" or "ahead of him". On Thursday and Friday it then says "chalk" only on Friday, when he has 100 seeds and is on or just short of the marks. | That following it gets each job done and him home. |
 | Clicks or taps that run on into the report never close it or start a new game. | Nothing. | All of it, with a mouse and with fingers. |
-| Hammers fling what's on them, unless he's too heavy. | A hammer that strikes is cleared of its tiles, and flings him if he sits on it. None strikes while he sits on it with 100 seeds or more, and nothing else stops one on its way up. Any other key that goes down starts its hammer, unless that's already rising or at its string. Unless he's in the air or at home, he sits on the hammer under his middle, and he never sits on one that's over 6 tiles from it. | That the tune presses the right keys, that he sits on that hammer's neighbors and no others, and how high things go. |
-| Honey makes chords, and chalk muffles. | A kick starts all the ready hammers that are glued to that one, and no others. | That honey finds the gaps, and which hammers that glues together. All of the muffling, down to a chalked note coming out of the real speaker quieter, shorter and duller. |
+| A press on the keys never pours, and a pour never presses a key. | A pointer's press starts a pour only if it's off the keys, and presses a key only if it's on that one. A move never starts a pour or a press. A pointer that didn't come down on the keys plays none as it slides. | Where the keys are, and that Enter pours nothing. That the jar stays put while other fingers play. |
+| A key that you've pressed comes up when you let go, wherever that is. | A key is counted as down under your hand just while one of your fingers holds it. Lifting a finger frees it, and no finger's press, slide or lift moves another. | That the page hears each way of letting go: outside the piano, in another tab, in a pause, with a second button held, or by losing the focus. That the key is drawn down and then up. |
+| A key that you press plays one note, straight away. | Once the piano has a press, that note sounds within 0.15 seconds of play unless he silences it, and the press is then over. A slide plays the key that it ends on, unless it was on that one already. | That the page passes on each press once, and the first one's wait for the sound. The keys that a quick slide passes over, and which key Enter plays. |
+| If you leave the keys alone, every day plays as it did before you could play them. | Except in a run, her tune goes on by one tick on every tick, whatever you press. With no press waiting, the step that plays yours changes nothing. | That a minute of mischief on each day gives the very notes and marks that were recorded before. That she loses no note to the keys that she doesn't use. |
+| Hammers fling what's on them, unless he's too heavy. | A hammer that strikes is cleared of its tiles, and flings him if he sits on it. None strikes while he sits on it with 100 seeds or more, and nothing else stops one on its way up. Any other key of hers that goes down starts its hammer, unless that's already rising or at its string. Unless he's in the air or at home, he sits on the hammer under his middle, and he never sits on one that's over 6 tiles from it. | That the tune presses the right keys, that he sits on that hammer's neighbors and no others, and how high things go. |
+| Honey makes chords, and chalk muffles. | A kick starts all the ready hammers that are glued to that one, and no others. | That honey finds the gaps, and which hammers that glues together. That your own chords earn no star without it. All of the muffling, down to a chalked note coming out of the real speaker quieter, shorter and duller. |
 
 ### Where the proofs stop
 
@@ -80,13 +86,13 @@ These hold on every day. "Never stuck for good" means that nothing holds him, an
 - They count time in ticks, at 60 to a second, and a frame is proved to run every tick that it's given. That the page gives it 60 a second is only tested. Play stops while the page is paused or hidden, and runs slow below 15 frames a second.
 - They don't rule out a panic, which would freeze the piano. Sums and indexes that aren't proved safe, such as the report's counts and the sharing of a sneeze among the keys, are checked at run time.
 
-test/speaker.py plays the built page with a recorder in place of its AudioContext. So no test covers a browser's permission to start the sound, or a real loudspeaker, and nobody has yet listened to it, or checked the tunes by ear. They're simplified to one note a beat. test/graphics_reset.py crashes Chromium's GPU process once, and simulates the other ways of losing a canvas. test/report_fit.py writes three-digit marks, the remarks for zeros and the longest day's name into a real report, and checks that it all shows at over a hundred sizes of screen, from 568 by 320 up, held either way.
+test/speaker.py plays the built page with a recorder in place of its AudioContext. So no test covers a browser's permission to start the sound, or a real loudspeaker, and nobody has yet listened to it, or checked the tunes by ear. They're simplified to one note a beat. test/graphics_reset.py crashes Chromium's GPU process once, and simulates the other ways of losing a canvas. test/report_fit.py writes three-digit marks, the remarks for zeros and the longest day's name into a real report, and checks that it all shows at over a hundred sizes of screen, from 568 by 320 up, held either way. test/progress_bar.py reads the job's bar from screenshots, and test/mouse_buttons.py lets go of a key in the ways that send no pointerup.
 
 ## The code
 
-- site/src/rules/ is the simulation, with no vars or views. Start at piano.stet, which has the claims about a frame and a tick. promises.stet has those about a stretch of play, and latch.stet those about the jobs in job.stet.
+- site/src/rules/ is the simulation, with no vars or views. Start at piano.stet, which has the claims about a frame and a tick. promises.stet has those about a stretch of play, and latch.stet those about the jobs in job.stet. hand.stet has the player's fingers on the keys.
 - site/src/picture/ draws it. mosaic.stet lays the tiles, and scene.stet puts the picture together.
 - site/src/ has the page's state, its controls, its saved chart and its sound. saved/ records the chart's layout.
-- test/ has the scripts that measure the sound and the report, and reset the graphics.
+- test/ has the scripts that measure the sound, the report and the progress bar, hold the mouse's buttons, and reset the graphics.
 
-The page uses Stet's look, icons, shortcuts, tooltips and dialog. The arrow keys and the space bar have their own handlers, since shortcuts doesn't report when a key is let go. The days are plain buttons and not widgets/tabs, whose arrow keys would drop a game just by passing over a day.
+The page uses Stet's look, icons, shortcuts, tooltips and dialog. The arrow keys, the space bar and Enter have their own handlers, since shortcuts doesn't report when a key is let go. The days are plain buttons and not widgets/tabs, whose arrow keys would drop a game just by passing over a day.

@@ -73,7 +73,7 @@ These hold on every day, and "whatever you pour or sweep" includes any keys that
 | A day's stars on the chart never go down, and only play on that day raises them. | Recording a game changes only its own day, only if he's home, and to the better of the two scores. Merging two charts keeps the better of each day. Nothing but recording a game saves anything. | The count of a game's stars. That the page records and merges when it should, and shows the result: after a reload, with two tabs, with rubbish saved, and with storage full. If two tabs save within a few milliseconds, the browser may lose one's stars until that tab next saves. |
 | Advice never urges chalk while he needs his load, or sends him to a latched door. | While the door is latched, the status line never says "cage", "door" or "ahead of him". On Thursday and Friday it then says "chalk" only on Friday, when he has 100 seeds and is on or just short of the marks. | That following it gets each job done and him home. |
 | Clicks or taps that run on into the report never close it or start a new game. | Nothing. | All of it, with a mouse and with fingers. |
-| A press on the keys never pours, and a pour never presses a key. | A pointer's press starts a pour only if it's off the keys, and presses a key only if it's on that one. A move never starts a pour or a press. A pointer that didn't come down on the keys plays none as it slides. | Where the keys are, and that Enter pours nothing. That the jar stays put while other fingers play. |
+| A press on the keys never pours, and a pour never presses a key. | A pointer's press starts a pour only if it's off the keys, and presses a key only if it's on that one. A move never starts a pour. A pointer that didn't come down on the keys plays none as it slides. | Where the keys are, and that Enter pours nothing. That the jar stays put while other fingers play. |
 | A key that you've pressed comes up when you let go, wherever that is. | A key is counted as down under your hand just while one of your fingers holds it. Lifting a finger frees it, and no finger's press, slide or lift moves another. | That the page hears each way of letting go: outside the piano, in another tab, in a pause, with a second button held, or by losing the focus. That the key is drawn down and then up. |
 | A key that you press plays one note, straight away. | Once the piano has a press, that note sounds within 0.15 seconds of play unless he silences it, and the press is then over. A slide plays the key that it ends on, unless it was on that one already. | That the page passes on each press once, and the first one's wait for the sound. The keys that a quick slide passes over, and which key Enter plays. |
 | If you leave the keys alone, every day plays as it did before you could play them. | Except in a run, her tune goes on by one tick on every tick, whatever you press. With no press waiting, the step that plays yours changes nothing. | That a minute of mischief on each day gives the very notes and marks that were recorded before. That she loses no note to the keys that she doesn't use. |

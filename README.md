@@ -52,39 +52,42 @@ Sweeping keeps a job's progress, but seeds that are swept out of the air never l
 
 His report opens three seconds after he gets home. It names the day, and gives a teacher's remark for each mark of zero. Except on Friday, a third button goes on to the next day. Its buttons look faded, and ignore clicks and taps, until it has been open for a whole second with no pointer down. Then they stay ready. Tab, Enter and Escape work at once.
 
-Each day's button shows the most stars with which he has been home on that day, including any earned after "Keep pouring". The browser remembers that chart, and nothing else. The page opens on the first day that he hasn't been home on, or on Monday if there's none. If the chart can't be read or saved, the game still plays, and keeps a chart for that visit.
+Each day's button shows the most stars with which he has been home on that day, including any earned after "Keep pouring". The browser remembers that chart, and nothing else about your play. The page opens on the first day that he hasn't been home on, or on Monday if there's none. If the chart can't be read or saved, the game still plays, and keeps a chart for that visit.
 
 No game is saved. A reload, choosing a day, Start over and "Let him escape again" each drop the piano and its stars without asking. The last two keep the day.
 
 ## The rules that it keeps
 
-These hold on every day, and "whatever you pour or sweep" includes any keys that you play. "Never stuck for good" means that nothing holds him, and that he can be lured, and being lured home includes doing the day's job. He needn't get home by himself, or under endless chalk, which also stops Thursday's and Friday's jobs, and any number of flights may come in a row.
+These hold on every day. "Whatever you do" means any pouring, sweeping and playing of keys. A tick is a sixtieth of a second of play, and a frame is one drawing of the picture. "The list" is the game's list of the fingers that came down on the keys, where the mouse and Enter count as fingers too.
+
+"Never stuck for good" means that nothing holds him for long, and that you can do the day's job and lure him home. He needn't get home by himself, and he may be flung any number of times in a row. Endless chalk can keep him from home, and from Thursday's and Friday's jobs.
 
 | Rule | Proved | Only tested |
 |-|-|-|
-| Every note comes from a hammer that you can see striking. | A frame's notes are those of the hammers that struck in it, once each, and those hammers are still against their strings at its end, however slow the screen is. The speaker is only ever told to strike the key of one of that frame's notes. | That the canvas shows just those hammers striking, even in front of his fullest cheeks, the jar or the honey. A hammer has no outline, so against his cheeks it's the core and the shank that show. That no note starts while the report covers them, though earlier ones ring on. That the picture comes back after the browser resets its graphics, and no note starts while it's gone. That the real speaker sounds each of the 24 keys at its own pitch, that notes die away, and that it's otherwise silent. |
+| Every note comes from a hammer that you can see striking. | Each hammer that strikes makes one note, and is still against its string when that frame ends, however slow the screen is. The speaker is told to play no other note. | That the canvas shows just those hammers striking, even in front of his fullest cheeks, the jar or the honey. A hammer has no outline, so against his cheeks it's the core and the shank that show. That no note starts while the report covers them, though earlier ones ring on. That the picture comes back after the browser resets its graphics, and no note starts while it's gone. That the real speaker sounds each of the 24 keys at its own pitch, that notes die away, and that it's otherwise silent. |
 | Seeds are never lost. | The seeds in the jar, the piano, his cheeks and his bowl always add up to 500. Sweeping puts back in the jar all that aren't in his cheeks or his bowl. | That the page shows those figures, and that seeds in the air come down. |
-| Each seed that goes into his cheeks comes out again. | Whatever you pour or sweep, his cheeks are empty again within 90 seconds of play. | That he eats, that he notices chalk near him, that without chalk the piano's own dust makes him sneeze at 90 seconds, and that a sneeze plays a run. |
-| He's never hurt or stuck for good. | Whatever you pour or sweep, he's free of a flight, the honey or the doorway within 3.5 seconds of play, though a new mishap may follow at once. However he gets out of the honey, it can't catch him again until he has been free for 6 seconds in all. Nothing tickles his nose in under 3 seconds after a sneeze. He never passes either end of the piano. The rules have no such thing as injury. | That he can be lured home, with or without sweeping, after random mischief or with all 500 seeds in his cheeks. That he gets home unswept if the whole jar was poured out of his reach. That in a piano that's kept full of honey and chalk he goes on walking, and gets home if you stop topping it up, or if you sweep between top-ups once Thursday's or Friday's job is done. That he stays on top of a heap. |
-| While he can smell a fresh seed, he never goes after a stale one. | On any tick when he can smell one, he chooses a place that has a fresh seed, and eats no stale one. Nor is he after a stale one as a hammer flings him. He chooses only what's within 36 tiles, and except near an unlatched door, he never walks away from it. | Which seeds are fresh: that they last 10 seconds through flings and pauses, that sneezed ones lie stale, and that the two look different. Which of several he chooses, that a fling is aimed at it (a flight that has begun keeps its course), that he gets there, and that he goes back to the stale ones. |
-| He's never asleep within 12 seconds of a landing. | Whatever you pour or sweep, each landing leaves him on his feet with a sulk begun, and he isn't asleep in under 12 seconds of play. | That all of the sulk shows if nothing else befalls him, and that he dozes off after the 12 seconds. |
-| He never gets through a latched door, and the latch lifts only when that day's job is done. | While it's latched, he's neither home nor stuck in the door. Whatever you pour or sweep from the start of a game, the latch is up just when the job has been done at some point, by the figures above. On Friday, that counts the sneezed seeds that have landed since his last sneeze. | Which notes are muffled, which way a sneeze goes and where its seeds fly, and that they're all down before he can sneeze again. That he doesn't head for a latched door. That the page shows the job, its progress, the marks and the padlock. |
+| Each seed that goes into his cheeks comes out again. | Whatever you do, his cheeks are empty again within 90 seconds of play. | That he eats, that he notices chalk near him, that without chalk the piano's own dust makes him sneeze at 90 seconds, and that a sneeze plays a run. |
+| He's never hurt or stuck for good. | Whatever you do, he's free of a flight, the honey or the doorway within 3.5 seconds of play, though a new mishap may follow at once. However he gets out of the honey, it can't catch him again until he has been free for 6 seconds in all. Nothing tickles his nose in under 3 seconds after a sneeze. He never passes either end of the piano. The rules have no such thing as injury. | That he can be lured home, with or without sweeping, after random mischief or with all 500 seeds in his cheeks. That he gets home unswept if the whole jar was poured out of his reach. That in a piano that's kept full of honey and chalk he goes on walking, and gets home if you stop topping it up, or if you sweep between top-ups once Thursday's or Friday's job is done. That he stays on top of a heap. |
+| While he can smell a fresh seed, he never goes after a stale one. | While he can smell one, he chooses a place that has a fresh seed, even as a hammer flings him, and he eats no stale one. The place that he chooses is within about seven hammers. He never walks away from it, except near an unlatched door. | Which seeds are fresh: that they last 10 seconds through flings and pauses, that sneezed ones lie stale, and that the two look different. Which of several he chooses, that a fling is aimed at it (a flight that has begun keeps its course), that he gets there, and that he goes back to the stale ones. |
+| He's never asleep within 12 seconds of a landing. | Whatever you do, each landing leaves him on his feet with a sulk begun, and he isn't asleep in under 12 seconds of play. | That all of the sulk shows if nothing else befalls him, and that he dozes off after the 12 seconds. |
+| He never gets through a latched door, and the latch lifts only when that day's job is done. | While it's latched, he's neither home nor stuck in the door. Whatever you do, the latch lifts when the job in the table of days is done, never sooner, and then stays up. Friday counts the sneezed seeds that have landed since his last sneeze. | Which notes are muffled, which way a sneeze goes and where its seeds fly, and that they're all down before he can sneeze again. That he doesn't head for a latched door. That the page shows the job, its progress, the marks and the padlock. |
 | Whatever you've poured or swept, the day can still be finished without starting over. | Nothing. | That a scripted player finishes each day, with or without sweeping, after random mischief, a flood, or with every seed in his cheeks or out of his reach. That Friday can be tried again after each way of failing it. |
-| A day's stars on the chart never go down, and only play on that day raises them. | Recording a game changes only its own day, only if he's home, and to the better of the two scores. Merging two charts keeps the better of each day. Nothing but recording a game saves anything. | The count of a game's stars. That the page records and merges when it should, and shows the result: after a reload, with two tabs, with rubbish saved, and with storage full. If two tabs save within a few milliseconds, the browser may lose one's stars until that tab next saves. |
-| Advice never urges chalk while he needs his load, or sends him to a latched door. | While the door is latched, the status line never says "cage", "door" or "ahead of him". On Thursday and Friday it then says "chalk" only on Friday, when he has 100 seeds and is on or just short of the marks. | That following it gets each job done and him home. |
+| A day's stars on the chart never go down, and only play on that day raises them. | Recording a game changes only its own day, only if he's home, and to the better of the two scores. Merging two charts keeps the better of each day. The game saves only when it records a score. | The count of a game's stars. That the page records and merges when it should, and shows the result: after a reload, with two tabs, with rubbish saved, and with storage full. If two tabs save within a few milliseconds, the browser may lose one's stars until that tab next saves. |
+| Advice never urges chalk while he needs his load, or sends him to a latched door. | While the door is latched, the status line never says "cage", "door" or "ahead of him". Until the latch lifts, it doesn't say "chalk" on Thursday, or on Friday unless he has 100 seeds and is on or just short of the marks. | That following it gets each job done and him home. |
 | Clicks or taps that run on into the report never close it or start a new game. | Nothing. | All of it, with a mouse and with fingers. |
-| A press on the keys never pours, and a pour never presses a key. | A pointer's press starts a pour only if it's off the keys, and presses a key only if it's on that one. A move never starts a pour. A pointer that didn't come down on the keys plays none as it slides. | Where the keys are, and that Enter pours nothing. That the jar stays put while other fingers play. |
-| A key that you've pressed comes up when you let go, wherever that is. | A key is counted as down under your hand just while one of your fingers holds it. Lifting a finger frees it, and no finger's press, slide or lift moves another. | That the page hears each way of letting go: outside the piano, in another tab, in a pause, with a second button held, or by losing the focus. That the key is drawn down and then up. |
-| A key that you press plays one note, straight away. | Once the piano has a press, that note sounds within 0.15 seconds of play unless he silences it, and the press is then over. A slide plays the key that it ends on, unless it was on that one already. | That the page passes on each press once, and the first one's wait for the sound. The keys that a quick slide passes over, and which key Enter plays. |
-| If you leave the keys alone, every day plays as it did before you could play them. | Except in a run, her tune goes on by one tick on every tick, whatever you press. With no press waiting, the step that plays yours changes nothing. | That a minute of mischief on each day gives the very notes and marks that were recorded before. That she loses no note to the keys that she doesn't use. |
-| Hammers fling what's on them, unless he's too heavy. | A hammer that strikes is cleared of its tiles, and flings him if he sits on it. None strikes while he sits on it with 100 seeds or more, and nothing else stops one on its way up. Any other key of hers that goes down starts its hammer, unless that's already rising or at its string. Unless he's in the air or at home, he sits on the hammer under his middle, and he never sits on one that's over 6 tiles from it. | That the tune presses the right keys, that he sits on that hammer's neighbors and no others, and how high things go. |
-| Honey makes chords, and chalk muffles. | A kick starts all the ready hammers that are glued to that one, and no others. | That honey finds the gaps, and which hammers that glues together. That your own chords earn no star without it. All of the muffling, down to a chalked note coming out of the real speaker quieter, shorter and duller. |
+| A press on the keys never pours, and a pour never presses a key. | A press by mouse or finger starts a pour only if it's off the keys, and presses only the key that it's on. A move never starts a pour. A finger that isn't on the list slides onto no key. | Where the keys are, that a pouring finger is never on the list, and that Enter pours nothing. That the jar stays put while other fingers play. |
+| A key that you've pressed comes up when you let go, wherever that is. | You hold a key down only while the list has a finger on it. Lifting a finger takes it off the list, and nothing that one finger does moves another. | That a key comes up when you slide off the keyboard. That the page hears each way of letting go: outside the piano, in another tab, in a pause, with a second button held, or by losing the focus. That the key is drawn down and then up. |
+| A key that you press plays one note, straight away. | Once a press reaches the piano, its hammer strikes within 0.15 seconds of play, unless he silences it. That strike may be shared with her, or with another press of yours. A slide presses the key that it ends on, unless it was on that one already. | That a press strikes just once, however long it's held. How long your first notes wait for the sound to start. The keys that a quick slide passes over, and which key Enter plays. |
+| If you leave the keys alone, every day plays as it did before you could play them. | She keeps her pace whatever you press, unless a sneeze's run has stopped her. The code that works the hammers for your keys does nothing if you've pressed none. | That a minute of mischief on each day gives the very notes and marks that were recorded before. That she loses no note to the keys that she doesn't use. |
+| Hammers fling what's on them, unless he's too heavy. | A hammer that strikes is cleared of its tiles, and flings him if he sits on it. None strikes while he sits on it with 100 seeds or more, and nothing else stops one on its way up. Each key that she presses starts its hammer, unless he's silencing it or it's already rising or at its string. Unless he's in the air or at home, he sits on the hammer under his middle. He never sits on one that's much more than a hammer's width from there. | That the tune presses the right keys, that he sits on that hammer's neighbors and no others, and how high things go. |
+| Honey makes chords, and chalk muffles. | Starting a hammer starts all those that are glued to it, and no others. One that's already rising or at its string just carries on. | That honey finds the gaps, and which hammers that glues together. That your own chords earn no star without it. All of the muffling, down to a chalked note coming out of the real speaker quieter, shorter and duller. |
 
 ### Where the proofs stop
 
-- They're about the simulation and the calls to the speaker's port. The picture and the sound are only tested.
-- They count time in ticks, at 60 to a second, and a frame is proved to run every tick that it's given. That the page gives it 60 a second is only tested. Play stops while the page is paused or hidden, and runs slow below 15 frames a second.
-- They don't rule out a panic, which would freeze the piano. Sums and indexes that aren't proved safe, such as the report's counts and the sharing of a sneeze among the keys, are checked at run time.
+- The proofs are about the simulation, and what the speaker is told to play. The picture and the sound are only tested.
+- What's proved of slides and lifts is about the list of fingers. That the page keeps it up to date, and passes each press on to the piano just once, is only tested.
+- The proofs count time in ticks, and a frame is proved to run every tick that it's given. That the page gives it 60 a second is only tested. Play stops while the page is paused or hidden, and runs slow below 15 frames a second.
+- The proofs don't rule out a panic, which would freeze the piano. Sums and indexes that aren't proved safe, such as the report's counts and the sharing of a sneeze among the keys, are checked at run time.
 
 test/speaker.py plays the built page with a recorder in place of its AudioContext. So no test covers a browser's permission to start the sound, or a real loudspeaker, and nobody has yet listened to it, or checked the tunes by ear. They're simplified to one note a beat. test/graphics_reset.py crashes Chromium's GPU process once, and simulates the other ways of losing a canvas. test/report_fit.py writes three-digit marks, the remarks for zeros and the longest day's name into a real report, and checks that it all shows at over a hundred sizes of screen, from 568 by 320 up, held either way. test/progress_bar.py reads the job's bar from screenshots, and test/mouse_buttons.py lets go of a key in the ways that send no pointerup.
 

@@ -8,12 +8,6 @@ The school piano is plodding through its assembly tune, seen from inside as a mo
 
 It's written in Stet, whose pages are experimental. It has been tried only in Chromium.
 
-## Open questions
-
-- Should your notes count toward a job or a star? They do, as hers do, so three fingers or a very quick slide can do Tuesday's job with no honey. Only "Glue a terrible chord" still needs honey.
-- Should a key play while the game is paused? It ends the pause, as a pour does, since a note needs its hammer to move.
-- What if you and Mrs Plumley want the same hammer at once? If it's already rising, you share one note. If it's at its string, your note follows as soon as it's free. Hers never waits, so yours stands in for it.
-
 ## How to play
 
 Choose a jar (or press 1, 2 or 3), and press and hold in the piano to pour. Without a pointer, tab to the piano, move the jar with the arrow keys and hold the space bar. The sound starts with your first pour or your first key, unless you've switched it off. S sweeps up, which puts the loose seeds back in their jar. P pauses, and M switches the sound.
@@ -29,6 +23,10 @@ He dozes off after 12 seconds with no seed to smell. Each landing leaves him awa
 Press a white key, by mouse or finger, to play along with Mrs Plumley, who goes on at her own pace. It plays one note, and stays down until you let go. Slide along the keys to play each one that you come to. Several fingers can play at once, and one can play while another pours. A press on a black key counts for the white key beneath that spot. Without a pointer, tab to the piano and press Enter, which plays the key below the jar, or the nearest one if the jar is past the end.
 
 A press that starts on the keys pours nothing and leaves the jar where it is, wherever it slides. One that starts anywhere else, even on the wood around them, pours and plays no key. Your keys work the same hammers as hers, so they fling, honey glues them, chalk muffles them and he can silence them. All your keys come up if you leave the tab or the report opens.
+
+- Your notes count toward a job or a star, as hers do, so three fingers or a very quick slide can do Tuesday's job with no honey. Only "Glue a terrible chord" still needs honey.
+- A key ends a pause, as a pour does.
+- If you press a key whose hammer is already rising, you share that note with her. If it's at its string, your note follows as soon as it's free. Hers never waits, so yours stands in for it.
 
 If the browser is slow to start the sound, your first note waits for it, for up to half a second. A browser may allow no sound until the first finger of a visit has been lifted, so if that one is held for longer, its note goes unheard.
 
@@ -55,6 +53,13 @@ His report opens three seconds after he gets home. It names the day, and gives a
 Each day's button shows the most stars with which he has been home on that day, including any earned after "Keep pouring". The browser remembers that chart, and nothing else about your play. The page opens on the first day that he hasn't been home on, or on Monday if there's none. If the chart can't be read or saved, the game still plays, and keeps a chart for that visit.
 
 No game is saved. A reload, choosing a day, Start over and "Let him escape again" each drop the piano and its stars without asking. The last two keep the day.
+
+### Limits
+
+- Only one finger pours at a time, and lifting it ends the pour.
+- With a second mouse button held, a pour lasts until both are let go.
+- In a very short window, a button's tooltip can cover some keys.
+- If the browser crashes within a few seconds of your earning stars, they may be lost.
 
 ## The rules that it keeps
 

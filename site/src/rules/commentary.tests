@@ -1,6 +1,6 @@
 import ./day { Day }
 import ./heaps { Stuff }
-import ./layout { Point }
+import ./layout { Point, nearest_key }
 
 fn drop(edit piano: Piano, tiles: Int, stuff: Stuff, x: F64) {
   for _ in 0..tiles { piano.pour(stuff, Point { x, y: 2.0 }) }
@@ -127,4 +127,84 @@ test "it doesn't ask for seeds or a sweep when he has them all" {
   }
 
   expect commentary_on(piano).contains("He has every seed")
+}
+
+// The lines that the status has shown, each with the tick on which it came.
+data Watch { piano: Piano, ticks: Int = 0, lines: List<(Int, Text)> = [] }
+
+// Holds a jar still as the page would, and reads the line on every tick.
+fn Watch.hold(edit self, stuff: Stuff?, place: Point, ticks: Int) {
+  for tick in 0..ticks {
+    if stuff is some(poured) and tick % (if poured == :chalk { 2 } else { 3 }) == 0 {
+      @piano.pour(poured, place)
+    }
+
+    _ = @piano.advance(1)
+    @ticks += 1
+    line = Text(commentary_on(@piano))
+    if @lines.last()?.1 != line { @lines.push((@ticks, line)) }
+  }
+}
+
+fn Watch.times_said(self, words: Str) -> Int { @lines.count(((_, line)) => line.contains(words)) }
+
+// Whether advice to sweep has ever swapped with another line three times in a second.
+fn Watch.has_flickered(self) -> Bool {
+  for at in 3..@lines.size {
+    [(began, first), (_, second), (_, third), (ended, fourth)] = @lines[at - 3..=at] else continue
+    is_swapping = first == third and second == fourth and ended - began < 60
+    if is_swapping and (first + second).contains("Sweep up") { return true }
+  }
+
+  false
+}
+
+// These are over the marked hammers, or near enough to spill onto them.
+type NearMarks = Int where 112 <= it < 138
+type JarHeight = Int where 8 <= it <= 52
+
+// The jar is held for up to 8 seconds, and then a key may fling what it has poured.
+data Hold { stuff: Stuff, column: NearMarks, height: JarHeight, time: u8, is_flung: Bool }
+
+fn Watch.play(edit self, hold: Hold) {
+  place = Point { x: F64(hold.column) + 0.5, y: F64(hold.height) + 0.3 }
+  @hold(hold.stuff, place, 2 * Int(hold.time))
+  if hold.is_flung { @piano.press(nearest_key(hold.column)) }
+}
+
+test "no advice to sweep flickers, whatever is heaped up or flung" (seed: u16, holds: [Hold; 8]) {
+  set_time_limit(5m)
+  var watch = Watch { piano: Piano(seed, day: each(Day.tuesday, :thursday)) }
+  for hold in holds { watch.play(hold) }
+  expect not watch.has_flickered()
+}
+
+test "honey alone never brings advice to sweep" (seed: u16, holds: [Hold; 4]) {
+  set_time_limit(5m)
+  var watch = Watch { piano: Piano(seed, day: each(Day.tuesday, :thursday)) }
+  for hold in holds { watch.play(Hold { ..hold, stuff: :honey }) }
+  expect watch.times_said("Sweep") == 0
+}
+
+test "chalk or seeds that are heaped on a marked hammer bring advice to sweep once, and it stays" {
+  set_time_limit(5m)
+  var watch = Watch { piano: Piano(1, day: :tuesday) }
+  place = Point { x: each(120.5, 127.5, 130.0, 134.5), y: each(8.0, 15.0, 52.0) }
+
+  // Honey sinks to the bottom of a heap, and still leaves it too high for more.
+  if each(false, true) { watch.hold(:honey, Point { x: 132.5, y: 8.0 }, 45) }
+  watch.hold(each(Stuff.chalk, :seed), place, 720)
+  watch.hold(none, place, 240)
+  expect watch.lines.size == 2 and watch.lines[1].1.contains("Sweep up first")
+}
+
+test "on Thursday, chalk that spills off a heap of seeds doesn't make the line flicker" {
+  var watch = Watch { piano: Piano(1, day: :thursday) }
+  watch.hold(:seed, Point { x: 132.5, y: 8.0 }, 900)
+  watch.hold(none, Point { x: 132.5, y: 8.0 }, 120)
+
+  // From just above the top, each tile is in the air for only a tick.
+  top = F64(watch.piano.mess.heaps.height(132))
+  watch.hold(:chalk, Point { x: 132.5, y: top + 0.3 }, 120)
+  expect watch.times_said("white dust") == 1
 }

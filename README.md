@@ -44,6 +44,8 @@ Choose any day with its button, by pointer or with Tab and Enter. Choosing the s
 
 On Thursday he sits on the 15th hammer whenever he'd silence it, which includes standing on a neighbor. Friday shows his latest sneeze, so any new one puts the count back to 0.
 
+On Tuesday, the status line says to sweep up once a heap on a marked hammer is high enough to shed honey, and is mostly chalk or seeds. It says so until they've been down to half that height for 2 seconds. On Thursday and Friday, its warning about chalk outlasts the chalk by 2 seconds. Each ends at once if you sweep, or if no chalk or seed is left.
+
 Sweeping keeps a job's progress, but seeds that are swept out of the air never land. While the door is latched he neither heads for it nor sticks in it, and follows seeds there as he does anywhere. Once the latch lifts it stays up for that game, though he still won't fit through with 100 in his cheeks. It doesn't wake him as it lifts, so if he has dozed off beside it, one seed gets him in.
 
 ### The report and the chart

@@ -1,8 +1,6 @@
 // A line on what's happening, and what to try next.
 import ./hamster { door_x }
-import ./heaps { spilling_height }
 import ./job { thursdays_seat, top_three }
-import ./layout { column_at, floor_width, middle_of }
 import ./piano { Piano, all_seeds }
 import ./scent { best_seed }
 
@@ -49,10 +47,7 @@ fn advice_on_job(piano: Piano) -> Str {
   match piano.day {
     :tuesday if pins_top_three =>
       "He's holding the marked hammers down. Lure him off, or try chalk."
-    :tuesday
-      if top_three.any(
-        key => piano.mess.heaps.height(column_at(middle_of(key))) >= spilling_height
-      ) => "Honey would spill off that heap. Sweep up first."
+    :tuesday if piano.warnings.heap_ticks > 0 => "Honey would spill off that heap. Sweep up first."
     :tuesday => "Spread honey over the marked hammers, and the ones just below them."
     :wednesday => "Spread chalk to and fro along the whole piano, to muffle every note."
     :thursday if hamster.pins(thursdays_seat) =>
@@ -61,8 +56,7 @@ fn advice_on_job(piano: Piano) -> Str {
     _ if hamster.cheeks == all_seeds =>
       "He has every seed, so nothing can lure him until he sneezes."
     _ if piano.seeds_in_jar == 0 => empty_jar
-    _ if piano.mess.has_chalk_near(hamster.middle(), F64(floor_width)) =>
-      "Sweep up that white dust, or he'll sneeze too soon."
+    _ if piano.warnings.chalk_ticks > 0 => "Sweep up that white dust, or he'll sneeze too soon."
     _ if not hamster.is_heavy() => "Pour seeds beside Gerald until he has 100 in his cheeks."
     _ if is_distracted(piano) => stale_seeds
     :thursday => "He has his load. Lead him to the marked hammer with fresh seeds."

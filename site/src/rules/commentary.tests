@@ -1,6 +1,6 @@
 import ./day { Day }
 import ./heaps { Stuff }
-import ./layout { Point, nearest_key }
+import ./layout { Point, middle_of, nearest_key }
 
 fn drop(edit piano: Piano, tiles: Int, stuff: Stuff, x: F64) {
   for _ in 0..tiles { piano.pour(stuff, Point { x, y: 2.0 }) }
@@ -207,4 +207,29 @@ test "on Thursday, chalk that spills off a heap of seeds doesn't make the line f
   top = F64(watch.piano.mess.heaps.height(132))
   watch.hold(:chalk, Point { x: 132.5, y: top + 0.3 }, 120)
   expect watch.times_said("white dust") == 1
+}
+
+test "a few tiles of chalk or seeds in a heap of honey bring no advice to sweep" {
+  var watch = Watch { piano: Piano(1, day: :tuesday) }
+  place = Point { x: 132.5, y: 20.0 }
+  for stuff in [Stuff.chalk, :seed] {
+    watch.hold(stuff, place, 15)
+    watch.hold(:honey, place, 240)
+  }
+
+  expect watch.piano.mess.heaps.height(132) >= 13 and watch.times_said("Sweep") == 0
+}
+
+test "the advice to sweep goes once the keys have scattered the heap" {
+  var watch = Watch { piano: Piano(1, day: :tuesday) }
+  place = Point { x: 127.5, y: 8.0 }
+  watch.hold(:chalk, place, 300)
+  for _ in 0..12 {
+    for key in top_three {
+      watch.piano.press(key)
+      watch.hold(none, place, 40)
+    }
+  }
+
+  expect watch.times_said("Sweep") == 1 and commentary_on(watch.piano).contains("Spread honey")
 }

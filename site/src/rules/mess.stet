@@ -31,6 +31,12 @@ pub fn Mess.loose_seeds(self) -> Int {
   @heaps.columns.sum(tiles => seeds_among(tiles)) + seeds_in(@fliers)
 }
 
+// Whether any of this stuff is lying in the piano, or in the air.
+pub fn Mess.has(self, stuff: Stuff) -> Bool {
+  @fliers.any(tile => tile.stuff == stuff)
+    or @heaps.columns.any(tiles => tiles.any(tile => tile.stuff == stuff))
+}
+
 // Whether a fresh seed is lying in this column, or in the air over it.
 pub fn Mess.has_fresh_seed(self, column: Column) -> Bool {
   @heaps.columns[column].any(tile => tile.is_fresh_seed(@clock))

@@ -10,6 +10,7 @@ import ./layout { Key, Point, key_count }
 import ./mess { Mess }
 import ./tally { Tally }
 import ./tune { keys_at, ticks_per_beat }
+import ./warnings { Warnings }
 
 part latch
 part promises
@@ -31,6 +32,7 @@ pub type Piano {
   pub readonly hamster: Hamster = Hamster(),
   pub readonly seeds_in_jar: Size = all_seeds,
   pub readonly tally: Tally = Tally {},
+  pub readonly warnings: Warnings = Warnings {},
   tune_tick: Size = 0,
   // The keys that the player has pressed, and whose hammers have yet to strike.
   awaited: List<Key> = [],
@@ -72,6 +74,7 @@ pub fn Piano.sweep(edit self) {
 
   @seeds_in_jar += @mess.loose_seeds()
   @mess = Mess {}
+  @warnings = Warnings {}
   @hammers.wipe_clean()
 }
 
@@ -187,6 +190,7 @@ fn Piano.tick(edit self) -> List<Note> {
   @fling_tiles(notes)
   @move_hamster(notes)
   @job.step(notes, tripped, before, @hamster)
+  @warnings.step(@mess)
   notes
 }
 

@@ -1,0 +1,33 @@
+// What the status line asks the player to sweep up. Tiles slump, spill and fly from one tick to the
+// next, so a warning outlasts its cause, or the line would flicker.
+import ./heaps { Heaps, spilling_height }
+import ./job { top_three }
+import ./layout { Column, first_column, key_width, ticks_per_second }
+import ./mess { Mess }
+
+// This is long enough for a heap that has been flung to come down again.
+const lingering_ticks: Int = 2 * ticks_per_second
+
+const marked_columns: List<Column> =
+  top_three.flat_map(key => List.filled_by(key_width, at => Column(first_column(key) + at)))
+
+// How much longer each has to run. The heap is one that would shed honey from a marked hammer.
+pub data Warnings { heap_ticks: Size = 0, chalk_ticks: Size = 0 }
+
+pub fn Warnings.step(edit self, mess: Mess) {
+  if not (mess.has(:chalk) or mess.has(:seed)) {
+    self = Warnings {}
+    return
+  }
+
+  is_in_way = marked_columns.any(column => @minds_heap(mess.heaps, column))
+  @heap_ticks = if is_in_way { lingering_ticks } else { max(@heap_ticks - 1, 0) }
+  @chalk_ticks = if mess.has(:chalk) { lingering_ticks } else { max(@chalk_ticks - 1, 0) }
+}
+
+// A heap has to be full, and chalk or seeds have to fill over half of it. Once it has been
+// warned of, it needn't stay full, since it settles a little when the pour stops.
+fn Warnings.minds_heap(self, heaps: Heaps, column: Column) -> Bool {
+  is_tall = 2 * (heaps.height(column) - heaps.count(column, :honey)) > spilling_height
+  is_tall and (@heap_ticks > 0 or heaps.height(column) >= spilling_height)
+}

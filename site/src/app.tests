@@ -166,3 +166,25 @@ test "chalk that's held still over a marked hammer changes the line once, until 
   tab.click("Sweep up")
   expect tab.texts(role(:status)) == [spread_honey]
 }
+
+fn is_asleep(tab: BrowserTab) -> Bool { tab.has_text(role(:status), "Gerald is asleep") }
+
+test "a seed that's swept out of the air keeps him up for 12 seconds, if he was asleep or awake" {
+  set_time_limit(5m)
+  tab = open_piano()
+  pour(tab, "Seeds", 7.0, 0s)
+  expect becomes_true(2s, () => ledger(tab).cheeks == 1)
+  has_dozed_off = each(true, false)
+  wait(if has_dozed_off { 13s } else { 10s })
+  expect is_asleep(tab) == has_dozed_off
+
+  point_at(tab, 7.0, 52.0)
+  tab.pointer_down()
+  tab.pointer_up()
+  wait(400ms)
+  tab.press("s")
+  wait(11500ms)
+  expect not is_asleep(tab)
+  wait(1s)
+  expect is_asleep(tab) and ledger(tab).cheeks == 1
+}

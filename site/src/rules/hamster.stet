@@ -8,7 +8,7 @@ import ./layout {
 }
 import ./mess { Mess }
 import ./posture { Flight, FlightTicks, Posture, Trap, longest_flight, longest_struggle }
-import ./scent { best_seed, can_smell, can_smell_fresh_seed, level_to_eat }
+import ./scent { best_seed, can_smell, can_smell_fresh_seed, can_smell_seed, level_to_eat }
 import ./sneeze { Nose, aims_at_treble, recoil_ticks, spray }
 
 // With this many seeds in his cheeks, no hammer can lift him.
@@ -82,13 +82,19 @@ pub spec fn Hamster.keeps_respite_of(self, before: Hamster) -> Bool {
 
 // The fewest ticks that can pass before he's asleep.
 pub spec fn Hamster.ticks_to_sleep(self) -> Int {
-  if @posture is :asleep { 0 } else { max(ticks_to_doze - @errand_ticks, 0) }
+  if @posture is :asleep { return 0 }
+  if @errand == :waiting { max(ticks_to_doze - @errand_ticks, 0) } else { ticks_to_doze }
 }
 
-// Over one tick, he gets at most a tick nearer to sleep, and a landing starts his wait again.
+pub fn Hamster.smells_seed(self) -> Bool { @goal is not none }
+
+// Over one tick, he gets at most a tick nearer to sleep. A landing or the smell of a seed starts
+// his wait again.
 pub spec fn Hamster.keeps_awake_from(self, before: Hamster) -> Bool {
   if before.posture is :flung(_) and @posture is not :flung(_) {
     @posture is :afoot and @is_sulking() and @ticks_to_sleep() == ticks_to_doze
+  } else if @smells_seed() {
+    @ticks_to_sleep() == ticks_to_doze
   } else {
     @ticks_to_sleep() >= before.ticks_to_sleep() - 1
   }
@@ -180,6 +186,8 @@ pub fn Hamster.step(edit self, edit mess: Mess, hammers: Hammers, is_latched: Bo
   claim if old @posture.ticks_to_freedom() > 0 {
     @posture.ticks_to_freedom() < old @posture.ticks_to_freedom()
   }
+
+  claim if can_smell_seed(old mess, old @x) { @smells_seed() }
 
   // While he can smell a fresh seed, he's after a fresh one, and eats no stale one.
   claim if can_smell_fresh_seed(old mess, old @x) {

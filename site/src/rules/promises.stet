@@ -111,6 +111,21 @@ pub fn stays_awake_after_landing(edit piano: Piano, moves: [Move]) -> Bool {
   piano.hamster.posture is not :asleep
 }
 
+// Once he has smelled a seed, he isn't asleep in under 12 seconds, whatever he was doing then.
+pub fn stays_awake_after_smelling(edit piano: Piano, moves: [Move]) -> Bool {
+  claim if not lasts(moves, 12_000) { result }
+
+  piano.play(:tick)
+  if not piano.hamster.smells_seed() { return true }
+  for done, move in moves {
+    invariant piano.hamster.ticks_to_sleep() + ticks_in(moves[..done]) >= 720
+
+    piano.play(move)
+  }
+
+  piano.hamster.posture is not :asleep
+}
+
 // Whatever else you do, a key that you press sounds within 0.15 seconds, unless he silences it.
 pub fn sounds_when_pressed(edit piano: Piano, key: Key, moves: [Move]) -> Bool {
   claim if lasts(moves, 150) { result }

@@ -13,6 +13,14 @@ pub spec fn can_smell(x: F64, column: Column) -> Bool {
   column_at(x - 36.0) <= column <= column_at(x + 36.0)
 }
 
+// He smells any seed that's in range, fresh or stale, except one that's flying from his sneeze.
+pub spec fn can_smell_seed(mess: Mess, x: F64) -> Bool {
+  (any column: Column { can_smell(x, column) and mess.heaps.has(column, :seed) })
+    or mess.fliers.any(
+      tile => tile.stuff == :seed and not tile.is_sneezed and can_smell(x, column_at(tile.x))
+    )
+}
+
 pub spec fn can_smell_fresh_seed(mess: Mess, x: F64) -> Bool {
   any column: Column { can_smell(x, column) and mess.has_fresh_seed(column) }
 }
@@ -22,6 +30,7 @@ pub spec fn can_smell_fresh_seed(mess: Mess, x: F64) -> Bool {
 pub fn best_seed(mess: Mess, x: F64, ahead: F64) -> Column? {
   claim if result is some(column) { can_smell(x, column) }
   claim if can_smell_fresh_seed(mess, x) { result is some(column) and mess.has_fresh_seed(column) }
+  claim if can_smell_seed(mess, x) { result is not none }
 
   if easiest_seed(mess, x, ahead, :fresh_seeds) is some(column) { return column }
   easiest_seed(mess, x, ahead, :any_seeds)
@@ -47,13 +56,14 @@ fn easiest_seed(mess: Mess, x: F64, ahead: F64, appetite: Appetite) -> Column? {
   claim if result is some(column) { can_smell(x, column) }
   claim if appetite == :fresh_seeds and result is some(column) { mess.has_fresh_seed(column) }
   claim if appetite == :fresh_seeds and result is none { not can_smell_fresh_seed(mess, x) }
+  claim if appetite == :any_seeds and result is none { not can_smell_seed(mess, x) }
 
   (first, last) = (column_at(x - smelling_range), column_at(x + smelling_range))
   var scents = List<(Column, F64)>()
   for column in first..=last {
     invariant if scents.is_empty() {
       every done in first..column {
-        not mess.heaps.columns[done].any(tile => tile.is_fresh_seed(mess.clock))
+        not mess.heaps.columns[done].any(tile => appetite.wants(tile, mess.clock))
       }
     }
 

@@ -16,7 +16,7 @@ Choose a jar (or press 1, 2 or 3), and press and hold in the piano to pour. With
 - **Honey** oozes between hammers, which then strike together until it wears off. It holds him for a moment too.
 - **Chalk** muffles the string above it. One sniff makes him sneeze his whole load toward the farther end, and the seeds trip the hammers that they land on. He then holds his breath for three seconds, so that chalk can't trap him.
 
-He dozes off after 12 seconds with no seed to smell. Each landing leaves him awake and sulking, and starts that wait again.
+He dozes off after 12 whole seconds with no seed to smell, even one that's in the air. Each landing leaves him awake and sulking, and starts that wait again.
 
 ### The keys
 

@@ -220,6 +220,9 @@ pub fn Hamster.step(edit self, edit mess: Mess, hammers: Hammers, is_latched: Bo
     :stuck(trap, ticks_left) => @posture = :stuck(trap, ticks_left - 1)
     :home(ticks) => @posture = :home(ticks + 1)
   }
+
+  // Only time with nothing to smell brings him nearer to dozing off.
+  if @smells_seed() and @errand == :waiting { @errand_ticks = 0 }
 }
 
 fn Hamster.fly(edit self, flight: Flight) {

@@ -165,6 +165,18 @@ test "a hammer that flings him in his sleep wakes him for twelve seconds" {
   expect bench.hamster.posture == :asleep
 }
 
+test "he dozes off just twelve seconds after he last smelled a seed, however drowsy he was" {
+  var bench = standing_at(60.0)
+  bench.run(each(0, 600, 719, 800))
+  bench.mess.pour(:seed, Point { x: 61.5, y: 20.0 }, edit bench.dice)
+  bench.run(each(1, 24, 800))
+  bench.mess = Mess {}
+  bench.run(719)
+  expect bench.hamster.posture == :afoot
+  bench.run(1)
+  expect bench.hamster.posture == :asleep
+}
+
 // A sneeze in the air doesn't lengthen his flight, so it can come just as he lands.
 test "his whole sulk shows, however drowsy he was and whenever he sneezed" {
   var bench = standing_at(60.0), sulk = 0

@@ -1,4 +1,4 @@
-import test_tabs { BrowserTab, becomes_true, wait }
+import test_tabs { BrowserTab, becomes_true, css, role, wait }
 import ./helpers {
   Head, color_at, ledger, lure_home, open_piano, point_at, pour, resting_heads, striking_keys,
 }
@@ -28,6 +28,27 @@ test "the piano is silent until the first pour, and then plays its tune" {
   expect keys_heard_in(1400ms).is_empty()
   pour(tab, "Seeds", 102.0, 0s)
   expect keys_heard_in(1s) == [0, 21, 9, 11]
+}
+
+test "neither a right click nor a drag from the title starts the sound, or changes the advice" {
+  set_time_limit(2m)
+  tab = open_piano()
+  if each(true, false) {
+    point_at(tab, 70.0, 20.0)
+    tab.right_click(css("canvas"))
+  } else {
+    tab.hover(css("h1"))
+    tab.pointer_down()
+    point_at(tab, 70.0, 20.0)
+    tab.pointer_up()
+  }
+
+  expect keys_heard_in(700ms).is_empty() and tab.attribute("Sound", "aria-pressed") == "false"
+  expect ledger(tab).jar == 500
+    and tab.texts(role(:status))
+      == ["Gerald is asleep. Pour some seeds near him, and lure him to his cage."]
+  pour(tab, "Seeds", 102.0, 0s)
+  expect not keys_heard_in(700ms).is_empty()
 }
 
 test "sound that has been turned off stays off, even after a pour" {

@@ -39,9 +39,12 @@ class Tab:
         assert "exceptionDetails" not in reply, reply
         return reply["result"].get("value")
 
-    def click(self, selector, across=0.5, down=0.5):
+    def point_in(self, selector, across=0.5, down=0.5):
         box = self.run(f"document.querySelector({selector!r}).getBoundingClientRect().toJSON()")
-        x, y = box["x"] + across * box["width"], box["y"] + down * box["height"]
+        return box["x"] + across * box["width"], box["y"] + down * box["height"]
+
+    def click(self, selector, across=0.5, down=0.5):
+        x, y = self.point_in(selector, across, down)
         for event in ["mousePressed", "mouseReleased"]:
             self.call("Input.dispatchMouseEvent", type=event, x=x, y=y, button="left", clickCount=1)
 

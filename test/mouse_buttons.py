@@ -1,5 +1,6 @@
 #!/usr/bin/env -S python3 -B
-"""A page test can't hold two of the mouse's buttons, or let go of one unheard."""
+"""A page test can't press the mouse's middle button, hold two, or let go of one unheard."""
+import itertools
 import os
 import signal
 import unittest
@@ -19,6 +20,39 @@ def mouse(event, key, button, buttons):
     box = tab.run("document.querySelector('canvas').getBoundingClientRect().toJSON()")
     x, y = box["x"] + box["width"] * (19.5 + 5 * key) / 168, box["y"] + box["height"] * 79 / 84
     tab.call("Input.dispatchMouseEvent", type=event, x=x, y=y, button=button, buttons=buttons)
+
+
+def status():
+    return tab.run("document.querySelector('[role=status]').textContent")
+
+
+# Each is an element, and how far across and down it.
+PLACES = {
+    "title": ("h1", 0.1, 0.5),
+    "strings": ("canvas", 0.5, 0.5),
+    "keys": ("canvas", 0.5, 0.94),
+}
+BUTTONS = {"left": 1, "right": 2, "middle": 4}
+
+
+def drag(button, start, end):
+    held = BUTTONS[button]
+    for event, place, buttons in [
+        ("mousePressed", start, held), ("mouseMoved", end, held), ("mouseReleased", end, 0),
+    ]:
+        x, y = tab.point_in(*PLACES[place])
+        tab.call("Input.dispatchMouseEvent", type=event, x=x, y=y, button=button, buttons=buttons)
+
+
+class StrayPresses(unittest.TestCase):
+    def test_only_a_pour_or_a_key_starts_the_sound_and_no_press_brings_up_the_hint(self):
+        for button, start, end in itertools.product(BUTTONS, PLACES, PLACES):
+            with self.subTest(button=button, start=start, end=end):
+                Piano(tab, seconds=1)
+                drag(button, start, end)
+                is_on = tab.run("document.querySelector('[aria-label=Sound]').ariaPressed")
+                self.assertNotIn("arrow keys", status())
+                self.assertEqual(is_on == "true", button == "left" and start != "title")
 
 
 class MouseButtons(unittest.TestCase):

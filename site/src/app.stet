@@ -20,6 +20,9 @@ with Speaker = WebAudio {}
 claim never uses Speaker.strike except [sound.play]
 claim never uses Speaker.strike except [game.run_frame]
 
+// Only a pour, a key, or a button or its shortcut starts the sound.
+claim never uses sound.turn_on except [game.start_pouring, game.play_key, controls.run]
+
 // Only a finger of the hand can press a key.
 claim never uses Piano.press except [fingers.press, fingers.slide]
 

@@ -10,7 +10,7 @@ It's written in Stet, whose pages are experimental. It has been tried only in Ch
 
 ## How to play
 
-Choose a jar (or press 1, 2 or 3), and press and hold in the piano to pour. Without a pointer, tab to the piano, move the jar with the arrow keys and hold the space bar. The sound starts with your first pour or your first key, unless you've switched it off. S sweeps up, which puts the loose seeds back in their jar. P pauses, and M switches the sound.
+Choose a jar (or press 1, 2 or 3), and press and hold in the piano to pour. Without a pointer, tab to the piano, move the jar with the arrow keys and hold the space bar. The status line says so when you tab there, and never for a click. The sound starts with your first pour or your first key, unless you've switched it off, and otherwise only with its own button or shortcut. S sweeps up, which puts the loose seeds back in their jar. P pauses, and M switches the sound.
 
 - **Seeds** lure him from up to about seven hammers away, so pour a few at a time, just ahead of him. They're fresh for 10 seconds of play, even if a hammer flings them, and sneezed ones never are. Fresh ones are bright, and stale ones are gray. While he can smell a fresh seed, in front or behind, he passes the stale ones by. Otherwise he eats those. With 100 in his cheeks, he silences the notes that he sits on, and won't fit through his door.
 - **Honey** oozes between hammers, which then strike together until it wears off. It holds him for a moment too.

@@ -81,6 +81,18 @@ test "a player who tabs to the piano is shown how to pour, until they have" {
   expect ledger(tab).jar < 500 and tab.has_text(role(:status), "Gerald")
 }
 
+test "a right click brings up no hint, but tabbing back to the piano does" {
+  tab = open_piano()
+  tab.right_click(css("canvas"))
+  expect tab.is_focused(css("canvas")) and tab.has_text(role(:status), "Gerald is asleep")
+  tab.hide()
+  tab.show()
+  expect tab.has_text(role(:status), "Gerald is asleep")
+  tab.press("tab")
+  tab.press("shift+tab")
+  expect tab.has_text(role(:status), "The arrow keys")
+}
+
 test "pouring by key stops when the focus moves on" {
   tab = open_piano()
   tab.focus(css("canvas"))

@@ -17,10 +17,11 @@ pub const key_hint =
 
 const arrow_step = 2.5
 
-// A pointer tips the jar or plays a key as it gives the piano the focus, so only a keyboard's
-// player needs this.
+// Any of the mouse's buttons gives the piano the focus, but the hint is for keyboard players.
 var has_focus = false
-pub live needs_key_hint = @has_focus and not (jar.has_been_tipped or fingers.has_pointed)
+var was_clicked = false
+pub live needs_key_hint =
+  @has_focus and not (@was_clicked or jar.has_been_tipped or fingers.has_pointed)
 
 // While a browser is resetting its graphics, the canvas may show nothing.
 var is_canvas_lost = false
@@ -85,7 +86,7 @@ fn let_go(event: PointerEvent) {
 // A finger doesn't count as a press that allows sound until it's lifted.
 fn lift(event: PointerEvent) {
   let_go(event)
-  sound.start_unless_off()
+  sound.retry()
 }
 
 fn press_key(event: KeyEvent) {
@@ -125,9 +126,13 @@ pub view PianoView() {
     }
     on.keydown={press_key(event)}
     on.keyup={lift_key(event)}
+    on.mousedown={@was_clicked = true}
     on.focus={@has_focus = true}
     on.blur={
       @has_focus = false
+
+      // If it's the whole window that has been left, the click's focus will come back with it.
+      if document.has_focus() { @was_clicked = false }
       jar.let_go(:space_bar)
       fingers.lift(:enter)
     }

@@ -16,6 +16,11 @@ pub fn start_unless_off() {
   if @setting != :off { turn_on() }
 }
 
+// Asks the browser again for the sound that the player has already started.
+pub fn retry() {
+  if @is_on { Speaker.switch_on() }
+}
+
 // A browser may take a moment to start the sound, or never do so. So this waits only once.
 pub fn wait_for_start() {
   if @has_waited or not (@is_on and Speaker.is_starting()) { return }

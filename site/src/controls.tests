@@ -1,3 +1,4 @@
+import random
 import test_tabs { BrowserTab, css, open_blank_tab, wait }
 import ./helpers { color_at, is_key_down, job_of, ledger, pour, touch }
 
@@ -71,5 +72,56 @@ test "while one finger holds a key, another's tap works, unless it slides off th
   for is_paused in [true, false] {
     tap(tab, "Pause", 1)
     expect is_pressed(tab, "Pause") == is_paused
+  }
+}
+
+type Gesture = tap | slide_off | slide_off_and_back | click | enter
+type Rest = nowhere | strings | key | advice
+
+// Returns whether it should have worked.
+fn Gesture.make(self, tab: BrowserTab, button: Str) -> Bool {
+  match self {
+    :tap => tap(tab, button, 2)
+    :click => tab.click(button)
+    :enter => tab.press_in(button, "enter")
+    :slide_off | :slide_off_and_back => {
+      tab.finger_down(button, 15.0, 15.0, finger: 2)
+      tab.finger_move(button, 15.0, -60.0, finger: 2)
+      if self == :slide_off_and_back { tab.finger_move(button, 15.0, 15.0, finger: 2) }
+      tab.finger_up(finger: 2)
+      return false
+    }
+  }
+
+  true
+}
+
+test "any way of pressing a button works just once, wherever another finger is" {
+  set_time_limit(5m)
+  tab = open_on_phone()
+  buttons = ["Seeds", "Honey", "Chalk", "Sweep up", "Pause", "Sound"]
+  var dice = random.new(1)
+  for turn in 0..48 {
+    // This leaves a seed to sweep up, the game unpaused, and a different jar chosen.
+    pour(tab, "Seeds", 102.5, 0s)
+    button = buttons[turn / 4 % 6]
+    tab.press(if button == "Honey" { "3" } else { "2" })
+    rest = Rest.all[turn % 4]
+    match rest {
+      :nowhere => {}
+      :strings => touch(tab, 1, 102.5, 30.0)
+      :key => touch(tab, 1, 132.5, -21.0)
+      :advice => tab.finger_down(css(".job"), 15.0, 10.0)
+    }
+
+    gesture = if turn < 24 { Gesture.tap } else { Gesture.all[dice.below(5)] }
+    (jar, has_sound) = (chosen_jar(tab), is_pressed(tab, "Sound"))
+    works = gesture.make(tab, button)
+    if rest != :nowhere { tab.finger_up(finger: 1) }
+
+    expect is_pressed(tab, "Pause") == (works and button == "Pause")
+    expect is_pressed(tab, "Sound") == (has_sound != (works and button == "Sound"))
+    expect (ledger(tab).jar == 500) == (works and button == "Sweep up")
+    expect chosen_jar(tab) == (if works and buttons[..3].has(button) { button } else { jar })
   }
 }

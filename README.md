@@ -12,6 +12,8 @@ It's written in Stet, whose pages are experimental. It has been tried only in Ch
 
 Choose a jar (or press 1, 2 or 3), and press and hold in the piano to pour. Without a pointer, tab to the piano, move the jar with the arrow keys and hold the space bar. The status line says so when you tab there, and never for a click. The sound starts with your first pour or your first key, unless you've switched it off, and otherwise only with its own button or shortcut. S sweeps up, which puts the loose seeds back in their jar. P pauses, and M switches the sound.
 
+You can tap a jar, Sweep up, Pause or Sound whatever other fingers are down, and it works once, as its shortcut does. A finger that slides off the button does nothing, even if it slides back. Start over, the days and the report's buttons take only a finger that's by itself.
+
 - **Seeds** lure him from up to about seven hammers away, so pour a few at a time, just ahead of him. They're fresh for 10 seconds of play, even if a hammer flings them, and sneezed ones never are. Fresh ones are bright, and stale ones are gray. While he can smell a fresh seed, in front or behind, he passes the stale ones by. Otherwise he eats those. With 100 in his cheeks, he silences the notes that he sits on, and won't fit through his door.
 - **Honey** oozes between hammers, which then strike together until it wears off. It holds him for a moment too.
 - **Chalk** muffles the string above it. One sniff makes him sneeze his whole load toward the farther end, and the seeds trip the hammers that they land on. He then holds his breath for three seconds, so that chalk can't trap him.

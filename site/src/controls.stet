@@ -6,6 +6,7 @@ import ./game
 import ./jar
 import ./rules/heaps { Stuff }
 import ./sound
+import ./tap_button { TapButton }
 
 table Command | label: Str   | keys: shortcuts.Keys {
   seeds       | "Seeds"      | "1"
@@ -71,19 +72,20 @@ view JarButton(command: Command, stuff: Stuff) {
 }
 
 view CommandButton(command: Command, children: view(), ...button) {
-  <button
-    type="button"
+  // A stray finger mustn't be able to drop the game.
+  <TapButton
+    takes_any_finger={command != :start_over}
     aria-label={command.label}
     data-tip={command.label}
     data-tip-keys={command.keys.upper_ascii()}
     aria-keyshortcuts={command.keys}
-    on.click={run(command)}
+    on.press={run(command)}
     ...
   >
     children()
     <span class="label">{command.label}</span>
     if not command.keys.is_empty() { <KeyCaps keys={command.keys}/> }
-  </button>
+  </TapButton>
 }
 
 // These four always add up to all the seeds there are.

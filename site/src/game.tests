@@ -1,0 +1,81 @@
+// The first keys of a visit, which are played while the browser is starting the sound. Tuesday's
+// tune leaves the top three hammers alone, so all their strikes are the player's.
+import test_tabs { BrowserTab, open_blank_tab, wait }
+import ./helpers { job_of, slide_finger, touch }
+import ./rules/layout { Key }
+import ./speaker { Speaker }
+
+// This starts a while after it's first switched on.
+shared type SlowSpeaker { delay: Duration, starts_at: Moment? = none }
+
+SlowSpeaker is Speaker {
+  fn switch_on(edit self) { @starts_at = @starts_at else (Clock.now() + @delay) }
+  fn is_starting(self) -> Bool { @starts_at is some(start) and Clock.now() < start }
+  fn strike(self, _key: Key, _clearness: F64) {}
+  fn damp(self) {}
+}
+
+const on_keys = -21.0
+
+fn x_of(key: Int) -> F64 { 17.5 + 5.0 * F64(key) }
+
+data Strike { key: Int, ms: Int, is_heard: Bool }
+data Visit { tab: BrowserTab, ms: Int = 0, strikes: List<Strike> = [] }
+
+fn open_on_tuesday() -> Visit {
+  tab = open_blank_tab()
+  tab.resize(667, 375)
+  tab.store(:local, "chart", `{"stars":[1,0,0,0,0]}`)
+  tab.visit("/")
+  tab.set_frame_rate(20)
+  wait(100ms)
+  Visit { tab }
+}
+
+// Waits a frame at a time, and notes when each hammer strikes.
+fn Visit.listen(edit self, ms: Int) {
+  for _ in 0..ms / 50 {
+    wait(50ms)
+    @ms += 50
+    keys = Speaker.strike.calls.map(call => Int(call.args.key)).filter(key => key >= 21)
+    for key in keys[@strikes.size..] {
+      @strikes.push(Strike { key, ms: @ms, is_heard: not Speaker.is_starting() })
+    }
+  }
+}
+
+fn Visit.keys(self) -> List<Int> { @strikes.map(strike => strike.key) }
+
+fn Visit.gaps(self) -> List<Int> {
+  List.filled_by(@strikes.size - 1, at => @strikes[at + 1].ms - @strikes[at].ms)
+}
+
+test "a visit's first slide strikes its keys one by one, and a chord still counts"
+    with test_tabs, Speaker = SlowSpeaker { delay: 450ms } {
+  set_time_limit(2m)
+  var visit = open_on_tuesday()
+  touch(visit.tab, 1, x_of(21), on_keys)
+  for key in 21..=23 {
+    slide_finger(visit.tab, 1, x_of(key), on_keys)
+    visit.listen(150)
+  }
+
+  visit.tab.finger_up()
+  visit.listen(1000)
+  expect visit.keys() == [21, 22, 23] and visit.gaps() == [150, 150]
+  expect visit.strikes.all(strike => strike.is_heard) and job_of(visit.tab).contains("0 of 5")
+
+  for key in 21..=23 { touch(visit.tab, key - 20, x_of(key), on_keys) }
+  visit.listen(100)
+  expect job_of(visit.tab).contains("1 of 5")
+}
+
+test "a quick tap is heard, though it's the visit's first touch"
+    with test_tabs, Speaker = SlowSpeaker { delay: 200ms } {
+  var visit = open_on_tuesday()
+  touch(visit.tab, 1, x_of(23), on_keys)
+  visit.listen(100)
+  visit.tab.finger_up()
+  visit.listen(300)
+  expect visit.keys() == [23] and visit.strikes[0].is_heard
+}

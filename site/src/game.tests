@@ -1,5 +1,6 @@
 // The first keys of a visit, which are played while the browser is starting the sound. Tuesday's
 // tune leaves the top three hammers alone, so all their strikes are the player's.
+import random
 import test_tabs { BrowserTab, open_blank_tab, wait }
 import ./helpers { job_of, slide_finger, touch }
 import ./rules/layout { Key }
@@ -78,4 +79,38 @@ test "a quick tap is heard, though it's the visit's first touch"
   visit.tab.finger_up()
   visit.listen(300)
   expect visit.keys() == [23] and visit.strikes[0].is_heard
+}
+
+// The last of these speakers doesn't start in time at all.
+test "the first keys keep their order and their spacing, however long the sound takes"
+    with test_tabs, Speaker = SlowSpeaker { delay: each(100ms, 300ms, 500ms, 1m) } {
+  set_time_limit(5m)
+  var visit = open_on_tuesday(), dice = random.new(each(1, 2, 3))
+  var keys = List<Int>(), pauses = List<Int>(), were_starting = List<Bool>()
+  for turn in 0..6 {
+    if turn > 0 {
+      pauses.push([50, 150, 300, 550][dice.below(4)])
+      visit.listen(pauses[turn - 1])
+      were_starting.push(Speaker.is_starting())
+    }
+
+    keys.push(21 + turn % 3)
+    touch(visit.tab, 1, x_of(keys[turn]), on_keys)
+    visit.tab.finger_up()
+  }
+
+  // Half a second's wait, and then the hammer's swing.
+  visit.listen(1100)
+  expect visit.keys() == keys and visit.strikes[0].ms <= 650
+
+  // Once the sound has started, they may catch up by an eighth, to the nearest frame.
+  for at, gap in visit.gaps() {
+    gain = if were_starting[at] { 0 } else { (pauses[at] / 8).ceil_div(50) * 50 }
+    expect gap > 0 and pauses[at] - gain <= gap <= pauses[at]
+  }
+
+  // After that rest, a key doesn't wait.
+  touch(visit.tab, 1, x_of(21), on_keys)
+  visit.listen(100)
+  expect visit.keys() == keys + [21]
 }

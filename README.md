@@ -30,7 +30,7 @@ A press that starts on the keys pours nothing and leaves the jar where it is, wh
 - A key ends a pause, as a pour does.
 - If you press a key whose hammer is already rising, you share that note with her. If it's at its string, your note follows as soon as it's free. Hers never waits, so yours stands in for it.
 
-If the browser is slow to start the sound, your first note waits for it, for up to half a second. A browser may allow no sound until the first finger of a visit has been lifted, so if that one is held for longer, its note goes unheard.
+If the browser is slow to start the sound, your first note waits for it, for up to half a second. The keys that follow are just as late, so they strike in the order and at the spacing that you played them. They then catch up: a rest of a second is cut short by the wait, and if you play on without one, each gap is cut by up to an eighth once the sound has started. Starting over or choosing a day drops any keys that are still waiting.
 
 ### The days
 
@@ -60,6 +60,7 @@ No game is saved. A reload, choosing a day, Start over and "Let him escape again
 
 ### Limits
 
+- A browser may allow no sound until the first finger of a visit has been lifted, so notes may go unheard until then.
 - Only one finger pours at a time, and lifting it ends the pour.
 - With a second mouse button held, a pour lasts until both are let go.
 - In a very short window, a button's tooltip can cover some keys.

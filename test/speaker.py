@@ -130,12 +130,20 @@ class Speaker(unittest.TestCase):
         sound = piano.recording()[note]
         self.assertEqual([pitch for pitch in range(36, 89) if level(sound, pitch) > 0.03], [88])
 
-    def test_if_the_sound_never_starts_only_the_first_key_waits(self):
+    def test_if_the_sound_never_starts_only_the_first_phrase_waits(self):
         piano = Piano(tab, seconds=1)
         tab.run("ear.allowsSound = false")
         piano.play(23)
         self.assertNotIn(23, piano.run(5))
         self.assertIn(23, piano.run(2))
+
+        # This is played 7 frames after the first, so it strikes about as long after it.
+        piano.play(17)
+        self.assertNotIn(17, piano.run(5))
+        self.assertIn(17, piano.run(2))
+
+        # A frame is four ticks, so that makes a second's rest.
+        piano.run(8)
         piano.play(17)
         self.assertIn(17, piano.run(1))
 

@@ -5,6 +5,7 @@ import ./job_card { JobCard }
 import ./piano_view { PianoView }
 import ./pointers
 import ./report { Report }
+import ./rules/backlog { Backlog }
 import ./rules/commentary { commentary_on }
 import ./rules/piano { Piano }
 import ./sound
@@ -23,8 +24,9 @@ claim never uses Speaker.strike except [game.run_frame]
 // Only a pour, a key, or a button or its shortcut starts the sound.
 claim never uses sound.turn_on except [game.start_pouring, game.play_key, controls.run]
 
-// Only a finger of the hand can press a key.
-claim never uses Piano.press except [fingers.press, fingers.slide]
+// Only a finger of the hand can play a key, and a frame takes it from the backlog to the piano.
+claim never uses Backlog.add except [fingers.press, fingers.slide]
+claim never uses Piano.press except [game.run_frame]
 
 // Nothing is saved but the chart, and that only by a frame of play.
 claim never uses Storage.set except [saved_chart.record]

@@ -1,6 +1,7 @@
 // The piano that's being played, and all the ways in which the page changes it.
 import ./fingers
 import ./jar { Grip }
+import ./rules/backlog { Backlog }
 import ./rules/day { Day }
 import ./rules/hammers { Note }
 import ./rules/heaps { Stuff }
@@ -19,6 +20,7 @@ pub var echoes: List<Echo> = []
 pub var clock = 0
 pub var is_paused = false
 var has_read_report = false
+var backlog = Backlog()
 
 // The report waits for him to reach his wheel, and for any run to finish.
 pub live shows_report =
@@ -35,6 +37,13 @@ pub fn run_frame(milliseconds: F64) {
   claim before sound.play(note) { last Piano.advance returned notes and notes.has(note) }
   claim Piano.advance.calls.size <= 1
 
+  // It presses only the keys that the backlog passes on, and asks for those just once.
+  claim before Piano.press(_, key) {
+    last Backlog.advance returned presses and presses.any(press => press.key == key)
+  }
+
+  claim Backlog.advance.calls.size <= 1
+
   // The report covers the hammers, so none may strike while it's open.
   if @shows_report {
     fingers.lift_all()
@@ -49,6 +58,12 @@ pub fn run_frame(milliseconds: F64) {
   for _ in 0..ticks {
     @clock += 1
     if jar.grip is not none and @clock % ticks_per_tile(jar.stuff) == 0 { pour_tile() }
+  }
+
+  if wait_for_sound.running {
+    @backlog.hold(ticks)
+  } else {
+    for press in @backlog.advance(ticks) { @piano.press(press.key) }
   }
 
   notes = @piano.advance(ticks)
@@ -79,15 +94,15 @@ pub fn start_pouring(grip: Grip) {
 pub fn play_key(key: Key) {
   @is_paused = false
   sound.start_unless_off()
-  press_when_audible(key)
+  @backlog.add(key, sound.is_starting())
+  wait_for_sound()
 }
 
 // The key that starts the sound would otherwise strike too soon to be heard.
-action press_when_audible(key: Key) {
-  queue if running
+action wait_for_sound() {
+  skip if running
 
   await sound.wait_for_start()
-  @piano.press(key)
 }
 
 pub fn sweep() { @piano.sweep() }
@@ -101,6 +116,7 @@ pub fn start_over() { start(@piano.day) }
 pub fn start(day: Day) {
   @piano = new_piano(day)
   @echoes = []
+  @backlog = Backlog()
   @is_paused = false
   @has_read_report = false
 }

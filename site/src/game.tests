@@ -81,6 +81,17 @@ test "a quick tap is heard, though it's the visit's first touch"
   expect visit.keys() == [23] and visit.strikes[0].is_heard
 }
 
+test "starting over drops the keys that are still waiting"
+    with test_tabs, Speaker = SlowSpeaker { delay: 300ms } {
+  var visit = open_on_tuesday()
+  touch(visit.tab, 1, x_of(23), on_keys)
+  visit.tab.finger_up()
+  visit.listen(100)
+  visit.tab.click("Start over")
+  visit.listen(700)
+  expect visit.keys().is_empty()
+}
+
 // The last of these speakers doesn't start in time at all.
 test "the first keys keep their order and their spacing, however long the sound takes"
     with test_tabs, Speaker = SlowSpeaker { delay: each(100ms, 300ms, 500ms, 1m) } {

@@ -21,9 +21,11 @@ pub fn retry() {
   if @is_on { Speaker.switch_on() }
 }
 
+pub fn is_starting() -> Bool { @is_on and Speaker.is_starting() }
+
 // A browser may take a moment to start the sound, or never do so. So this waits only once.
 pub fn wait_for_start() {
-  if @has_waited or not (@is_on and Speaker.is_starting()) { return }
+  if @has_waited or not is_starting() { return }
   @has_waited = true
   began = await Window.next_frame()
   var now = began

@@ -20,6 +20,7 @@ const arrow_step = 2.5
 // Any of the mouse's buttons gives the piano the focus, but the hint is for keyboard players.
 var has_focus = false
 var was_clicked = false
+
 pub live needs_key_hint =
   @has_focus and not (@was_clicked or jar.has_been_tipped or fingers.has_pointed)
 

@@ -1,7 +1,7 @@
 // All the page's sound goes through this port, so that a test can listen to it.
 import browser
 import ./rules/layout { Key, key_count }
-import ./voice { Voice }
+import ./voice { Voice, wave_of_wire }
 
 pub port Speaker {
   switch_on()
@@ -42,7 +42,8 @@ fn string_piano() {
   master = GainNode(context, gain: 0.7)
   limiter.connect(master)
   master.connect(context.destination)
-  @voices = List.filled_by(key_count, key => Voice(context, key, limiter))
+  wave = wave_of_wire(context)
+  @voices = List.filled_by(key_count, key => Voice(context, wave, key, limiter))
   @audio = context
 }
 

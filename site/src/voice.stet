@@ -11,9 +11,18 @@ const attack_seconds = 0.012
 
 pub type Voice { frequency: F64, volume: AudioParam, brightness: AudioParam }
 
-pub fn Voice.new(context: BaseAudioContext, key: Key, output: AudioNode) -> Voice {
+// The voices share this, since it's slow to make, and the page hears no finger in the meantime.
+pub fn wave_of_wire(context: BaseAudioContext) -> PeriodicWave {
+  PeriodicWave(context, imag: harmonics[..])
+}
+
+pub fn Voice.new(
+  context: BaseAudioContext,
+  wave: PeriodicWave,
+  key: Key,
+  output: AudioNode,
+) -> Voice {
   frequency = frequency_of(key)
-  wave = PeriodicWave(context, imag: harmonics[..])
   felt = BiquadFilterNode(context, type: :lowpass, frequency: frequency, q: -3)
   volume = GainNode(context, gain: 0)
   place = StereoPannerNode(context, pan: F64(key) / F64(key_count) - 0.5)

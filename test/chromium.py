@@ -49,9 +49,16 @@ class Tab:
             self.call("Input.dispatchMouseEvent", type=event, x=x, y=y, button="left", clickCount=1)
 
     def call(self, method, **params):
+        self.send(method, **params)
+        return self.result()
+
+    def send(self, method, **params):
+        """Each of these needs a call of `result`, before the next `call`."""
         request = {"id": 1, "method": method, "params": params, **self.session}
         self.process.stdin.write(json.dumps(request).encode() + b"\0")
         self.process.stdin.flush()
+
+    def result(self):
         while "id" not in (reply := self.receive()):
             pass
         assert "result" in reply, reply

@@ -27,6 +27,8 @@ function fitEar(seconds, sampleRate) {
       super(1, seconds * sampleRate, sampleRate);
       if (context) throw new Error("the page made a second AudioContext");
       context = this;
+      const ready = performance.now() + ear.freezeMs;
+      while (performance.now() < ready);
     }
 
     get state() {
@@ -76,6 +78,9 @@ function fitEar(seconds, sampleRate) {
 
   window.ear = {
     allowsSound: true,
+
+    // A slow phone takes a while to make an AudioContext, and does nothing else meanwhile.
+    freezeMs: 0,
     canvases,
 
     // The browser gets around to starting the sound that it was asked for.

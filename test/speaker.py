@@ -7,6 +7,7 @@ import cmath
 import math
 import os
 import signal
+import time
 import unittest
 
 import chromium
@@ -146,6 +147,29 @@ class Speaker(unittest.TestCase):
         piano.run(8)
         piano.play(17)
         self.assertIn(17, piano.run(1))
+
+    def test_a_first_slide_keeps_its_spacing_though_starting_the_sound_freezes_the_page(self):
+        piano = Piano(tab, seconds=1)
+        piano.press("Tuesday, not home yet")
+        tab.run("ear.allowsSound = false; ear.freezeMs = 600")
+
+        # The page is too busy to hear these, so the browser passes on the two moves as one.
+        places = [tab.point_in("canvas", (19.5 + 5 * key) / 168, 79 / 84) for key in [21, 22, 23]]
+        began = time.time()
+        for turn, (x, y) in enumerate(places):
+            event = "touchMove" if turn else "touchStart"
+            touch = {"touchPoints": [{"x": x, "y": y}], "timestamp": began + 0.14 * turn}
+            tab.send("Input.dispatchTouchEvent", type=event, **touch)
+            time.sleep(0.14)
+        for _ in places:
+            tab.result()
+        tab.call("Input.dispatchTouchEvent", type="touchEnd", touchPoints=[])
+
+        # That's eight ticks between keys, which is two frames.
+        tab.run("ear.start()")
+        frames = [[key for key in piano.run(1) if key >= 21] for _ in range(10)]
+        first = frames.index(next(filter(None, frames)))
+        self.assertEqual(frames[first:first + 6], [[21], [], [22], [], [23], []])
 
     def test_chalk_makes_its_own_note_quieter_shorter_and_duller(self):
         clean_notes = Piano(tab, seconds=76).sneeze()

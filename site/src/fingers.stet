@@ -7,14 +7,14 @@ import ./rules/layout { Key, Point }
 pub var hand = Hand()
 pub var has_pointed = false
 
-pub fn press(finger: Finger, key: Key) {
+pub fn press(finger: Finger, key: Key, time_stamp: F64) {
   if finger is :pointer(_) { @has_pointed = true }
   @hand.press(finger, key)
-  game.play_key(key)
+  game.play_key(key, time_stamp)
 }
 
-pub fn slide(finger: Finger, place: Point) {
-  for key in @hand.slide(finger, place) { game.play_key(key) }
+pub fn slide(finger: Finger, place: Point, time_stamp: F64) {
+  for key in @hand.slide(finger, place) { game.play_key(key, time_stamp) }
 }
 
 pub fn lift(finger: Finger) { @hand.lift(finger) }

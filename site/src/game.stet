@@ -21,6 +21,7 @@ pub var clock = 0
 pub var is_paused = false
 var has_read_report = false
 var backlog = Backlog()
+var last_key_time = 0.0
 
 // The report waits for him to reach his wheel, and for any run to finish.
 pub live shows_report =
@@ -30,6 +31,8 @@ pub live shows_report =
 var spare_ticks = 0.0
 
 fn new_piano(day: Day) -> Piano { Piano(u16(Random.below(65_536)), day: day) }
+
+fn ticks_in(milliseconds: F64) -> F64 { milliseconds * F64(ticks_per_second) / 1000.0 }
 
 // After a long gap, as when the tab has been hidden, the piano goes on from where it was.
 pub fn run_frame(milliseconds: F64) {
@@ -52,7 +55,7 @@ pub fn run_frame(milliseconds: F64) {
 
   if @is_paused { return }
 
-  due = @spare_ticks + milliseconds * F64(ticks_per_second) / 1000.0
+  due = @spare_ticks + ticks_in(milliseconds)
   @spare_ticks = due - due.floor()
   ticks = due.floor().to_int_clamped(0, most_ticks_per_frame)
   for _ in 0..ticks {
@@ -91,9 +94,17 @@ pub fn start_pouring(grip: Grip) {
   pour_tile()
 }
 
-pub fn play_key(key: Key) {
+pub fn play_key(key: Key, time_stamp: F64) {
   @is_paused = false
   sound.start_unless_off()
+
+  // Starting the sound can freeze a slow page, so the frames may have missed the gap between keys.
+  if wait_for_sound.running {
+    gap = ticks_in(time_stamp - @last_key_time).floor()
+    @backlog.hold_since_last_key(gap.to_int_clamped(0, ticks_per_second / 2))
+  }
+
+  @last_key_time = time_stamp
   @backlog.add(key, sound.is_starting())
   wait_for_sound()
 }

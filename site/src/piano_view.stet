@@ -56,13 +56,16 @@ fn place_of(event: PointerEvent) -> Point {
 // Where a press starts settles whether it plays or pours, until it's let go.
 fn press(event: PointerEvent) {
   claim before game.start_pouring(_) { last key_at returned none }
-  claim before fingers.press(_, key) { last key_at returned found and found == key }
+  claim before fingers.press(_, key, _) { last key_at returned found and found == key }
 
   if event.button != 0 { return follow(event) }
 
   // The end of this pointer's last press may never have been reported.
   let_go(event)
-  if key_at(place_of(event)) is some(key) { return fingers.press(:pointer(event.id), key) }
+  if key_at(place_of(event)) is some(key) {
+    return fingers.press(:pointer(event.id), key, event.time_stamp)
+  }
+
   follow(event)
   game.start_pouring(:pointer(event.id))
 }
@@ -70,13 +73,29 @@ fn press(event: PointerEvent) {
 fn follow(event: PointerEvent) {
   claim game.start_pouring never called and fingers.press never called
 
-  place = place_of(event)
   if fingers.hand.fingers.has(:pointer(event.id)) {
-    return fingers.slide(:pointer(event.id), place)
+    for move in moves_merged_into(event) + [event] {
+      fingers.slide(:pointer(event.id), place_of(move), move.time_stamp)
+    }
+
+    return
   }
 
   if jar.grip is some(:pointer(id)) and id != event.id { return }
+  place = place_of(event)
   jar.move_to(place.x, place.y)
+}
+
+// A busy page gets several moves as one, and not every browser can take them apart.
+fn moves_merged_into(event: PointerEvent) -> List<PointerEvent> {
+  merged = browser.event_of(event.handle)?.as<browser.PointerEvent>() else return []
+  if not merged.supports("getCoalescedEvents") { return [] }
+  merged.get_coalesced_events().map(move => PointerEvent {
+    ..event,
+    x: event.x + move.client_x - merged.client_x,
+    y: event.y + move.client_y - merged.client_y,
+    time_stamp: event.time_stamp + move.time_stamp - merged.time_stamp,
+  })
 }
 
 fn let_go(event: PointerEvent) {
@@ -99,7 +118,9 @@ fn press_key(event: KeyEvent) {
     "ArrowUp" => jar.move_to(x, y + arrow_step)
     "ArrowDown" => jar.move_to(x, y - arrow_step)
     " " => game.start_pouring(:space_bar)
-    "Enter" => if not event.repeat { fingers.press(:enter, nearest_key(column_at(x))) }
+    "Enter" => if not event.repeat {
+      fingers.press(:enter, nearest_key(column_at(x)), event.time_stamp)
+    }
     else => return
   }
 

@@ -32,6 +32,11 @@ pub fn Backlog.hold(edit self, ticks: Size) {
   @clock += ticks
 }
 
+// Holds the keys for whatever part of this gap the frames have missed.
+pub fn Backlog.hold_since_last_key(edit self, gap: Size) {
+  @hold(max(@last_played + gap - @clock, 0))
+}
+
 // Returns the presses to make at the start of a frame. However slow that is, they were all played
 // at the same moment.
 pub fn Backlog.advance(edit self, ticks: Size) -> List<Press> {

@@ -12,12 +12,26 @@ pub type Backlog {
   // How late the last key is, or was.
   lag: Size = 0,
 }
+  claim @last_played <= @clock
 
 pub fn Backlog.new() -> Backlog { Backlog {} }
+
+pub spec fn Backlog.last_due(self) -> Int { @last_played + @lag }
 
 // The lag mustn't last, but dropping it all at once could run two keys together. So a rest of a
 // second may be cut by half, and once the sound has started, any other gap by an eighth.
 pub fn Backlog.add(edit self, key: Key, is_sound_starting: Bool) {
+  // It goes at the back, and is due as long after the last key as it was played, less any cut.
+  spec played_gap = old (@clock - @last_played)
+  spec uncut = (old @last_due()) + played_gap
+  claim @presses == old @presses + [Press { key, played_at: @clock, due: @last_due() }]
+  claim uncut - played_gap / 2 <= @last_due() <= uncut
+  claim if played_gap < 60 { @last_due() >= uncut - played_gap / 8 }
+  claim if played_gap < 60 and is_sound_starting { @last_due() == uncut }
+
+  // A second's rest makes up for half a second's wait, and with no lag a key is due at once.
+  claim if old @lag == 0 or (old @lag <= 30 and played_gap >= 60) { @last_due() == @clock }
+
   gap = @clock - @last_played
   cut = if gap >= ticks_per_second { gap / 2 } else if is_sound_starting { 0 } else { gap / 8 }
   @lag = max(@lag - cut, 0)
@@ -27,6 +41,9 @@ pub fn Backlog.add(edit self, key: Key, is_sound_starting: Bool) {
 
 // Lets a frame go by in which every key has to wait.
 pub fn Backlog.hold(edit self, ticks: Size) {
+  claim @presses == (old @presses).map(press => Press { ..press, due: press.due + ticks })
+  claim @last_due() == old @last_due() + ticks
+
   for edit press in @presses { press.due += ticks }
   @lag += ticks
   @clock += ticks
@@ -40,6 +57,17 @@ pub fn Backlog.hold_since_last_key(edit self, gap: Size) {
 // Returns the presses to make at the start of a frame. However slow that is, they were all played
 // at the same moment.
 pub fn Backlog.advance(edit self, ticks: Size) -> List<Press> {
+  // No key is lost, doubled or overtaken, and none that's due at the front is kept back.
+  claim result + @presses == old @presses
+  claim result.is_empty()
+    == (ticks == 0 or not ((old @presses).first() is some(first) and first.due <= old @clock))
+
+  // Waiting never makes a chord, or breaks one up.
+  claim every press in result { press.played_at == result[0].played_at }
+  claim if result.first() is some(first) and @presses.first() is some(next) {
+    next.played_at != first.played_at
+  }
+
   now = @clock
   @clock += ticks
   first = @presses.first() else return []

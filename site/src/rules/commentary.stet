@@ -23,6 +23,9 @@ pub fn commentary_on(piano: Piano) -> Str {
     piano.day == :friday and piano.hamster.cheeks >= 100 and piano.hamster.x >= 114.0
   }
 
+  // Unless the jar is empty, it asks for a sweep only while there's a warning.
+  claim if result.contains("Sweep") { piano.seeds_in_jar == 0 or piano.warnings.is_any_on() }
+
   hamster = piano.hamster
   match hamster.posture {
     _ if piano.is_in_run() => "There goes the whole load! Mrs Plumley has stopped playing to stare."

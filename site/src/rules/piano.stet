@@ -179,6 +179,8 @@ fn Piano.tick(edit self) -> List<Note> {
   claim @hamster.keeps_respite_of(old @hamster)
   claim @hamster.keeps_awake_from(old @hamster)
 
+  claim @warnings.follow_on_from(old @warnings, @mess)
+
   spec landing = (old @mess.fliers).filter_map(tile => tile.hammer_it_trips())
   claim @job.follows_sneeze_from(old @job, landing, old @hamster, @hamster)
 

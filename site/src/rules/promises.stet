@@ -142,6 +142,37 @@ pub fn sounds_when_pressed(edit piano: Piano, key: Key, moves: [Move]) -> Bool {
   false
 }
 
+// Whatever you do, there's never a warning to sweep up a piano that has only honey in it.
+pub fn never_warns_of_honey(seed: u16, day: Day, moves: [Move]) -> Bool {
+  claim result
+
+  var piano = Piano(seed, day: day)
+  for move in moves {
+    invariant if piano.warnings.is_any_on() { piano.mess.has(:chalk) or piano.mess.has(:seed) }
+
+    piano.play(move)
+  }
+
+  piano.warnings == Warnings {} or piano.mess.has(:chalk) or piano.mess.has(:seed)
+}
+
+// A warning of a heap lasts 2 seconds, unless there's no chalk or seed left in the piano.
+pub fn goes_on_warning_of_heap(edit piano: Piano, moves: [Move]) -> Bool {
+  claim if not lasts(moves, 2000) { result }
+
+  if piano.warnings.heap_ticks > 0 { return true }
+  piano.play(:tick)
+  if piano.warnings.heap_ticks == 0 { return true }
+  for done, move in moves {
+    invariant piano.warnings.heap_ticks + ticks_in(moves[..done]) >= 120
+
+    piano.play(move)
+    if not (piano.mess.has(:chalk) or piano.mess.has(:seed)) { return true }
+  }
+
+  piano.warnings.heap_ticks > 0
+}
+
 // These are the four figures that the page shows.
 pub proof fn keeps_every_seed(piano: Piano) {
   claim piano.seeds_in_jar + piano.mess.loose_seeds() + piano.hamster.cheeks + piano.hamster.bowl

@@ -14,7 +14,24 @@ const marked_columns: List<Column> =
 // How much longer each has to run. The heap is one that would shed honey from a marked hammer.
 pub data Warnings { heap_ticks: Size = 0, chalk_ticks: Size = 0 }
 
+pub spec fn Warnings.is_any_on(self) -> Bool { @heap_ticks > 0 or @chalk_ticks > 0 }
+
+// Over one tick, there's no warning without chalk or seeds. With them, a warning begins with 2
+// seconds to run, and loses a tick at most.
+pub spec fn Warnings.follow_on_from(self, before: Warnings, mess: Mess) -> Bool {
+  if not (mess.has(:chalk) or mess.has(:seed)) { return not @is_any_on() }
+  (@heap_ticks == 120 or @heap_ticks == max(before.heap_ticks - 1, 0))
+    and (@chalk_ticks == 120 or @chalk_ticks == max(before.chalk_ticks - 1, 0))
+}
+
 pub fn Warnings.step(edit self, mess: Mess) {
+  claim @follow_on_from(old self, mess)
+
+  // A heap of chalk or seeds that would shed honey from the top three hammers is always warned of.
+  claim every column in 120..135 {
+    if mess.heaps.height(column) >= 14 and not mess.heaps.has(column, :honey) { @heap_ticks == 120 }
+  }
+
   if not (mess.has(:chalk) or mess.has(:seed)) {
     self = Warnings {}
     return

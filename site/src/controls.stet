@@ -72,9 +72,9 @@ view JarButton(command: Command, stuff: Stuff) {
 }
 
 view CommandButton(command: Command, children: view(), ...button) {
-  // A stray finger mustn't be able to drop the game.
+  // A stray finger mustn't be able to drop the game, or to press a button behind the report.
   <TapButton
-    takes_any_finger={command != :start_over}
+    takes_any_finger={command != :start_over and not game.shows_report}
     aria-label={command.label}
     data-tip={command.label}
     data-tip-keys={command.keys.upper_ascii()}

@@ -312,3 +312,13 @@ test "Friday's report has only two buttons" with test_tabs {
   expect job_of(tab).ends_with("18 of 18 hammers hit, unlatched")
   expect tab.texts(css(".report button")) == ["Let him escape again", "Keep pouring"]
 }
+
+test "a finger that's held on Pause as the report opens doesn't pause the game" with test_tabs {
+  set_time_limit(5m)
+  tab = just_home()
+  tab.finger_down("Pause", 15.0, 15.0)
+  expect becomes_true(4s, () => is_open(tab))
+  tab.finger_up()
+  tab.press("escape")
+  expect tab.attribute("Pause", "aria-pressed") == "false"
+}

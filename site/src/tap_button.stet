@@ -20,7 +20,7 @@ pub view TapButton(takes_any_finger: Bool, children: view(), on.press, ...button
   }
 
   fn lift(event: PointerEvent) {
-    if @tapping.swap_remove(event.id) and is_inside(event) { on.press() }
+    if @tapping.swap_remove(event.id) and takes_any_finger and is_inside(event) { on.press() }
   }
 
   // A click that's made with a key has no count.

@@ -30,7 +30,7 @@ A press that starts on the keys pours nothing and leaves the jar where it is, wh
 - A key ends a pause, as a pour does.
 - If you press a key whose hammer is already rising, you share that note with her. If it's at its string, your note follows as soon as it's free. Hers never waits, so yours stands in for it.
 
-If the browser is slow to start the sound, your first note waits for it, for up to half a second. The keys that follow are just as late, so they strike in the order and at the spacing that you played them. They then catch up: a rest of a second is cut short by the wait, and if you play on without one, each gap is cut by up to an eighth once the sound has started. Starting over or choosing a day drops any keys that are still waiting.
+If the browser is slow to start the sound, your first note waits for it, for up to half a second. The keys that follow are just as late, so they strike in the order and at the spacing that you played them. They then catch up. A rest of a second or more is cut by up to half, which ends the lag, and if you play on without one, each gap is cut by up to an eighth once the sound has started. Starting over or choosing a day drops any keys that are still waiting.
 
 ### The days
 
@@ -61,6 +61,7 @@ No game is saved. A reload, choosing a day, Start over and "Let him escape again
 ### Limits
 
 - A browser may allow no sound until the first finger of a visit has been lifted, so notes may go unheard until then.
+- If starting the sound freezes a slow phone, a browser that doesn't report each of a finger's moves may run two keys of that slide together.
 - Only one finger pours at a time, and lifting it ends the pour.
 - With a second mouse button held, a pour lasts until both are let go.
 - In a very short window, a button's tooltip can cover some keys.
@@ -80,15 +81,20 @@ These hold on every day. "Whatever you do" means any pouring, sweeping and playi
 | He's never hurt or stuck for good. | Whatever you do, he's free of a flight, the honey or the doorway within 3.5 seconds of play, though a new mishap may follow at once. However he gets out of the honey, it can't catch him again until he has been free for 6 seconds in all. Nothing tickles his nose in under 3 seconds after a sneeze. He never passes either end of the piano. The rules have no such thing as injury. | That he can be lured home, with or without sweeping, after random mischief or with all 500 seeds in his cheeks. That he gets home unswept if the whole jar was poured out of his reach. That in a piano that's kept full of honey and chalk he goes on walking, and gets home if you stop topping it up, or if you sweep between top-ups once Thursday's or Friday's job is done. That he stays on top of a heap. |
 | While he can smell a fresh seed, he never goes after a stale one. | While he can smell one, he chooses a place that has a fresh seed, even as a hammer flings him, and he eats no stale one. The place that he chooses is within about seven hammers. He never walks away from it, except near an unlatched door. | Which seeds are fresh: that they last 10 seconds through flings and pauses, that sneezed ones lie stale, and that the two look different. Which of several he chooses, that a fling is aimed at it (a flight that has begun keeps its course), that he gets there, and that he goes back to the stale ones. |
 | He's never asleep within 12 seconds of a landing. | Whatever you do, each landing leaves him on his feet with a sulk begun, and he isn't asleep in under 12 seconds of play. | That all of the sulk shows if nothing else befalls him, and that he dozes off after the 12 seconds. |
+| He never dozes off within 12 seconds of play of smelling a seed. | He smells any seed within about seven hammers, lying or in the air, unless it's flying from his sneeze. Whatever he was doing then, and whatever you do, he isn't asleep in under 12 seconds of play. | That he dozes off after the 12 seconds. |
 | He never gets through a latched door, and the latch lifts only when that day's job is done. | While it's latched, he's neither home nor stuck in the door. Whatever you do, the latch lifts when the job in the table of days is done, never sooner, and then stays up. Friday counts the sneezed seeds that have landed since his last sneeze. | Which notes are muffled, which way a sneeze goes and where its seeds fly, and that they're all down before he can sneeze again. That he doesn't head for a latched door. That the page shows the job, its progress, the marks and the padlock. |
 | Whatever you've poured or swept, the day can still be finished without starting over. | Nothing. | That a scripted player finishes each day, with or without sweeping, after random mischief, a flood, or with every seed in his cheeks or out of his reach. That Friday can be tried again after each way of failing it. |
 | A day's stars on the chart never go down, and only play on that day raises them. | Recording a game changes only its own day, only if he's home, and to the better of the two scores. Merging two charts keeps the better of each day. The game saves only when it records a score. | The count of a game's stars. That the page records and merges when it should, and shows the result: after a reload, with two tabs, with rubbish saved, and with storage full. If two tabs save within a few milliseconds, the browser may lose one's stars until that tab next saves. |
 | Advice never urges chalk while he needs his load, or sends him to a latched door. | While the door is latched, the status line never says "cage", "door" or "ahead of him". Until the latch lifts, it doesn't say "chalk" on Thursday, or on Friday unless he has 100 seeds and is on or just short of the marks. | That following it gets each job done and him home. |
+| The status line never flickers over a heap, and never tells you to sweep up for honey alone. | Unless the seed jar is empty, it asks for a sweep only while the game has a warning of a heap or of chalk. Whatever you do, there's no warning while the piano has no chalk or seeds in it. A warning of a heap lasts at least 2 seconds of play, unless they're all gone. A heap with no honey in it that's high enough to shed honey from a marked hammer always brings one. | That the line shows each warning, and holds steady over pours and flings. Which heaps count if they have honey in them, and that a warning ends. The line about stale seeds isn't held, and can blink as a seed passes in and out of his range, or as the loose ones pass 60. |
+| Only a pour, a key, or the Sound button or its shortcut starts the sound. | No code switches it on but that of a pour, a key, and the buttons under the piano and their shortcuts. | That Sound is the only one of those buttons to do so. That no other click or drag pours or plays, or brings up the keyboard players' hint. |
+| A tap on a jar, Sweep up, Pause or Sound works just once, whatever other fingers are down. | Nothing. | All of it, and that a second finger can't start over or change the day. |
 | Clicks or taps that run on into the report never close it or start a new game. | Nothing. | All of it, with a mouse and with fingers. |
 | A press on the keys never pours, and a pour never presses a key. | A press by mouse or finger starts a pour only if it's off the keys, and presses only the key that it's on. A move never starts a pour. A finger that isn't on the list slides onto no key. | Where the keys are, that a pouring finger is never on the list, and that Enter pours nothing. That the jar stays put while other fingers play. |
 | A key that you've pressed comes up when you let go, wherever that is. | You hold a key down only while the list has a finger on it. Lifting a finger takes it off the list, and nothing that one finger does moves another. | That a key comes up when you slide off the keyboard. That the page hears each way of letting go: outside the piano, in another tab, in a pause, with a second button held, or by losing the focus. That the key is drawn down and then up. |
-| A key that you press plays one note, straight away. | Once a press reaches the piano, its hammer strikes within 0.15 seconds of play, unless he silences it. That strike may be shared with her, or with another press of yours. A slide presses the key that it ends on, unless it was on that one already. | That a press strikes just once, however long it's held. How long your first notes wait for the sound to start. The keys that a quick slide passes over, and which key Enter plays. |
-| If you leave the keys alone, every day plays as it did before you could play them. | She keeps her pace whatever you press, unless a sneeze's run has stopped her. The code that works the hammers for your keys does nothing if you've pressed none. | That a minute of mischief on each day gives the very notes and marks that were recorded before. That she loses no note to the keys that she doesn't use. |
+| A key that you press plays one note, straight away, unless your first notes are waiting for the sound or catching up. | Once a press reaches the piano, its hammer strikes within 0.15 seconds of play, unless he silences it. That strike may be shared with her, or with another press of yours. A slide presses the key that it ends on, unless it was on that one already. | That a press strikes just once, however long it's held. How long your first notes wait for the sound to start. The keys that a quick slide passes over, and which key Enter plays. |
+| Waiting for the sound never makes a chord of keys that you played one after another. | Waiting keys are passed on in order, with none lost or doubled, and those of one frame were all played on the same tick. A gap of under a second is cut by no more than an eighth, and not at all while the sound is starting. A second's rest makes up for half a second's wait. | That the page tells when each key was played, even if starting the sound freezes it, and presses all that are passed on. That the hammers then strike at that spacing, to the nearest frame. |
+| If you leave the keys alone, every day plays as it did before you could play them, except that a smell may keep him up longer. | She keeps her pace whatever you press, unless a sneeze's run has stopped her. The code that works the hammers for your keys does nothing if you've pressed none. | That a minute of mischief on each day gives the very notes and marks that were recorded before. That she loses no note to the keys that she doesn't use. |
 | Hammers fling what's on them, unless he's too heavy. | A hammer that strikes is cleared of its tiles, and flings him if he sits on it. None strikes while he sits on it with 100 seeds or more, and nothing else stops one on its way up. Each key that she presses starts its hammer, unless he's silencing it or it's already rising or at its string. Unless he's in the air or at home, he sits on the hammer under his middle. He never sits on one that's much more than a hammer's width from there. | That the tune presses the right keys, that he sits on that hammer's neighbors and no others, and how high things go. |
 | Honey makes chords, and chalk muffles. | Starting a hammer starts all those that are glued to it, and no others. One that's already rising or at its string just carries on. | That honey finds the gaps, and which hammers that glues together. That your own chords earn no star without it. All of the muffling, down to a chalked note coming out of the real speaker quieter, shorter and duller. |
 
@@ -99,11 +105,11 @@ These hold on every day. "Whatever you do" means any pouring, sweeping and playi
 - The proofs count time in ticks, and a frame is proved to run every tick that it's given. That the page gives it 60 a second is only tested. Play stops while the page is paused or hidden, and runs slow below 15 frames a second.
 - The proofs don't rule out a panic, which would freeze the piano. Sums and indexes that aren't proved safe, such as the report's counts and the sharing of a sneeze among the keys, are checked at run time.
 
-test/speaker.py plays the built page with a recorder in place of its AudioContext. So no test covers a browser's permission to start the sound, or a real loudspeaker, and nobody has yet listened to it, or checked the tunes by ear. They're simplified to one note a beat. test/graphics_reset.py crashes Chromium's GPU process once, and simulates the other ways of losing a canvas. test/report_fit.py writes three-digit marks, the remarks for zeros and the longest day's name into a real report, and checks that it all shows at over a hundred sizes of screen, from 568 by 320 up, held either way. test/progress_bar.py reads the job's bar from screenshots, and test/mouse_buttons.py lets go of a key in the ways that send no pointerup.
+test/speaker.py plays the built page with a recorder in place of its AudioContext. So no test covers a browser's permission to start the sound, or a real loudspeaker, and nobody has yet listened to it, or checked the tunes by ear. They're simplified to one note a beat. test/graphics_reset.py crashes Chromium's GPU process once, and simulates the other ways of losing a canvas. test/report_fit.py writes three-digit marks, the remarks for zeros and the longest day's name into a real report, and checks that it all shows at over a hundred sizes of screen, from 568 by 320 up, held either way. test/progress_bar.py reads the job's bar from screenshots, and test/mouse_buttons.py drags with each button, and lets go of a key in the ways that send no pointerup.
 
 ## The code
 
-- site/src/rules/ is the simulation, with no vars or views. Start at piano.stet, which has the claims about a frame and a tick. promises.stet has those about a stretch of play, and latch.stet those about the jobs in job.stet. hand.stet has the player's fingers on the keys.
+- site/src/rules/ is the simulation, with no vars or views. Start at piano.stet, which has the claims about a frame and a tick. promises.stet has those about a stretch of play, and latch.stet those about the jobs in job.stet. hand.stet has the player's fingers on the keys, backlog.stet the keys that wait for the sound, and warnings.stet what there is to sweep up.
 - site/src/picture/ draws it. mosaic.stet lays the tiles, and scene.stet puts the picture together.
 - site/src/ has the page's state, its controls, its saved chart and its sound. saved/ records the chart's layout.
 - test/ has the scripts that measure the sound, the report and the progress bar, hold the mouse's buttons, and reset the graphics.

@@ -278,6 +278,9 @@ fn Piano.move_hamster(edit self, notes: [Note]) {
   claim @hamster.is_nearer_empty_than(old @hamster)
   claim @hamster.keeps_respite_of(old @hamster)
   claim @hamster.keeps_awake_from(old @hamster)
+  claim if old @hamster.posture.ticks_to_freedom() > 0 {
+    @hamster.posture.ticks_to_freedom() < old @hamster.posture.ticks_to_freedom()
+  }
 
   if notes.any(note => @hamster.sits_on(note.key)) {
     @hamster.fling(@mess, edit @dice)

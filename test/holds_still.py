@@ -126,6 +126,15 @@ class Play(unittest.TestCase):
         visit.wait_for_report()
         self.expect_only_spins("Catapult him", "Get him home")
 
+    def test_the_days_stay_put_as_his_stars_go_on_the_chart(self):
+        days = "[...document.querySelectorAll('.week button')].map((day) => day.offsetLeft)"
+        visit = Visit(1280, 800)
+        before = tab.run(days)
+        visit.pour("Seeds", 3, hammer(2), DOOR)
+        visit.wait_for_report()
+        self.assertEqual(tab.run("document.querySelector('.best').textContent"), "2")
+        self.assertEqual(tab.run(days), before)
+
     def test_a_short_window_still_scrolls_to_the_stars(self):
         visit = self.muffle(1366, 640)
         self.assertGreater(scrollbar_width(), 0)

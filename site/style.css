@@ -108,6 +108,9 @@ canvas {
 .earned { color: var(--gold) }
 .earned svg { fill: currentColor }
 
+/* A spinning star can reach past the page's edge. This lets it show there, with no scrollbar. */
+.stars span { contain: layout }
+
 @media (prefers-reduced-motion: no-preference) {
   .earned svg { animation: stick-on 0.6s ease-out }
 }

@@ -32,8 +32,10 @@ h1 { grid-area: 1 / 1; align-self: center; margin: 0; color: var(--gold); font-s
 .week { grid-area: 1 / 2; display: flex; gap: 0.3rem }
 .week button { gap: 0 0.4rem; min-height: 2.4rem; padding: 0 0.6rem; border-color: #5c4580; background: #39265a; color: var(--cream); font-size: 0.875rem }
 .week [aria-current="true"] { background: var(--cream); color: var(--ink) }
-.best { display: flex; gap: 0.1rem; align-items: center; font-weight: 700 }
-.best svg { width: 1em; height: 1em; color: #c88a00; fill: var(--gold) }
+
+/* A day always has room for its figure, so that getting one moves nothing. */
+.best { display: flex; gap: 0.1rem; align-items: center; width: calc(1em + 0.1rem + 1ch); height: 1lh; font-weight: 700 }
+.best svg { flex: none; width: 1em; height: 1em; color: #c88a00; fill: var(--gold) }
 .best.unearned svg { color: #8b76ad; fill: none }
 
 .job { flex: none; font-size: 1rem; line-height: 1.2 }
@@ -151,6 +153,7 @@ dialog.report { width: 32rem; border: 6px double #7a2145; background: var(--crea
 }
 
 @container (width < 52rem) {
+  .week button { gap: 0 0.3rem; padding: 0 0.35rem }
   main > header { gap: 0 0.75rem }
   .job { font-size: 0.8125rem }
   [role="status"] { font-size: 0.875rem }

@@ -139,6 +139,12 @@ class Play(unittest.TestCase):
         self.assertEqual(tab.run("document.querySelector('.best').textContent"), "2")
         self.assertEqual(tab.run(days), before)
 
+    def test_his_report_brings_no_scrollbar_to_a_narrow_window(self):
+        visit = Visit(500, 722)
+        visit.pour("Seeds", 3, hammer(2), DOOR)
+        visit.wait_for_report()
+        self.expect_only_spins("Catapult him", "Get him home")
+
     def test_a_short_window_still_scrolls_to_the_stars(self):
         visit = self.muffle(1366, 640)
         self.assertGreater(scrollbar_width(), 0)

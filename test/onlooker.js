@@ -83,13 +83,13 @@ window.onlooker = {
     if (turns.size > 10 && isWhole) this.spins.push(star.closest("li").textContent);
   },
 
-  // A game takes too long to play in every window. So each frame that earns a star leaves a copy of
-  // the page from just before it and just after, and those can be shown again in any window.
+  // A game takes too long to play in every window. So each frame that earns a star or opens the
+  // report leaves a copy of the page from before it and after, to be shown again in any window.
   rewards: [],
 
   async playFrame() {
     const copy = () => document.querySelector("main").cloneNode(true);
-    const count = (page) => page.querySelectorAll(".earned").length;
+    const count = (page) => page.querySelectorAll(".earned, .report").length;
     const before = copy();
     await ear.frame();
     if (count(document) > count(before)) this.rewards.push({ before, after: copy() });
@@ -102,6 +102,10 @@ window.onlooker = {
       scrollTo({ top: scroll, behavior: "instant" });
       this.start();
       before.replaceWith(after);
+
+      // A copy of a dialog isn't modal.
+      after.querySelector(".report")?.close();
+      after.querySelector(".report")?.showModal();
 
       // The stars that were earned already would spin again, just for being copies.
       before.querySelectorAll(".stars li").forEach((star, at) => {

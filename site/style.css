@@ -138,7 +138,7 @@ dialog.report { width: 32rem; border: 6px double #7a2145; background: var(--crea
   .report .primary { grid-column: 1 / -1 }
 }
 
-.turn-hint { display: none; color: var(--lilac); text-align: center }
+.turn-hint { display: none; margin: 0; color: var(--lilac); text-align: center }
 
 @container (width < 76rem) {
   .controls kbd { display: none }

@@ -65,6 +65,7 @@ No game is saved. A reload, choosing a day, Start over and "Let him escape again
 - Only one finger pours at a time, and lifting it ends the pour.
 - With a second mouse button held, a pour lasts until both are let go.
 - In a very short window, a button's tooltip can cover some keys.
+- The line about stale seeds can blink as a seed passes in and out of his range, or as the loose ones pass 60.
 - If the browser crashes within a few seconds of your earning stars, they may be lost.
 
 ## The rules that it keeps
@@ -85,8 +86,9 @@ These hold on every day. "Whatever you do" means any pouring, sweeping and playi
 | He never gets through a latched door, and the latch lifts only when that day's job is done. | While it's latched, he's neither home nor stuck in the door. Whatever you do, the latch lifts when the job in the table of days is done, never sooner, and then stays up. Friday counts the sneezed seeds that have landed since his last sneeze. | Which notes are muffled, which way a sneeze goes and where its seeds fly, and that they're all down before he can sneeze again. That he doesn't head for a latched door. That the page shows the job, its progress, the marks and the padlock. |
 | Whatever you've poured or swept, the day can still be finished without starting over. | Nothing. | That a scripted player finishes each day, with or without sweeping, after random mischief, a flood, or with every seed in his cheeks or out of his reach. That Friday can be tried again after each way of failing it. |
 | A day's stars on the chart never go down, and only play on that day raises them. | Recording a game changes only its own day, only if he's home, and to the better of the two scores. Merging two charts keeps the better of each day. The game saves only when it records a score. | The count of a game's stars. That the page records and merges when it should, and shows the result: after a reload, with two tabs, with rubbish saved, and with storage full. If two tabs save within a few milliseconds, the browser may lose one's stars until that tab next saves. |
+| Earning a star never moves the rest of the page, or brings up a scrollbar. | Nothing. | All of it, for each star, in 23 sizes of window, scrolled or not. That includes the figure that goes on the day's button, and the report's opening. That the star still spins, and shows whole as far as the window's edge. That a short window still scrolls to the stars. |
 | Advice never urges chalk while he needs his load, or sends him to a latched door. | While the door is latched, the status line never says "cage", "door" or "ahead of him". Until the latch lifts, it doesn't say "chalk" on Thursday, or on Friday unless he has 100 seeds and is on or just short of the marks. | That following it gets each job done and him home. |
-| The status line never flickers over a heap, and never tells you to sweep up for honey alone. | Unless the seed jar is empty, it asks for a sweep only while the game has a warning of a heap or of chalk. Whatever you do, there's no warning while the piano has no chalk or seeds in it. A warning of a heap lasts at least 2 seconds of play, unless they're all gone. A heap with no honey in it that's high enough to shed honey from a marked hammer always brings one. | That the line shows each warning, and holds steady over pours and flings. Which heaps count if they have honey in them, and that a warning ends. The line about stale seeds isn't held, and can blink as a seed passes in and out of his range, or as the loose ones pass 60. |
+| The status line never flickers over a heap, and never tells you to sweep up for honey alone. | Unless the seed jar is empty, it asks for a sweep only while the game has a warning of a heap or of chalk. Whatever you do, there's no warning while the piano has no chalk or seeds in it. A warning of a heap lasts at least 2 seconds of play, unless they're all gone. A heap with no honey in it that's high enough to shed honey from a marked hammer always brings one. | That the line shows each warning, and holds steady over pours and flings. Which heaps count if they have honey in them, and that a warning ends. The line about stale seeds isn't held, as Limits says. |
 | Only a pour, a key, or the Sound button or its shortcut starts the sound. | No code switches it on but that of a pour, a key, and the buttons under the piano and their shortcuts. | That Sound is the only one of those buttons to do so. That no other click or drag pours or plays, or brings up the keyboard players' hint. |
 | A tap on a jar, Sweep up, Pause or Sound works just once, whatever other fingers are down. | Nothing. | All of it, and that a second finger can't start over or change the day. |
 | Clicks or taps that run on into the report never close it or start a new game. | Nothing. | All of it, with a mouse and with fingers. |
@@ -105,13 +107,13 @@ These hold on every day. "Whatever you do" means any pouring, sweeping and playi
 - The proofs count time in ticks, and a frame is proved to run every tick that it's given. That the page gives it 60 a second is only tested. Play stops while the page is paused or hidden, and runs slow below 15 frames a second.
 - The proofs don't rule out a panic, which would freeze the piano. Sums and indexes that aren't proved safe, such as the report's counts and the sharing of a sneeze among the keys, are checked at run time.
 
-test/speaker.py plays the built page with a recorder in place of its AudioContext. So no test covers a browser's permission to start the sound, or a real loudspeaker, and nobody has yet listened to it, or checked the tunes by ear. They're simplified to one note a beat. test/graphics_reset.py crashes Chromium's GPU process once, and simulates the other ways of losing a canvas. test/report_fit.py writes three-digit marks, the remarks for zeros and the longest day's name into a real report, and checks that it all shows at over a hundred sizes of screen, from 568 by 320 up, held either way. test/progress_bar.py reads the job's bar from screenshots, and test/mouse_buttons.py drags with each button, and lets go of a key in the ways that send no pointerup.
+test/speaker.py plays the built page with a recorder in place of its AudioContext. So no test covers a browser's permission to start the sound, or a real loudspeaker, and nobody has yet listened to it, or checked the tunes by ear. They're simplified to one note a beat. test/graphics_reset.py crashes Chromium's GPU process once, and simulates the other ways of losing a canvas. test/report_fit.py writes three-digit marks, the remarks for zeros and the longest day's name into a real report, and checks that it all shows at over a hundred sizes of screen, from 568 by 320 up, held either way. test/holds_still.py measures every word and button in each frame of a star's spin. It plays in a few windows, and shows the rest copies of the page from before and after each star. test/progress_bar.py reads the job's bar from screenshots, and test/mouse_buttons.py drags with each button, and lets go of a key in the ways that send no pointerup.
 
 ## The code
 
 - site/src/rules/ is the simulation, with no vars or views. Start at piano.stet, which has the claims about a frame and a tick. promises.stet has those about a stretch of play, and latch.stet those about the jobs in job.stet. hand.stet has the player's fingers on the keys, backlog.stet the keys that wait for the sound, and warnings.stet what there is to sweep up.
 - site/src/picture/ draws it. mosaic.stet lays the tiles, and scene.stet puts the picture together.
 - site/src/ has the page's state, its controls, its saved chart and its sound. saved/ records the chart's layout.
-- test/ has the scripts that measure the sound, the report and the progress bar, hold the mouse's buttons, and reset the graphics.
+- test/ has the scripts that measure the sound, the report, the progress bar and what moves with a star, hold the mouse's buttons, and reset the graphics.
 
 The page uses Stet's look, icons, shortcuts, tooltips and dialog. The arrow keys, the space bar and Enter have their own handlers, since shortcuts doesn't report when a key is let go. The days are plain buttons and not widgets/tabs, whose arrow keys would drop a game just by passing over a day.

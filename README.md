@@ -107,7 +107,7 @@ These hold on every day. "Whatever you do" means any pouring, sweeping and playi
 - The proofs count time in ticks, and a frame is proved to run every tick that it's given. That the page gives it 60 a second is only tested. Play stops while the page is paused or hidden, and runs slow below 15 frames a second.
 - The proofs don't rule out a panic, which would freeze the piano. Sums and indexes that aren't proved safe, such as the report's counts and the sharing of a sneeze among the keys, are checked at run time.
 
-test/speaker.py plays the built page with a recorder in place of its AudioContext. So no test covers a browser's permission to start the sound, or a real loudspeaker, and nobody has yet listened to it, or checked the tunes by ear. They're simplified to one note a beat. test/graphics_reset.py crashes Chromium's GPU process once, and simulates the other ways of losing a canvas. test/report_fit.py writes three-digit marks, the remarks for zeros and the longest day's name into a real report, and checks that it all shows at over a hundred sizes of screen, from 568 by 320 up, held either way. test/holds_still.py measures every word and button in each frame of a star's spin. It plays in a few windows, and shows the rest copies of the page from before and after each star. test/progress_bar.py reads the job's bar from screenshots, and test/mouse_buttons.py drags with each button, and lets go of a key in the ways that send no pointerup.
+test/speaker.py plays the built page with a recorder in place of its AudioContext. So no test covers a browser's permission to start the sound, or a real loudspeaker, and nobody has yet listened to it, or checked the tunes by ear. They're simplified to one note a beat. test/graphics_reset.py crashes Chromium's GPU process once, and simulates the other ways of losing a canvas. test/report_fit.py writes three-digit marks, the remarks for zeros and the longest day's name into a real report, and checks that it all shows at over a hundred sizes of screen, from 568 by 320 up, held either way. test/holds_still.py measures every word and button in each frame of a star's spin, in a few windows. test/any_window.py does so in many more, on copies of the page from before and after each star. test/progress_bar.py reads the job's bar from screenshots, and test/mouse_buttons.py drags with each button, and lets go of a key in the ways that send no pointerup.
 
 ## The code
 

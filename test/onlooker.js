@@ -1,4 +1,4 @@
-// holds_still.py puts this in the page, with the clock of its animations stopped. It notes where
+// visit.py puts this in the page, with the clock of its animations stopped. It notes where
 // things are, and runs each animation by hand, so that a slow machine can't miss a frame of it.
 window.onlooker = {
   // A scrollbar shows as a narrower or shorter window.

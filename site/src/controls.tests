@@ -1,6 +1,8 @@
 import random
 import test_tabs { BrowserTab, css, open_blank_tab, wait }
-import ./helpers { color_at, is_key_down, job_of, ledger, pour, touch }
+import ./helpers {
+  chosen_jar, color_at, is_key_down, is_pressed, job_of, ledger, on_keys, pour, touch, x_of,
+}
 
 with test_tabs
 
@@ -18,12 +20,6 @@ fn tap(tab: BrowserTab, target: Str, finger: Int) {
   wait(50ms)
   tab.finger_up(finger: finger)
   wait(50ms)
-}
-
-fn chosen_jar(tab: BrowserTab) -> Text { tab.name_of(css("[role=group] [aria-pressed=true]")) }
-
-fn is_pressed(tab: BrowserTab, button: Str) -> Bool {
-  tab.attribute(button, "aria-pressed") == "true"
 }
 
 // This looks for its stream, just below where the finger is.
@@ -59,7 +55,7 @@ test "while one finger pours, another can choose a jar, sweep and pause, but can
 test "while one finger holds a key, another's tap works, unless it slides off the button" {
   set_time_limit(2m)
   tab = open_on_phone()
-  touch(tab, 1, 132.5, -21.0)
+  touch(tab, 1, x_of(23), on_keys)
   tap(tab, "Chalk", 2)
   expect chosen_jar(tab) == "Chalk" and is_key_down(tab, 23)
 
@@ -110,7 +106,7 @@ test "any way of pressing a button works just once, wherever another finger is" 
     match rest {
       :nowhere => {}
       :strings => touch(tab, 1, 102.5, 30.0)
-      :key => touch(tab, 1, 132.5, -21.0)
+      :key => touch(tab, 1, x_of(23), on_keys)
       :advice => tab.finger_down(css(".job"), 15.0, 10.0)
     }
 

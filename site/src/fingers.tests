@@ -1,37 +1,23 @@
 // Tuesday's tune leaves the top three keys alone, so all that's heard of them is the player's.
 import test_tabs { BrowserTab, becomes_true, css, role, wait }
 import ./helpers {
-  choose_day, color_at, is_key_down, ledger, lure_home, open_piano, point_at, resting_heads,
-  slide_finger, striking_keys, touch,
+  Silence, choose_day, color_at, is_key_down, is_pouring, is_pressed, keys_heard, ledger, lure_home,
+  on_keys, open_piano, point_at, resting_heads, slide_finger, striking_keys, top_keys_heard, touch,
+  x_of,
 }
-import ./rules/layout { Key }
 import ./speaker { Speaker }
-
-type Silence {}
-
-Silence is Speaker {
-  fn switch_on(self) {}
-  fn is_starting(self) -> Bool { false }
-  fn strike(self, _key: Key, _clearness: F64) {}
-  fn damp(self) {}
-}
 
 with test_tabs, Speaker = Silence {}
 
-const top_c = 122.5
-const top_d = 127.5
-const top_e = 132.5
-const on_keys = -21.0
+const top_c = x_of(21)
+const top_d = x_of(22)
+const top_e = x_of(23)
 
 fn open_tuesday() -> BrowserTab {
   tab = open_piano()
   choose_day(tab, "Tuesday")
   tab
 }
-
-fn all_heard() -> List<Int> { Speaker.strike.calls.map(call => Int(call.args.key)) }
-
-fn heard() -> List<Int> { all_heard().filter(key => key >= 21) }
 
 // This waits for the next frame to be drawn.
 fn keys_down(tab: BrowserTab) -> List<Int> {
@@ -44,24 +30,18 @@ fn press_at(tab: BrowserTab, x: F64, y: F64) {
   tab.pointer_down()
 }
 
-fn is_pouring(tab: BrowserTab) -> Bool {
-  before = ledger(tab).jar
-  wait(300ms)
-  ledger(tab).jar < before
-}
-
 test "a held key starts the sound, plays one note at once, and stays down until it's let go" {
   set_time_limit(2m)
   tab = open_tuesday()
   tab.click("Seeds")
   press_at(tab, top_e, on_keys)
-  expect tab.attribute("Sound", "aria-pressed") == "true"
+  expect is_pressed(tab, "Sound")
   wait(200ms)
-  expect heard() == [23]
+  expect top_keys_heard() == [23]
   for _ in 0..36 { expect keys_down(tab) == [23] }
   tab.pointer_up()
-  expect keys_down(tab).is_empty() and heard() == [23] and ledger(tab).jar == 500
-  expect all_heard().filter(key => key < 21) == [4, 18, 6, 8, 18, 4, 18, 6, 8, 15, 0, 16]
+  expect keys_down(tab).is_empty() and top_keys_heard() == [23] and ledger(tab).jar == 500
+  expect keys_heard().filter(key => key < 21) == [4, 18, 6, 8, 18, 4, 18, 6, 8, 15, 0, 16]
 
   // The hint is only for keyboard players.
   expect tab.has_text(role(:status), "Spread honey")
@@ -74,9 +54,9 @@ test "the player's note comes from a hammer that's drawn striking" {
   wait(200ms)
   press_at(tab, top_e, on_keys)
   wait(50ms)
-  expect heard().is_empty() and striking_keys(tab, heads).is_empty()
+  expect top_keys_heard().is_empty() and striking_keys(tab, heads).is_empty()
   wait(50ms)
-  expect heard() == [23] and striking_keys(tab, heads) == [23]
+  expect top_keys_heard() == [23] and striking_keys(tab, heads) == [23]
 }
 
 test "a slide plays each key once, and pours nothing when it goes up among the strings" {
@@ -96,7 +76,7 @@ test "a slide plays each key once, and pours nothing when it goes up among the s
   tab.pointer_up()
   point_at(tab, top_c, on_keys)
   wait(300ms)
-  expect heard() == [21, 22, 23] and ledger(tab).jar == 500 and keys_down(tab).is_empty()
+  expect top_keys_heard() == [21, 22, 23] and ledger(tab).jar == 500 and keys_down(tab).is_empty()
 }
 
 test "each half of a black key plays the white key beneath it" {
@@ -109,14 +89,14 @@ test "each half of a black key plays the white key beneath it" {
     wait(1s)
   }
 
-  expect heard() == [21, 22] and ledger(tab).jar == 500
+  expect top_keys_heard() == [21, 22] and ledger(tab).jar == 500
 }
 
 test "a pour that slides onto a key goes on, and the key stays up" {
   tab = open_tuesday()
   press_at(tab, top_d, 20.0)
   point_at(tab, top_d, on_keys)
-  expect is_pouring(tab) and keys_down(tab).is_empty() and heard().is_empty()
+  expect is_pouring(tab) and keys_down(tab).is_empty() and top_keys_heard().is_empty()
 }
 
 test "a press on the wood at either side of the keys pours, even if it slides onto them" {
@@ -124,7 +104,7 @@ test "a press on the wood at either side of the keys pours, even if it slides on
   press_at(tab, each(14.5, 135.5), on_keys)
   expect ledger(tab).jar == 499
   point_at(tab, top_e, on_keys)
-  expect is_pouring(tab) and keys_down(tab).is_empty() and heard().is_empty()
+  expect is_pouring(tab) and keys_down(tab).is_empty() and top_keys_heard().is_empty()
 }
 
 // This looks for its red rim.
@@ -141,7 +121,7 @@ test "two fingers play while a third pours, whichever came first" {
   touch(tab, 2, top_c, on_keys)
   touch(tab, 3, top_e, on_keys)
   if not pours_first { touch(tab, 1, 72.5, 30.0) }
-  expect is_pouring(tab) and heard() == [21, 23] and keys_down(tab) == [21, 23]
+  expect is_pouring(tab) and top_keys_heard() == [21, 23] and keys_down(tab) == [21, 23]
   expect shows_tipped_jar(tab, 72.5, 30.0)
   tab.finger_up(finger: 2)
   expect is_pouring(tab) and keys_down(tab) == [23]
@@ -150,7 +130,7 @@ test "two fingers play while a third pours, whichever came first" {
   tab.finger_up(finger: 1)
   expect not is_pouring(tab) and keys_down(tab) == [22] and not shows_tipped_jar(tab, 72.5, 30.0)
   tab.cancel_touch()
-  expect keys_down(tab).is_empty() and heard() == [21, 23, 22]
+  expect keys_down(tab).is_empty() and top_keys_heard() == [21, 23, 22]
 }
 
 test "a key leaves the sound off if it was switched off, and comes up if the tab is left" {
@@ -162,8 +142,8 @@ test "a key leaves the sound off if it was switched off, and comes up if the tab
   tab.hide()
   wait(1s)
   tab.show()
-  expect keys_down(tab).is_empty() and all_heard().is_empty()
-  expect tab.attribute("Sound", "aria-pressed") == "false"
+  expect keys_down(tab).is_empty() and keys_heard().is_empty()
+  expect not is_pressed(tab, "Sound")
 }
 
 test "a key comes up when it's let go outside the piano, or in a pause" {
@@ -182,7 +162,7 @@ test "a key ends a pause" {
   tab.click("Pause")
   press_at(tab, top_e, on_keys)
   wait(200ms)
-  expect heard() == [23] and tab.attribute("Pause", "aria-pressed") == "false"
+  expect top_keys_heard() == [23] and not is_pressed(tab, "Pause")
 }
 
 test "a right click plays nothing" {
@@ -190,7 +170,7 @@ test "a right click plays nothing" {
   point_at(tab, top_e, on_keys)
   tab.right_click(css("canvas"))
   wait(200ms)
-  expect heard().is_empty() and keys_down(tab).is_empty()
+  expect top_keys_heard().is_empty() and keys_down(tab).is_empty()
 }
 
 test "a key that's held as the report opens comes up" {
@@ -212,7 +192,7 @@ test "Enter holds the key nearest the jar, but only while the piano has the focu
   for _ in 0..10 {
     wait(150ms)
     tab.key_repeat("enter")
-    expect keys_down(tab) == [23] and heard() == [23]
+    expect keys_down(tab) == [23] and top_keys_heard() == [23]
   }
 
   tab.key_up("enter")
@@ -222,7 +202,7 @@ test "Enter holds the key nearest the jar, but only while the piano has the focu
   expect ledger(tab).jar == 499
   tab.press_in("Sweep up", "enter")
   wait(300ms)
-  expect ledger(tab).jar == 500 and heard() == [23]
+  expect ledger(tab).jar == 500 and top_keys_heard() == [23]
 }
 
 test "Enter's key stays put as the jar moves and pours, and comes up when the focus goes" {
@@ -233,7 +213,7 @@ test "Enter's key stays put as the jar moves and pours, and comes up when the fo
   for _ in 0..2 { tab.press("right") }
   tab.key_repeat("enter")
   tab.key_down("space")
-  expect is_pouring(tab) and keys_down(tab) == [21] and heard() == [21]
+  expect is_pouring(tab) and keys_down(tab) == [21] and top_keys_heard() == [21]
   tab.press("tab")
   expect keys_down(tab).is_empty()
 }

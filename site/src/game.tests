@@ -2,7 +2,7 @@
 // tune leaves the top three hammers alone, so all their strikes are the player's.
 import random
 import test_tabs { BrowserTab, open_blank_tab, wait }
-import ./helpers { job_of, slide_finger, touch }
+import ./helpers { job_of, on_keys, slide_finger, top_keys_heard, touch, x_of }
 import ./rules/layout { Key }
 import ./speaker { Speaker }
 
@@ -15,10 +15,6 @@ SlowSpeaker is Speaker {
   fn strike(self, _key: Key, _clearness: F64) {}
   fn damp(self) {}
 }
-
-const on_keys = -21.0
-
-fn x_of(key: Int) -> F64 { 17.5 + 5.0 * F64(key) }
 
 data Strike { key: Int, ms: Int, is_heard: Bool }
 data Visit { tab: BrowserTab, ms: Int = 0, strikes: List<Strike> = [] }
@@ -38,7 +34,7 @@ fn Visit.listen(edit self, ms: Int) {
   for _ in 0..ms / 50 {
     wait(50ms)
     @ms += 50
-    keys = Speaker.strike.calls.map(call => Int(call.args.key)).filter(key => key >= 21)
+    keys = top_keys_heard()
     for key in keys[@strikes.size..] {
       @strikes.push(Strike { key, ms: @ms, is_heard: not Speaker.is_starting() })
     }

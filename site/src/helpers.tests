@@ -1,5 +1,29 @@
-// Steps that the page tests share. Places are in the rules' tiles, with y up from the hammers.
+// Steps that the page tests share. Places are in the rules' tiles, with y up from the hammers, and
+// keys are counted from 0.
 import test_tabs { BrowserTab, TestColor, becomes_true, css, open_tab, wait }
+import ./rules/layout { Key }
+import ./speaker { Speaker }
+
+// The middle of a key, and of its hammer. These figures are the tests' own, and not the layout's.
+pub fn x_of(key: Int) -> F64 { 17.5 + 5.0 * F64(key) }
+
+// A height that's on the white keys, and below the black ones.
+pub const on_keys = -21.0
+
+// A speaker that starts at once. `keys_heard` has what it has been told to play.
+pub data Silence {}
+
+pub Silence is Speaker {
+  fn switch_on(self) {}
+  fn is_starting(self) -> Bool { false }
+  fn strike(self, _key: Key, _clearness: F64) {}
+  fn damp(self) {}
+}
+
+pub fn keys_heard() -> List<Int> { Speaker.strike.calls.map(call => Int(call.args.key)) }
+
+// Tuesday's tune leaves the top three keys alone, so on that day these are all the player's.
+pub fn top_keys_heard() -> List<Int> { keys_heard().filter(key => key >= 21) }
 
 // Twenty frames a second is enough for the piano to keep time, and is quicker to test.
 pub fn open_piano() -> BrowserTab {
@@ -25,7 +49,7 @@ pub data Head { tiles: List<TestColor> }
 const tile_depths = [0.44, 1.31, 2.19, 3.19, 4.06, 4.94]
 
 fn head_color(tab: BrowserTab, key: Int, lift: F64, tile: Int) -> TestColor {
-  color_at(tab, 17.56 + 5.0 * F64(key), lift - tile_depths[tile])
+  color_at(tab, x_of(key) + 0.06, lift - tile_depths[tile])
 }
 
 // How each hammer looks at rest, in a new piano that has nothing in it.
@@ -66,7 +90,7 @@ pub fn slide_finger(tab: BrowserTab, finger: Int, x: F64, y: F64) {
 
 // Whether a key is drawn in its color, and not in ivory.
 pub fn is_key_down(tab: BrowserTab, key: Int) -> Bool {
-  color = color_at(tab, 17.5 + 5.0 * F64(key), -17.5)
+  color = color_at(tab, x_of(key), -17.5)
   min(color.r, min(color.g, color.b)) < 170
 }
 
@@ -88,6 +112,13 @@ pub fn ledger(tab: BrowserTab) -> Ledger {
   Ledger { jar: counts[0], loose: counts[1], cheeks: counts[2], bowl: counts[3] }
 }
 
+// This watches the seed jar for a moment.
+pub fn is_pouring(tab: BrowserTab) -> Bool {
+  before = ledger(tab).jar
+  wait(300ms)
+  ledger(tab).jar < before
+}
+
 // Lays a trail of five seeds to the cage, and waits for him to follow it.
 pub fn lure_home(tab: BrowserTab) {
   for x in [37.0, 62.0, 82.0, 102.0, 133.0] { pour(tab, "Seeds", x, 0s) }
@@ -95,6 +126,14 @@ pub fn lure_home(tab: BrowserTab) {
 }
 
 pub fn choose_day(tab: BrowserTab, day: Str) { tab.click(css(".week [aria-label^={day}]")) }
+
+pub fn chosen_jar(tab: BrowserTab) -> Text { tab.name_of(css("[role=group] [aria-pressed=true]")) }
+
+pub fn is_pressed(tab: BrowserTab, button: Str) -> Bool {
+  state = tab.attribute(button, "aria-pressed")
+  expect state is some("true" | "false")
+  state == "true"
+}
 
 pub fn job_of(tab: BrowserTab) -> Text { tab.texts(css(".job p")).join(". ") }
 

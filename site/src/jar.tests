@@ -1,13 +1,10 @@
 import test_tabs { BrowserTab, css, role, wait }
-import ./helpers { color_at, ledger, open_piano, point_at, pour, resting_heads, striking_keys }
+import ./helpers {
+  chosen_jar, color_at, is_pouring, ledger, open_piano, point_at, pour, resting_heads,
+  striking_keys,
+}
 
 with test_tabs
-
-fn is_pouring_seeds(tab: BrowserTab) -> Bool {
-  before = ledger(tab).jar
-  wait(300ms)
-  ledger(tab).jar < before
-}
 
 test "a click drops one seed, and holding pours twenty a second" {
   tab = open_piano()
@@ -17,7 +14,7 @@ test "a click drops one seed, and holding pours twenty a second" {
   expect (ledger(tab).jar, ledger(tab).loose) == (499, 1)
   pour(tab, "Seeds", 102.5, 1s)
   expect ledger(tab).loose is 21..=23
-  expect not is_pouring_seeds(tab)
+  expect not is_pouring(tab)
 }
 
 test "chalk is drawn in a heap under where it was poured" {
@@ -49,7 +46,7 @@ test "the number keys choose a jar, and S sweeps the seeds back into theirs" {
   pour(tab, "Seeds", 102.5, 300ms)
   for (key, label) in [("2", "Honey"), ("3", "Chalk"), ("1", "Seeds")] {
     tab.press(key)
-    expect tab.name_of(css("[role=group] [aria-pressed=true]")) == label
+    expect chosen_jar(tab) == label
   }
 
   tab.press("s")
@@ -97,9 +94,9 @@ test "pouring by key stops when the focus moves on" {
   tab = open_piano()
   tab.focus(css("canvas"))
   tab.key_down("space")
-  expect is_pouring_seeds(tab)
+  expect is_pouring(tab)
   tab.press("tab")
-  expect not is_pouring_seeds(tab)
+  expect not is_pouring(tab)
 }
 
 test "pouring stops when the button is let go outside the piano" {
@@ -107,9 +104,9 @@ test "pouring stops when the button is let go outside the piano" {
   point_at(tab, 100.0, 20.0)
   tab.pointer_down()
   point_at(tab, 168.0, 62.0)
-  expect is_pouring_seeds(tab)
+  expect is_pouring(tab)
   tab.pointer_up()
-  expect not is_pouring_seeds(tab)
+  expect not is_pouring(tab)
 }
 
 test "pouring stops when the tab is hidden" {
@@ -119,7 +116,7 @@ test "pouring stops when the tab is hidden" {
   tab.hide()
   wait(1m)
   tab.show()
-  expect not is_pouring_seeds(tab)
+  expect not is_pouring(tab)
 }
 
 test "a second finger doesn't stop the first, but an interruption does" {
@@ -127,9 +124,9 @@ test "a second finger doesn't stop the first, but an interruption does" {
   tab.finger_down(css("canvas"), 700.0, 200.0)
   tab.finger_down(css("canvas"), 800.0, 200.0, finger: 2)
   tab.finger_up(finger: 2)
-  expect is_pouring_seeds(tab)
+  expect is_pouring(tab)
   tab.cancel_touch()
-  expect not is_pouring_seeds(tab)
+  expect not is_pouring(tab)
 }
 
 test "a right click pours nothing" {

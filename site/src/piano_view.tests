@@ -1,6 +1,6 @@
 // These read the picture back. The sky has little red in it, and all that they look for has plenty.
 import test_tabs { BrowserTab, TestColor, wait }
-import ./helpers { choose_day, color_at, job_of, ledger, lure_home, open_piano, pour, spread }
+import ./helpers { choose_day, color_at, job_of, ledger, lure_home, open_piano, pour, spread, x_of }
 
 with test_tabs
 
@@ -54,9 +54,7 @@ fn are_plainly_different(one: TestColor, other: TestColor) -> Bool {
 
 // The hammers that have a blue wall behind them, counted from 1.
 fn marked_hammers(tab: BrowserTab) -> List<Int> {
-  List
-    .filled_by(24, key => key + 1)
-    .filter(at => color_at(tab, 10.5 + 5.0 * F64(at), -10.5).b > 200)
+  List.filled_by(24, key => key + 1).filter(at => color_at(tab, x_of(at - 1) - 2.0, -10.5).b > 200)
 }
 
 fn shows_padlock(tab: BrowserTab) -> Bool { color_at(tab, 143.5, 7.5).r < 80 }

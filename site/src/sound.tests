@@ -1,21 +1,10 @@
 import test_tabs { BrowserTab, becomes_true, css, role, wait }
 import ./helpers {
-  Head, color_at, ledger, lure_home, open_piano, point_at, pour, resting_heads, striking_keys,
-}
-import ./rules/layout { Key }
-
-type Silence {}
-
-Silence is Speaker {
-  fn switch_on(self) {}
-  fn is_starting(self) -> Bool { false }
-  fn strike(self, _key: Key, _clearness: F64) {}
-  fn damp(self) {}
+  Head, Silence, color_at, is_pressed, keys_heard, ledger, lure_home, open_piano, point_at, pour,
+  resting_heads, striking_keys, x_of,
 }
 
 with test_tabs, Speaker = Silence {}
-
-fn keys_heard() -> List<Int> { Speaker.strike.calls.map(call => Int(call.args.key)) }
 
 fn keys_heard_in(time: Duration) -> List<Int> {
   before = keys_heard().size
@@ -43,7 +32,7 @@ test "neither a right click nor a drag from the title starts the sound, or chang
     tab.pointer_up()
   }
 
-  expect keys_heard_in(700ms).is_empty() and tab.attribute("Sound", "aria-pressed") == "false"
+  expect keys_heard_in(700ms).is_empty() and not is_pressed(tab, "Sound")
   expect ledger(tab).jar == 500
     and tab.texts(role(:status))
       == ["Gerald is asleep. Pour some seeds near him, and lure him to his cage."]
@@ -59,7 +48,7 @@ test "sound that has been turned off stays off, even after a pour" {
   expect Speaker.damp.calls.size == 1
   pour(tab, "Seeds", 102.0, 0s)
   expect keys_heard_in(1s).is_empty()
-  expect tab.attribute("Sound", "aria-pressed") == "false"
+  expect not is_pressed(tab, "Sound")
   tab.press("m")
   expect keys_heard_in(500ms) == [0, 21]
 }
@@ -124,7 +113,7 @@ test "with every seed in his cheeks, he neither hides a hammer nor passes for on
   expect ledger(tab).cheeks == 500
 
   // He sits on keys 5 to 7, and his cheeks bulge over their neighbors.
-  for key in 4..=9 { expect color_at(tab, 17.5 + 5.0 * F64(key), 4.5).r > 200 }
+  for key in 4..=9 { expect color_at(tab, x_of(key), 4.5).r > 200 }
   heard = watch_slowly(tab, heads, 72)
   expect Set.of(heard.filter(key => key is 4..=9)) == Set.of([4, 8, 9])
 }
@@ -168,6 +157,6 @@ test "pausing stops the notes, and pouring starts them again" {
   tab.click("Pause")
   expect keys_heard_in(2s).is_empty()
   pour(tab, "Seeds", 102.0, 0s)
-  expect tab.attribute("Pause", "aria-pressed") == "false"
+  expect not is_pressed(tab, "Pause")
   expect keys_heard_in(500ms) == [9, 11, 16]
 }

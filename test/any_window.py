@@ -6,31 +6,32 @@ import signal
 import unittest
 
 import chromium
-from visit import DOOR, Visit, hammer, resize
+from onlooker import WatchedPiano
+from piano import DOOR, x_of
 
 
 class AnyWindow(unittest.TestCase):
     maxDiff = None
 
     def earn_every_star(self):
-        visit = Visit(tab, 1280, 800)
-        visit.pour("Seeds", 5.5, 4)
-        visit.wait(4)
-        for number in [5, 10]:
-            visit.piano.pour("Seeds", 1, hammer(number))
-        visit.wait_for(lambda: "Have him silence a note" in visit.earned())
-        visit.pour("Chalk", 2, hammer(1), hammer(12))
-        visit.wait_for(lambda: "Sneeze a full load" in visit.earned())
+        piano = WatchedPiano(tab, 1280, 800)
+        piano.pour("Seeds", 5.5, 4)
+        piano.wait(4)
+        for key in [4, 9]:
+            piano.drop("Seeds", 1, x_of(key))
+        piano.wait_for(lambda: "Have him silence a note" in piano.earned())
+        piano.pour("Chalk", 2, x_of(0), x_of(11))
+        piano.wait_for(lambda: "Sneeze a full load" in piano.earned())
 
         # Once he's home, each star raises the figure on Monday's button as well.
-        visit.piano.press("Start over")
-        visit.pour("Seeds", 3, hammer(2), DOOR)
-        visit.wait_for_report()
+        piano.press("Start over")
+        piano.pour("Seeds", 3, x_of(1), DOOR)
+        piano.wait_for_report()
         tab.run("document.querySelector('.report button:nth-child(2)').click()")
-        visit.pour("Chalk", 0.6, hammer(10))
-        visit.wait_for(lambda: "Muffle a string" in visit.earned())
-        visit.pour("Honey", 1, hammer(11))
-        visit.wait_for(lambda: "Glue a terrible chord" in visit.earned())
+        piano.pour("Chalk", 0.6, x_of(9))
+        piano.wait_for(lambda: "Muffle a string" in piano.earned())
+        piano.pour("Honey", 1, x_of(10))
+        piano.wait_for(lambda: "Glue a terrible chord" in piano.earned())
         self.assertEqual(tab.run("document.querySelector('.best').textContent"), "4")
         self.assertEqual(len(set(tab.run("onlooker.spins"))), 6)
         return tab.run("onlooker.spins")
@@ -48,7 +49,7 @@ class AnyWindow(unittest.TestCase):
             windows.append((dice.randint(280, 1024), dice.randint(280, 1024), True))
 
         for window in windows:
-            resize(tab, *window)
+            tab.resize(*window)
             can_scroll = tab.run("document.documentElement.scrollHeight > innerHeight")
             for scroll in [0, 10_000] if can_scroll else [0]:
                 with self.subTest(window=window, scroll=scroll):

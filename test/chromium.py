@@ -8,8 +8,11 @@ import shutil
 import subprocess
 import tempfile
 import threading
+import time
 
 SOFTWARE_GPU = ["--use-angle=swiftshader", "--ignore-gpu-blocklist"]
+MOUSE_EVENTS = {"down": "mousePressed", "move": "mouseMoved", "up": "mouseReleased"}
+TOUCH_EVENTS = {"down": "touchStart", "move": "touchMove", "up": "touchEnd"}
 
 
 class QuietHandler(http.server.SimpleHTTPRequestHandler):
@@ -21,6 +24,7 @@ class Tab:
     def __init__(self, process, address):
         self.process, self.address = process, address
         self.unread, self.events, self.session = b"", [], {}
+        self.is_phone = False
         target = self.call("Target.createTarget", url="about:blank")
         self.session = self.call("Target.attachToTarget", flatten=True, **target)
         self.call("Page.enable")
@@ -43,10 +47,44 @@ class Tab:
         box = self.run(f"document.querySelector({selector!r}).getBoundingClientRect().toJSON()")
         return box["x"] + across * box["width"], box["y"] + down * box["height"]
 
-    def click(self, selector, across=0.5, down=0.5):
-        x, y = self.point_in(selector, across, down)
-        for event in ["mousePressed", "mouseReleased"]:
-            self.call("Input.dispatchMouseEvent", type=event, x=x, y=y, button="left", clickCount=1)
+    def texts(self, selector):
+        return self.run(f"[...document.querySelectorAll({selector!r})].map((it) => it.textContent)")
+
+    def resize(self, width, height, is_phone=False):
+        """A phone has a touch screen, and scrollbars that take up no room."""
+        self.is_phone = is_phone
+        size = {"width": width, "height": height, "deviceScaleFactor": 1}
+        self.call("Emulation.setDeviceMetricsOverride", mobile=is_phone, **size)
+        self.call("Emulation.setTouchEmulationEnabled", enabled=is_phone)
+
+    def forget_storage(self):
+        self.call("Storage.clearDataForOrigin", origin=self.address, storageTypes="local_storage")
+
+    def mouse(self, step, point, button="left", **more):
+        x, y = point
+        self.call("Input.dispatchMouseEvent", type=MOUSE_EVENTS[step], x=x, y=y, button=button, **more)
+
+    def finger(self, step, point):
+        x, y = point
+        self.call("Input.dispatchTouchEvent", type=TOUCH_EVENTS[step], touchPoints=[{"x": x, "y": y}])
+
+    def click(self, point):
+        for step in ["down", "up"]:
+            self.mouse(step, point, clickCount=1)
+
+    def scroll_down(self):
+        # A finger on the piano would pour, so this is done in the margin.
+        if self.is_phone:
+            for step, y in [("down", 350), ("move", 300), ("move", 50), ("up", 50)]:
+                self.finger(step, (5, y))
+        else:
+            self.call("Input.dispatchMouseEvent", type="mouseWheel", x=5, y=350, deltaX=0, deltaY=300)
+
+        for _ in range(200):
+            if self.run("scrollY + innerHeight + 1 >= document.documentElement.scrollHeight"):
+                return
+            time.sleep(0.1)
+        raise AssertionError("the page didn't scroll to its end")
 
     def call(self, method, **params):
         self.send(method, **params)

@@ -1,6 +1,6 @@
 // piano.py puts this in the page before it loads. It gives the page frames when it's told to, an
 // AudioContext that records what would have gone to the loudspeaker, and canvases that can be lost.
-function fitEar(seconds, sampleRate) {
+function fitEar(seconds, sampleRate, heads) {
   let context, recording, restingHeads;
   let frameTime = 0;
   let waitingForFrame = [];
@@ -52,19 +52,21 @@ function fitEar(seconds, sampleRate) {
     }
   };
 
-  // The colors down the middle of a hammer's head, as in site/src/helpers.tests.
-  function headsAt(lift) {
+  // Places are fractions of the way across and down the picture.
+  function rowOfColors(down, columns) {
     const canvas = document.querySelector("canvas");
-    const pixel = (tiles) => Math.floor((tiles * canvas.width) / 168);
-    const pen = canvas.getContext("2d");
-    const rows = [0.44, 1.31, 2.19, 3.19, 4.06, 4.94].map(
-      (depth) => pen.getImageData(0, pixel(58 - lift + depth), canvas.width, 1).data,
-    );
-
-    return Array.from({ length: 24 }, (_, key) => {
-      const at = 4 * pixel(19.56 + 5 * key);
-      return rows.map((row) => row.slice(at, at + 4)).join();
+    const top = Math.floor(down * canvas.height);
+    const row = canvas.getContext("2d").getImageData(0, top, canvas.width, 1).data;
+    return columns.map((across) => {
+      const at = 4 * Math.floor(across * canvas.width);
+      return [...row.slice(at, at + 4)];
     });
+  }
+
+  // The colors down the middle of each hammer's head, as in site/src/helpers.tests.
+  function headsAt(heights) {
+    const rows = heights.map((down) => rowOfColors(down, heads.columns));
+    return heads.columns.map((_, key) => rows.map((row) => row[key]).join());
   }
 
   function wipeLostCanvases(eventName) {
@@ -96,9 +98,12 @@ function fitEar(seconds, sampleRate) {
       for (const callback of waitingForFrame.splice(0)) callback(frameTime);
       await nextTask();
       for (const canvas of lostCanvases) canvas.getContext("2d").reset();
-      restingHeads ??= headsAt(0);
-      return headsAt(5).flatMap((head, key) => (head === restingHeads[key] ? [key] : []));
+      restingHeads ??= headsAt(heads.resting);
+      const raised = headsAt(heads.striking);
+      return raised.flatMap((head, key) => (head === restingHeads[key] ? [key] : []));
     },
+
+    colorAt: (across, down) => rowOfColors(down, [across])[0],
 
     // As in a browser, a lost canvas shows nothing, and is still blank when it's restored.
     lose(isChosen) {

@@ -24,7 +24,7 @@ def picture_in(tab):
 class GraphicsReset(unittest.TestCase):
     def test_the_hammers_come_back_after_a_real_reset(self):
         with chromium.open_tab(os.environ["SITE"], has_gpu=True) as tab:
-            piano = Piano(tab, seconds=1)
+            piano = Piano(tab)
             self.assertEqual(piano.next_strike(), [0, 14])
             tab.run("""const restored = new Promise((resolve) => {
               for (const canvas of ear.canvases) canvas.addEventListener("contextrestored", resolve);
@@ -36,10 +36,10 @@ class GraphicsReset(unittest.TestCase):
     def test_whatever_is_lost_and_however_often_the_same_picture_comes_back(self):
         dice = random.Random(1)
         with chromium.open_tab(os.environ["SITE"]) as tab:
-            piano = Piano(tab, seconds=1)
+            piano = Piano(tab)
             for loss in dice.sample(2 * LOSSES, 2 * len(LOSSES)):
                 for jar in ["Seeds", "Honey", "Chalk"]:
-                    piano.pour(jar, 2, x=dice.randrange(138))
+                    piano.drop(jar, 2, x=dice.randrange(138))
                 piano.run(dice.randrange(20))
                 piano.press("Pause")
                 piano.run(1)
@@ -56,7 +56,7 @@ class GraphicsReset(unittest.TestCase):
         with chromium.open_tab(os.environ["SITE"]) as tab:
             for loss in LOSSES:
                 with self.subTest(loss):
-                    piano = Piano(tab, seconds=1)
+                    piano = Piano(tab)
                     piano.press("Sound")
                     tab.run(f"ear.lose({loss})")
                     keys = piano.run(1)

@@ -5,7 +5,8 @@ import signal
 import unittest
 
 import chromium
-from visit import DOOR, Visit, hammer
+from onlooker import WatchedPiano
+from piano import DOOR, x_of
 
 WHOLE_STARS = """[...document.querySelectorAll(".stars li")].filter((star) => {
   const { top, bottom } = star.getBoundingClientRect();
@@ -25,11 +26,11 @@ class Play(unittest.TestCase):
         self.assertEqual(tab.run("onlooker.moves"), {})
 
     def muffle(self, *window):
-        visit = Visit(tab, *window)
-        visit.pour("Chalk", 0.6, hammer(10))
-        visit.wait(3)
+        piano = WatchedPiano(tab, *window)
+        piano.pour("Chalk", 0.6, x_of(9))
+        piano.wait(3)
         self.expect_only_spins("Muffle a string")
-        return visit
+        return piano
 
     def test_muffling_a_string_on_a_desktop(self):
         for width, height, piano_width in [(1280, 800, 1136), (1536, 730, 996), (1920, 950, 1436)]:
@@ -39,46 +40,46 @@ class Play(unittest.TestCase):
                 self.assertEqual(tab.run("document.querySelector('canvas').offsetWidth"), piano_width)
 
     def test_gluing_a_chord(self):
-        visit = Visit(tab, 1280, 800)
-        visit.pour("Honey", 1, hammer(11))
-        visit.wait(4)
+        piano = WatchedPiano(tab, 1280, 800)
+        piano.pour("Honey", 1, x_of(10))
+        piano.wait(4)
         self.expect_only_spins("Glue a terrible chord")
 
     def test_getting_him_home(self):
-        visit = Visit(tab, 1920, 950)
-        visit.pour("Seeds", 3, hammer(2), DOOR)
-        visit.wait_for_report()
+        piano = WatchedPiano(tab, 1920, 950)
+        piano.pour("Seeds", 3, x_of(1), DOOR)
+        piano.wait_for_report()
         self.expect_only_spins("Catapult him", "Get him home")
 
     def test_the_days_stay_put_as_his_stars_go_on_the_chart(self):
         days = "[...document.querySelectorAll('.week button')].map((day) => day.offsetLeft)"
-        visit = Visit(tab, 1280, 800)
+        piano = WatchedPiano(tab, 1280, 800)
         before = tab.run(days)
-        visit.pour("Seeds", 3, hammer(2), DOOR)
-        visit.wait_for_report()
+        piano.pour("Seeds", 3, x_of(1), DOOR)
+        piano.wait_for_report()
         self.assertEqual(tab.run("document.querySelector('.best').textContent"), "2")
         self.assertEqual(tab.run(days), before)
 
     def test_his_report_brings_no_scrollbar_to_a_narrow_window(self):
-        visit = Visit(tab, 500, 722)
-        visit.pour("Seeds", 3, hammer(2), DOOR)
-        visit.wait_for_report()
+        piano = WatchedPiano(tab, 500, 722)
+        piano.pour("Seeds", 3, x_of(1), DOOR)
+        piano.wait_for_report()
         self.expect_only_spins("Catapult him", "Get him home")
 
     def test_a_short_window_still_scrolls_to_the_stars(self):
-        visit = self.muffle(1366, 640)
+        piano = self.muffle(1366, 640)
         self.assertGreater(scrollbar_width(), 0)
         self.assertLess(tab.run(WHOLE_STARS), 6)
-        visit.scroll_down()
-        self.assertEqual((tab.run(WHOLE_STARS), visit.earned()), (6, ["Muffle a string"]))
+        tab.scroll_down()
+        self.assertEqual((tab.run(WHOLE_STARS), piano.earned()), (6, ["Muffle a string"]))
 
     def test_a_phone_held_upright(self):
         self.muffle(390, 800, True)
 
     def test_a_phone_held_sideways_still_scrolls_to_the_stars(self):
-        visit = self.muffle(667, 375, True)
+        self.muffle(667, 375, True)
         self.assertLess(tab.run(WHOLE_STARS), 6)
-        visit.scroll_down()
+        tab.scroll_down()
         self.assertEqual(tab.run(WHOLE_STARS), 6)
 
 

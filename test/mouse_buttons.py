@@ -6,20 +6,7 @@ import signal
 import unittest
 
 import chromium
-from piano import Piano
-
-# As in site/src/helpers.tests.
-TOP_KEYS_DOWN = """[21, 22, 23].filter((key) => {
-  const canvas = document.querySelector("canvas");
-  const [x, y] = [19.5 + 5 * key, 75.5].map((tiles) => (tiles * canvas.width) / 168);
-  return Math.min(...canvas.getContext("2d").getImageData(x, y, 1, 1).data) < 170;
-})"""
-
-
-def mouse(event, key, button, buttons):
-    box = tab.run("document.querySelector('canvas').getBoundingClientRect().toJSON()")
-    x, y = box["x"] + box["width"] * (19.5 + 5 * key) / 168, box["y"] + box["height"] * 79 / 84
-    tab.call("Input.dispatchMouseEvent", type=event, x=x, y=y, button=button, buttons=buttons)
+from piano import ON_KEYS, Piano, x_of
 
 
 def status():
@@ -37,18 +24,15 @@ BUTTONS = {"left": 1, "right": 2, "middle": 4}
 
 def drag(button, start, end):
     held = BUTTONS[button]
-    for event, place, buttons in [
-        ("mousePressed", start, held), ("mouseMoved", end, held), ("mouseReleased", end, 0),
-    ]:
-        x, y = tab.point_in(*PLACES[place])
-        tab.call("Input.dispatchMouseEvent", type=event, x=x, y=y, button=button, buttons=buttons)
+    for step, place, buttons in [("down", start, held), ("move", end, held), ("up", end, 0)]:
+        tab.mouse(step, tab.point_in(*PLACES[place]), button, buttons=buttons)
 
 
 class StrayPresses(unittest.TestCase):
     def test_only_a_pour_or_a_key_starts_the_sound_and_no_press_brings_up_the_hint(self):
         for button, start, end in itertools.product(BUTTONS, PLACES, PLACES):
             with self.subTest(button=button, start=start, end=end):
-                Piano(tab, seconds=1)
+                Piano(tab)
                 drag(button, start, end)
                 is_on = tab.run("document.querySelector('[aria-label=Sound]').ariaPressed")
                 self.assertNotIn("arrow keys", status())
@@ -57,23 +41,26 @@ class StrayPresses(unittest.TestCase):
 
 class MouseButtons(unittest.TestCase):
     def setUp(self):
-        self.piano = Piano(tab, seconds=1)
-        mouse("mousePressed", 23, "left", buttons=1)
+        self.piano = Piano(tab)
+        self.mouse("down", 23, "left", buttons=1)
         self.expect(struck=[23], down=[23])
+
+    def mouse(self, step, key, button, buttons):
+        tab.mouse(step, self.piano.point_at(x_of(key), ON_KEYS), button, buttons=buttons)
 
     def expect(self, struck, down):
         self.assertEqual([key for key in self.piano.run(2) if key >= 21], struck)
-        self.assertEqual(tab.run(TOP_KEYS_DOWN), down)
+        self.assertEqual(self.piano.top_keys_down(), down)
 
     def test_a_key_comes_up_with_the_main_button_though_another_is_held(self):
-        mouse("mousePressed", 23, "right", buttons=3)
+        self.mouse("down", 23, "right", buttons=3)
         self.expect(struck=[], down=[23])
-        mouse("mouseReleased", 23, "left", buttons=2)
+        self.mouse("up", 23, "left", buttons=2)
         self.expect(struck=[], down=[])
-        mouse("mouseReleased", 23, "right", buttons=0)
+        self.mouse("up", 23, "right", buttons=0)
 
     def test_a_key_comes_up_at_the_next_move_if_the_release_was_never_reported(self):
-        mouse("mouseMoved", 22, "none", buttons=0)
+        self.mouse("move", 22, "none", buttons=0)
         self.expect(struck=[], down=[])
 
 

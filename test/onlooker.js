@@ -1,4 +1,4 @@
-// visit.py puts this in the page, with the clock of its animations stopped. It notes where
+// onlooker.py puts this in the page, with the clock of its animations stopped. It notes where
 // things are, and runs each animation by hand, so that a slow machine can't miss a frame of it.
 window.onlooker = {
   // A scrollbar shows as a narrower or shorter window.
@@ -91,9 +91,10 @@ window.onlooker = {
     const copy = () => document.querySelector("main").cloneNode(true);
     const count = (page) => page.querySelectorAll(".earned, .report").length;
     const before = copy();
-    await ear.frame();
+    const keys = await ear.frame();
     if (count(document) > count(before)) this.rewards.push({ before, after: copy() });
     this.watchAnimations();
+    return keys;
   },
 
   replayRewards(scroll) {

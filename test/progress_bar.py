@@ -29,10 +29,9 @@ FULL, EMPTY = [True] * 3, [False] * 3
 class ProgressBar(unittest.TestCase):
     def check(self, tab, columns):
         for width, height in [(667, 375), (1280, 800)]:
-            size = {"width": width, "height": height, "deviceScaleFactor": 1}
-            tab.call("Emulation.setDeviceMetricsOverride", mobile=False, **size)
+            tab.resize(width, height)
             png = tab.call("Page.captureScreenshot")["data"]
-            self.assertEqual(tab.run(f"({YELLOWS})({png!r})"), columns, size)
+            self.assertEqual(tab.run(f"({YELLOWS})({png!r})"), columns, (width, height))
 
     def play_until(self, piano, progress):
         for _ in range(600):
@@ -43,11 +42,11 @@ class ProgressBar(unittest.TestCase):
 
     def test_the_yellow_is_as_high_as_its_track_and_fills_it_when_the_job_is_done(self):
         with chromium.open_tab(os.environ["SITE"]) as tab:
-            piano = Piano(tab, seconds=1)
+            piano = Piano(tab)
             piano.press("Tuesday, not home yet")
             self.check(tab, [EMPTY, EMPTY, EMPTY])
             for x in [115, 120, 125, 130]:
-                piano.pour("Honey", 12, x)
+                piano.drop("Honey", 12, x)
             self.play_until(piano, "3 of 5")
             self.check(tab, [FULL, FULL, EMPTY])
             self.play_until(piano, "5 of 5")

@@ -52,21 +52,15 @@ MEASURE = """(() => {
 
 
 def open_report(tab):
-    piano = Piano(tab, seconds=1)
+    piano = Piano(tab)
     for x in [37, 62, 82, 102, 133]:
-        piano.pour("Seeds", 1, x)
-    for _ in range(60):
-        piano.run(15)
-        if tab.run("document.querySelector('.report') !== null"):
-            return
-    raise AssertionError("he didn't get home")
+        piano.drop("Seeds", 1, x)
+    piano.wait_for_report()
 
 
 class ReportFit(unittest.TestCase):
     def check(self, tab, width, height, has_touch):
-        size = {"width": width, "height": height, "deviceScaleFactor": 1}
-        tab.call("Emulation.setDeviceMetricsOverride", mobile=has_touch, **size)
-        tab.call("Emulation.setTouchEmulationEnabled", enabled=has_touch)
+        tab.resize(width, height, is_phone=has_touch)
         for marks in [FIGURES, REMARKS, *HALF_REMARKS]:
             tab.run(f"({WRITE})({marks})")
             report = tab.run(MEASURE)

@@ -11,7 +11,7 @@ import time
 import unittest
 
 import chromium
-from piano import AUDIBLE, SAMPLE_RATE, SILENT, Piano, peak
+from piano import AUDIBLE, ON_KEYS, SAMPLE_RATE, SILENT, Piano, peak, x_of
 
 # The white keys from C3 to E6, in semitones, where 69 is the A of 440 Hz.
 PITCHES = [
@@ -86,7 +86,7 @@ class Speaker(unittest.TestCase):
         piano = Piano(tab, seconds=40)
         frames = []
         for jar, x in [("Seeds", 7), ("Honey", 70), ("Chalk", 7)]:
-            piano.pour(jar, 6, x)
+            piano.drop(jar, 6, x)
             for _ in range(40):
                 keys = piano.run(1)
                 frames.append((keys, piano.listen(0.1)))
@@ -111,7 +111,7 @@ class Speaker(unittest.TestCase):
         piano.press("Sound")
         piano.next_strike()
         tab.run("ear.allowsSound = true")
-        piano.pour("Seeds", 1, x=102)
+        piano.drop("Seeds", 1, x=102)
         before = piano.listen(1)
         piano.next_strike()
         after = piano.listen(1)
@@ -132,7 +132,7 @@ class Speaker(unittest.TestCase):
         self.assertEqual([pitch for pitch in range(36, 89) if level(sound, pitch) > 0.03], [88])
 
     def test_if_the_sound_never_starts_only_the_first_phrase_waits(self):
-        piano = Piano(tab, seconds=1)
+        piano = Piano(tab)
         tab.run("ear.allowsSound = false")
         piano.play(23)
         self.assertNotIn(23, piano.run(5))
@@ -149,12 +149,12 @@ class Speaker(unittest.TestCase):
         self.assertIn(17, piano.run(1))
 
     def test_a_first_slide_keeps_its_spacing_though_starting_the_sound_freezes_the_page(self):
-        piano = Piano(tab, seconds=1)
+        piano = Piano(tab)
         piano.press("Tuesday, not home yet")
         tab.run("ear.allowsSound = false; ear.freezeMs = 600")
 
         # The page is too busy to hear these, so the browser passes on the two moves as one.
-        places = [tab.point_in("canvas", (19.5 + 5 * key) / 168, 79 / 84) for key in [21, 22, 23]]
+        places = [piano.point_at(x_of(key), ON_KEYS) for key in [21, 22, 23]]
         began = time.time()
         for turn, (x, y) in enumerate(places):
             event = "touchMove" if turn else "touchStart"
@@ -177,7 +177,7 @@ class Speaker(unittest.TestCase):
 
         # The tune never plays this key, so the chalk is still there for the sneeze.
         chalked_key, pitch = 17, PITCHES[17]
-        piano.pour("Chalk", 12, x=102.5)
+        piano.drop("Chalk", 12, x_of(chalked_key))
         for key, (sound, clean) in enumerate(zip(piano.sneeze(), clean_notes)):
             loudness = peak(sound) / peak(clean)
             if key != chalked_key:

@@ -64,9 +64,10 @@ class Tab:
         x, y = point
         self.call("Input.dispatchMouseEvent", type=MOUSE_EVENTS[step], x=x, y=y, button=button, **more)
 
-    def finger(self, step, point):
-        x, y = point
-        self.call("Input.dispatchTouchEvent", type=TOUCH_EVENTS[step], touchPoints=[{"x": x, "y": y}])
+    def finger(self, step, *points):
+        """There's a point for each finger, in the order in which they came down."""
+        touches = [{"id": at, "x": x, "y": y} for at, (x, y) in enumerate(points)]
+        self.call("Input.dispatchTouchEvent", type=TOUCH_EVENTS[step], touchPoints=touches)
 
     def click(self, point):
         for step in ["down", "up"]:

@@ -6,7 +6,7 @@ import signal
 import unittest
 
 import chromium
-from piano import ON_KEYS, Piano, x_of
+from piano import ON_KEYS, OVER_HAMMERS, Piano, x_of
 
 
 def status():
@@ -62,6 +62,37 @@ class MouseButtons(unittest.TestCase):
     def test_a_key_comes_up_at_the_next_move_if_the_release_was_never_reported(self):
         self.mouse("move", 22, "none", buttons=0)
         self.expect(struck=[], down=[])
+
+
+class RightButton(unittest.TestCase):
+    def setUp(self):
+        self.piano = Piano(tab)
+        self.strings = self.piano.point_at(x_of(17), OVER_HAMMERS)
+
+        # This notes whether the page has let the menu open, and then keeps it shut.
+        tab.run("""const menus = [];
+        addEventListener("contextmenu", (event) => {
+          menus.push(!event.defaultPrevented);
+          event.preventDefault();
+        })""")
+
+    def test_a_pour_lasts_until_both_buttons_are_let_go(self):
+        tab.mouse("down", self.strings, "left", buttons=1)
+        tab.mouse("down", self.strings, "right", buttons=3)
+        tab.mouse("up", self.strings, "left", buttons=2)
+        self.assertTrue(self.piano.is_pouring())
+        tab.mouse("up", self.strings, "right", buttons=0)
+        self.assertFalse(self.piano.is_pouring())
+
+    def test_the_menu_opens_only_if_nothing_is_held(self):
+        for point in [self.strings, self.piano.point_at(x_of(23), ON_KEYS)]:
+            tab.mouse("down", point, "left", buttons=1)
+            tab.mouse("down", point, "right", buttons=3)
+            tab.mouse("up", point, "right", buttons=1)
+            tab.mouse("up", point, "left", buttons=0)
+        tab.mouse("down", self.strings, "right", buttons=2)
+        tab.mouse("up", self.strings, "right", buttons=0)
+        self.assertEqual(tab.run("menus"), [False, False, True])
 
 
 if __name__ == "__main__":

@@ -116,6 +116,12 @@ class Piano:
     def earned(self):
         return self.tab.texts(".earned")
 
+    def is_pouring(self):
+        """This watches the seed jar for two frames."""
+        before = self.tab.texts(".ledger dd")[0]
+        self.run(2)
+        return self.tab.texts(".ledger dd")[0] != before
+
     def top_keys_down(self):
         """Which of the top three keys are drawn in their colors, and not in ivory."""
         def is_down(key):

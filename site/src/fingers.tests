@@ -2,8 +2,8 @@
 import test_tabs { BrowserTab, becomes_true, css, role, wait }
 import ./helpers {
   Silence, choose_day, color_at, is_key_down, is_pouring, is_pressed, keys_heard, ledger, lure_home,
-  on_keys, open_piano, point_at, resting_heads, slide_finger, striking_keys, top_keys_heard, touch,
-  x_of,
+  on_keys, open_piano, point_at, resting_heads, shows_tipped_jar, slide_finger, striking_keys,
+  top_keys_heard, touch, x_of,
 }
 import ./speaker { Speaker }
 
@@ -105,12 +105,6 @@ test "a press on the wood at either side of the keys pours, even if it slides on
   expect ledger(tab).jar == 499
   point_at(tab, top_e, on_keys)
   expect is_pouring(tab) and keys_down(tab).is_empty() and top_keys_heard().is_empty()
-}
-
-// This looks for its red rim.
-fn shows_tipped_jar(tab: BrowserTab, x: F64, y: F64) -> Bool {
-  color = color_at(tab, x - 0.37, y + 0.33)
-  color.r > color.g + 100
 }
 
 test "two fingers play while a third pours, whichever came first" {
@@ -230,4 +224,24 @@ test "the hint for keyboard players fits between the job and the piano on any sc
     expect hint.y >= 0.0 and hint.x + hint.width <= F64(width)
     expect not tab.bounding_boxes(css(".job, canvas, .week")).any(box => box.overlaps(hint))
   }
+}
+
+test "with Ctrl, Alt or Meta held, the space bar and Enter do nothing" {
+  set_time_limit(2m)
+  tab = open_piano()
+  tab.press("tab")
+  for modifier in ["ctrl", "alt", "meta"] {
+    tab.key_down(modifier)
+    tab.press("space")
+    tab.key_down("enter")
+    wait(50ms)
+
+    // The jar starts above this key, which the tune's first bars leave alone.
+    expect ledger(tab).jar == 500 and not is_key_down(tab, 4) and not is_pressed(tab, "Sound")
+    for key in ["enter", modifier] { tab.key_up(key) }
+  }
+
+  tab.key_down("enter")
+  wait(50ms)
+  expect is_key_down(tab, 4) and is_pressed(tab, "Sound")
 }

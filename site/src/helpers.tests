@@ -94,6 +94,12 @@ pub fn is_key_down(tab: BrowserTab, key: Int) -> Bool {
   min(color.r, min(color.g, color.b)) < 170
 }
 
+// This looks for its red rim.
+pub fn shows_tipped_jar(tab: BrowserTab, x: F64, y: F64) -> Bool {
+  color = color_at(tab, x - 0.37, y + 0.33)
+  color.r > color.g + 100
+}
+
 pub fn pour(tab: BrowserTab, jar: Str, x: F64, time: Duration) {
   tab.click(jar)
   point_at(tab, x, 8.0)

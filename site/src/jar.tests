@@ -1,7 +1,7 @@
 import test_tabs { BrowserTab, css, role, wait }
 import ./helpers {
-  chosen_jar, color_at, is_pouring, ledger, open_piano, point_at, pour, resting_heads,
-  striking_keys,
+  Ledger, chosen_jar, color_at, is_pouring, ledger, open_piano, point_at, pour, resting_heads,
+  shows_tipped_jar, slide_finger, striking_keys, touch, x_of,
 }
 
 with test_tabs
@@ -133,4 +133,57 @@ test "a right click pours nothing" {
   tab = open_piano()
   tab.right_click(css("canvas"))
   expect ledger(tab).jar == 500
+}
+
+test "a click doesn't end the space bar's pour, nor the space bar the mouse's" {
+  set_time_limit(2m)
+  tab = open_piano()
+  tab.press("tab")
+  tab.key_down("space")
+  point_at(tab, x_of(17), 20.0)
+  tab.pointer_down()
+  tab.pointer_up()
+  expect is_pouring(tab)
+  tab.key_up("space")
+  expect not is_pouring(tab)
+
+  tab.pointer_down()
+  tab.press("space")
+  expect tab.is_focused(css("canvas")) and is_pouring(tab)
+  tab.pointer_up()
+  expect not is_pouring(tab)
+}
+
+test "a second finger among the strings neither moves the jar nor keeps it pouring" {
+  set_time_limit(2m)
+  tab = open_piano()
+  touch(tab, 1, x_of(11), 30.0)
+  touch(tab, 2, x_of(17), 30.0)
+  slide_finger(tab, 2, x_of(19), 30.0)
+  expect is_pouring(tab) and shows_tipped_jar(tab, x_of(11), 30.0)
+  expect not [17, 19].any(key => shows_tipped_jar(tab, x_of(key), 30.0))
+  tab.finger_up(finger: 1)
+  expect not is_pouring(tab)
+}
+
+fn is_heaped(tab: BrowserTab, x: F64) -> Bool {
+  color = color_at(tab, x, 0.5)
+  color.r > color.b + 100
+}
+
+test "a press on his wheel pours on the doorstep, and not in the cage" {
+  set_time_limit(2m)
+  tab = open_piano()
+  wait(100ms)
+  cage = [139.5, 143.5, 152.0].map(x => color_at(tab, x, 0.5))
+  expect not is_heaped(tab, 136.5)
+  point_at(tab, 152.0, 11.0)
+  tab.pointer_down()
+  wait(500ms)
+  expect shows_tipped_jar(tab, 137.0, 11.0)
+  tab.pointer_up()
+  point_at(tab, 70.0, 50.0)
+  wait(1500ms)
+  expect is_heaped(tab, 136.5) and [139.5, 143.5, 152.0].map(x => color_at(tab, x, 0.5)) == cage
+  expect ledger(tab) == Ledger { jar: 489, loose: 11, cheeks: 0, bowl: 0 }
 }

@@ -36,6 +36,14 @@ test "each mark of zero gets a remark" {
   expect quiet_work_of(Tally { silenced_notes: 4 }) == "Never mumbles, 4 sat on"
 }
 
+test dignity_after {
+  1  => "Ruffled"
+  4  => "Ruffled"
+  5  => "Wounded"
+  19 => "Wounded"
+  20 => "Will be writing to the governors"
+}
+
 test "the report comes when he's home, and he can then escape again" with test_tabs {
   set_time_limit(5m)
   tab = open_piano()

@@ -5,10 +5,7 @@ import ./speaker { Speaker }
 // A browser allows sound only after a press, so the page starts out waiting for one.
 type Setting = waiting | on | off
 
-const longest_wait_ms = 500.0
-
 var setting = Setting.waiting
-var has_waited = false
 pub live is_on = @setting == :on
 
 // Pouring or playing a key starts the sound, unless the player has turned it off.
@@ -21,16 +18,8 @@ pub fn retry() {
   if @is_on { Speaker.switch_on() }
 }
 
+// The player has switched the sound on, but the browser has yet to start it.
 pub fn is_starting() -> Bool { @is_on and Speaker.is_starting() }
-
-// A browser may take a moment to start the sound, or never do so. So this waits only once.
-pub fn wait_for_start() {
-  if @has_waited or not is_starting() { return }
-  @has_waited = true
-  began = await Window.next_frame()
-  var now = began
-  while Speaker.is_starting() and now - began < longest_wait_ms { now = await Window.next_frame() }
-}
 
 pub fn toggle() {
   if not @is_on { return turn_on() }

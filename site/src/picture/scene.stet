@@ -1,5 +1,6 @@
 // The whole picture, from the back to the front.
 import browser
+import ../echoes
 import ../fingers
 import ../game
 import ../jar
@@ -51,7 +52,7 @@ pub fn Scene.draw(edit self, pen: CanvasRenderingContext2D) {
   aim_at(pen, stage)
   @backdrop.stamp(pen)
   @cage.draw(pen, piano.hamster, game.clock)
-  draw_strings(pen, piano.hammers, game.echoes)
+  draw_strings(pen, piano.hammers, echoes.ringing)
   if piano.job.is_latched() {
     @cage.draw_shut_door(pen)
     draw_marks(pen, @mark, piano.day)

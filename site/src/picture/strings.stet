@@ -1,7 +1,7 @@
 // The strings, which shake and light up when they're struck, and turn furry with chalk.
 import browser
 import math { pi }
-import ../game { Echo, echo_ticks }
+import ../echoes { Echo, echo_ticks }
 import ../rules/hammers { Dust, Hammers, string_height }
 import ../rules/layout { Key, key_count, middle_of }
 import ./backdrop { frame_edge }

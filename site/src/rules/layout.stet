@@ -3,6 +3,8 @@
 
 pub const ticks_per_second = 60
 
+pub fn ms_to_ticks(milliseconds: F64) -> F64 { milliseconds * F64(ticks_per_second) / 1000.0 }
+
 // From left to right, the floor is the hamster's bed, the hammers, and the doorstep of his cage.
 pub const bed_width = 15
 pub const key_count = 24

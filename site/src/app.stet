@@ -3,7 +3,6 @@ import ./fingers
 import ./game
 import ./job_card { JobCard }
 import ./piano_view { PianoView }
-import ./pointers
 import ./report { Report }
 import ./rules/backlog { Backlog }
 import ./rules/commentary { commentary_on }
@@ -25,7 +24,7 @@ claim never uses Speaker.strike except [game.run_frame]
 claim never uses sound.turn_on except [game.start_pouring, game.play_key, controls.run]
 
 // Only a finger of the hand can play a key, and a frame takes it from the backlog to the piano.
-claim never uses Backlog.add except [fingers.press, fingers.slide]
+claim never uses Backlog.add except [game.press_key, game.slide_finger]
 claim never uses Piano.press except [game.run_frame]
 
 // Nothing is saved but the chart, and that only by a frame of play.
@@ -39,14 +38,7 @@ fn status_line() -> Str {
 }
 
 view Page() {
-  <main
-    class="dark"
-    on.keydown={controls.hear_key(event)}
-    on.mount={
-      pointers.watch()
-      fingers.watch()
-    }
-  >
+  <main class="dark" on.keydown={controls.hear_key(event)} on.mount={fingers.watch_pointers()}>
     <h1>"Hamster in the School Piano"</h1>
     <header>
       <JobCard

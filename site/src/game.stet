@@ -1,11 +1,12 @@
 // The piano that's being played, and all the ways in which the page changes it.
 import ./echoes
 import ./fingers
-import ./jar { Grip }
+import ./jar
 import ./rules/backlog { Backlog }
 import ./rules/day { Day }
+import ./rules/hand { Finger }
 import ./rules/heaps { Stuff }
-import ./rules/layout { Key, ms_to_ticks, ticks_per_second }
+import ./rules/layout { Key, Point, ms_to_ticks, ticks_per_second }
 import ./rules/piano { FrameTicks, Piano, most_ticks_per_frame }
 import ./saved_chart
 import ./sound
@@ -38,11 +39,7 @@ pub fn run_frame(milliseconds: F64) {
   claim Backlog.advance.calls.size <= 1
 
   // The report covers the hammers, so none may strike while it's open.
-  if @shows_report {
-    fingers.lift_all()
-    return jar.put_down()
-  }
-
+  if @shows_report { return fingers.let_go_of_jar_and_keys() }
   if @is_paused { return }
 
   ticks = take_ticks(milliseconds)
@@ -65,7 +62,7 @@ fn take_ticks(milliseconds: F64) -> FrameTicks {
 fn run_clock_and_pour(ticks: FrameTicks) {
   for _ in 0..ticks {
     @clock += 1
-    if jar.grip is not none and @clock % ticks_per_tile(jar.stuff) == 0 { pour_tile() }
+    if fingers.pouring is not none and @clock % ticks_per_tile(jar.stuff) == 0 { pour_tile() }
   }
 }
 
@@ -77,15 +74,24 @@ table ticks_per_tile(stuff: Stuff) -> Int {
 fn pour_tile() { @piano.pour(jar.stuff, jar.spout) }
 
 // One tile falls at once, so that even the quickest tap pours something.
-pub fn start_pouring(grip: Grip) {
-  if jar.grip is not none { return }
+pub fn start_pouring(finger: Finger) {
+  if fingers.pouring is not none { return }
   @is_paused = false
   sound.start_unless_off()
-  jar.tip(grip)
+  fingers.tip_jar(finger)
   pour_tile()
 }
 
-pub fn play_key(key: Key, time_stamp: F64) {
+pub fn press_key(finger: Finger, key: Key, time_stamp: F64) {
+  fingers.hold_key(finger, key)
+  play_key(key, time_stamp)
+}
+
+pub fn slide_finger(finger: Finger, place: Point, time_stamp: F64) {
+  for key in fingers.slide(finger, place) { play_key(key, time_stamp) }
+}
+
+fn play_key(key: Key, time_stamp: F64) {
   @is_paused = false
   sound.start_unless_off()
   waiting_keys.add(key, time_stamp)

@@ -22,7 +22,7 @@ var has_focus = false
 var was_clicked = false
 
 pub live needs_key_hint =
-  @has_focus and not (@was_clicked or jar.has_been_tipped or fingers.has_pointed)
+  @has_focus and not (@was_clicked or fingers.has_poured or fingers.has_pointed)
 
 // While a browser is resetting its graphics, the canvas may show nothing.
 var is_canvas_lost = false
@@ -56,14 +56,14 @@ fn place_of(event: PointerEvent) -> Point {
 // Where a press starts settles whether it plays or pours, until it's let go.
 fn press(event: PointerEvent) {
   claim before game.start_pouring(_) { last key_at returned none }
-  claim before fingers.press(_, key, _) { last key_at returned found and found == key }
+  claim before game.press_key(_, key, _) { last key_at returned found and found == key }
 
   if event.button != 0 { return follow(event) }
 
   // The end of this pointer's last press may never have been reported.
   let_go(event)
   if key_at(place_of(event)) is some(key) {
-    return fingers.press(:pointer(event.id), key, event.time_stamp)
+    return game.press_key(:pointer(event.id), key, event.time_stamp)
   }
 
   follow(event)
@@ -71,17 +71,17 @@ fn press(event: PointerEvent) {
 }
 
 fn follow(event: PointerEvent) {
-  claim game.start_pouring never called and fingers.press never called
+  claim game.start_pouring never called and game.press_key never called
 
   if fingers.hand.fingers.has(:pointer(event.id)) {
     for move in moves_merged_into(event) + [event] {
-      fingers.slide(:pointer(event.id), place_of(move), move.time_stamp)
+      game.slide_finger(:pointer(event.id), place_of(move), move.time_stamp)
     }
 
     return
   }
 
-  if jar.grip is some(:pointer(id)) and id != event.id { return }
+  if fingers.pouring is some(:pointer(id)) and id != event.id { return }
   place = place_of(event)
   jar.move_to(place.x, place.y)
 }
@@ -98,10 +98,7 @@ fn moves_merged_into(event: PointerEvent) -> List<PointerEvent> {
   })
 }
 
-fn let_go(event: PointerEvent) {
-  jar.let_go(:pointer(event.id))
-  fingers.lift(:pointer(event.id))
-}
+fn let_go(event: PointerEvent) { fingers.let_go(:pointer(event.id)) }
 
 // A finger doesn't count as a press that allows sound until it's lifted.
 fn lift(event: PointerEvent) {
@@ -119,7 +116,7 @@ fn press_key(event: KeyEvent) {
     "ArrowDown" => jar.move_to(x, y - arrow_step)
     " " => game.start_pouring(:space_bar)
     "Enter" => if not event.repeat {
-      fingers.press(:enter, nearest_key(column_at(x)), event.time_stamp)
+      game.press_key(:enter, nearest_key(column_at(x)), event.time_stamp)
     }
     else => return
   }
@@ -128,8 +125,8 @@ fn press_key(event: KeyEvent) {
 }
 
 fn lift_key(event: KeyEvent) {
-  if event.key == " " { jar.let_go(:space_bar) }
-  if event.key == "Enter" { fingers.lift(:enter) }
+  if event.key == " " { fingers.let_go(:space_bar) }
+  if event.key == "Enter" { fingers.let_go(:enter) }
 }
 
 pub view PianoView() {
@@ -143,9 +140,7 @@ pub view PianoView() {
     on.pointermove={follow(event)}
     on.pointerup={lift(event)}
     on.pointercancel={let_go(event)}
-    on.contextmenu={
-      if jar.grip is not none or not fingers.hand.fingers.is_empty() { event.prevent_default() }
-    }
+    on.contextmenu={if fingers.is_holding_jar_or_keys() { event.prevent_default() }}
     on.keydown={press_key(event)}
     on.keyup={lift_key(event)}
     on.mousedown={@was_clicked = true}
@@ -155,8 +150,7 @@ pub view PianoView() {
 
       // If it's the whole window that has been left, the click's focus will come back with it.
       if document.has_focus() { @was_clicked = false }
-      jar.let_go(:space_bar)
-      fingers.lift(:enter)
+      fingers.let_go_of_keyboard()
     }
     on.mount={await animate(element)}
   ></canvas>

@@ -1,7 +1,7 @@
 // The school report that Gerald gets when he's home.
 import widgets/dialog
+import ./fingers
 import ./game
-import ./pointers
 import ./rules/day { Day }
 import ./rules/layout { ticks_per_second }
 import ./rules/tally { Star, Tally }
@@ -48,8 +48,8 @@ pub view Report(day: Day, tally: Tally) {
   var is_ready = false
 
   task wait_for_rest {
-    run while not pointers.is_any_down
-    restart on pointers.presses
+    run while not fingers.is_any_pointer_down
+    restart on fingers.pointer_presses
 
     await sleep(1s)
     @is_ready = true

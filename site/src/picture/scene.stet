@@ -78,10 +78,10 @@ fn Scene.draw_hamster(self, pen: CanvasRenderingContext2D, hamster: Hamster) {
 }
 
 fn draw_held_jar(pen: CanvasRenderingContext2D) {
-  tilt = if jar.grip is none { 0.45 } else { 2.3 + 0.07 * (F64(game.clock) * 0.5).sin() }
+  tilt = if fingers.pouring is none { 0.45 } else { 2.3 + 0.07 * (F64(game.clock) * 0.5).sin() }
   fullness = if jar.stuff == :seed { F64(game.piano.seeds_in_jar) / F64(all_seeds) } else { 1.0 }
   draw_jar(pen, jar.stuff, jar.spout, tilt, fullness)
-  if not jar.has_been_tipped {
+  if not fingers.has_poured {
     draw_bubble(pen, "Press and hold to pour", jar.spout.x, -jar.spout.y - 2.0)
   }
 }

@@ -5,7 +5,8 @@ import ./layout { Column, Key, Point, all_keys, column_at, first_column, key_und
 pub const key_top = 14.0
 pub const key_length = 10.0
 
-pub type Finger = pointer(id: Int) | enter
+// Whatever can be held down. A pointer is a mouse, a pen or a finger on the screen.
+pub type Finger = pointer(id: Int) | space_bar | enter
 
 // Each finger that came down on the keys, with the column that it's in while it's level with them.
 pub type Hand { pub readonly fingers: Map<Finger, Column?> = Map() }

@@ -1,15 +1,13 @@
-// The canvas, with the loop that runs and draws the piano, and the handlers that pour into it and
-// play its keys.
+// The canvas, with the handlers that pour into it and play its keys.
 import browser
 import ./fingers
+import ./frames
 import ./game
 import ./jar
 import ./picture/backdrop { stage }
-import ./picture/scene { Scene }
 import ./picture/sprite { pixels_in }
 import ./rules/hand { key_at }
 import ./rules/layout { Point, column_at, nearest_key }
-import ./saved_chart
 import ./sound
 
 pub const key_hint =
@@ -23,30 +21,6 @@ var was_clicked = false
 
 pub live needs_key_hint =
   @has_focus and not (@was_clicked or fingers.has_poured or fingers.has_pointed)
-
-// While a browser is resetting its graphics, the canvas may show nothing.
-var is_canvas_lost = false
-
-fn animate(canvas: HTMLCanvasElement) {
-  pen = canvas.get_context("2d") else return
-  canvas.on_contextlost(_ => @is_canvas_lost = true)
-  canvas.on_contextrestored(_ => @is_canvas_lost = false)
-
-  var scene = Scene(), wipes_mended = 0
-  var last_frame = await Window.next_frame()
-  loop {
-    scene.draw(pen)
-    now = await Window.next_frame()
-    if sprite.wiped_count > wipes_mended {
-      wipes_mended = sprite.wiped_count
-      scene = Scene()
-    }
-
-    if not @is_canvas_lost { game.run_frame(now - last_frame) }
-    saved_chart.record(game.piano)
-    last_frame = now
-  }
-}
 
 fn place_of(event: PointerEvent) -> Point {
   scale = stage.width / event.width
@@ -152,6 +126,6 @@ pub view PianoView() {
       if document.has_focus() { @was_clicked = false }
       fingers.let_go_of_keyboard()
     }
-    on.mount={await animate(element)}
+    on.mount={await frames.run(element)}
   ></canvas>
 }

@@ -1,6 +1,8 @@
 // These read the picture back. The sky has little red in it, and all that they look for has plenty.
 import test_tabs { BrowserTab, TestColor, wait }
-import ./helpers { choose_day, color_at, job_of, ledger, lure_home, open_piano, pour, spread, x_of }
+import ../helpers {
+  choose_day, color_at, job_of, ledger, lure_home, open_piano, pour, spread, x_of,
+}
 
 with test_tabs
 

@@ -2,6 +2,7 @@ import ./controls { Controls }
 import ./fingers
 import ./game
 import ./job_card { JobCard }
+import ./keyboard_hint
 import ./piano_view { PianoView }
 import ./report { Report }
 import ./rules/backlog { Backlog }
@@ -34,11 +35,11 @@ live commentary = Text(status_line())
 
 fn status_line() -> Str {
   if game.is_paused { return "Assembly is paused." }
-  if piano_view.needs_key_hint { piano_view.key_hint } else { commentary_on(game.piano) }
+  if keyboard_hint.is_showing { keyboard_hint.words } else { commentary_on(game.piano) }
 }
 
 view Page() {
-  <main class="dark" on.keydown={controls.hear_key(event)} on.mount={fingers.watch_pointers()}>
+  <main class="dark" on.keydown={controls.hear_shortcut(event)} on.mount={fingers.watch_pointers()}>
     <h1>"Hamster in the School Piano"</h1>
     <header>
       <JobCard

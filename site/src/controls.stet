@@ -23,7 +23,7 @@ const commands = Command.all.map(id => shortcuts.Command { id, label: id.label, 
 var listener = shortcuts.Listener()
 
 // A key that's held down would otherwise switch Pause or Sound on and off many times a second.
-pub fn hear_key(event: KeyEvent) {
+pub fn hear_shortcut(event: KeyEvent) {
   if @listener.press(event, commands) is some(command) and not event.repeat { run(command) }
 }
 

@@ -5,7 +5,7 @@
 // - The pour and all the keys end when the report opens.
 // - Everything ends when the window is left.
 // - If a release goes unreported, the pointer's next move or press stands in for it, as
-//   `hear_move` says.
+//   `check_buttons` says.
 import browser
 import ./rules/hand { Finger, Hand }
 import ./rules/layout { Key, Point }
@@ -14,7 +14,6 @@ import ./rules/layout { Key, Point }
 pub var pouring: Finger? = none
 pub var hand = Hand()
 pub var has_poured = false
-pub var has_pointed = false
 
 // The pointers that are down anywhere in the window, whatever they're holding.
 var pointers_down = Set<Finger>()
@@ -30,10 +29,7 @@ pub fn tip_jar(finger: Finger) {
   @has_poured = true
 }
 
-pub fn hold_key(finger: Finger, key: Key) {
-  if finger is :pointer(_) { @has_pointed = true }
-  @hand.press(finger, key)
-}
+pub fn hold_key(finger: Finger, key: Key) { @hand.press(finger, key) }
 
 // Returns the keys that it slides onto.
 pub fn slide(finger: Finger, place: Point) -> List<Key> { @hand.slide(finger, place) }
@@ -73,7 +69,7 @@ pub fn watch_pointers() {
 
   // This hears a move before the piano can take it for a slide.
   window.on_pointermove(
-    event => hear_move(:pointer(event.pointer_id), event.buttons),
+    event => check_buttons(:pointer(event.pointer_id), event.buttons),
     capture: true,
   )
 }
@@ -81,7 +77,7 @@ pub fn watch_pointers() {
 // There's no pointerup for a button that's let go while another is held, or over the browser's own
 // menu, but each move says which buttons are held. A key needs the main one, and any of them keeps
 // a pointer down. No move ends a pour, which lasts until the piano hears its pointer go up or down.
-fn hear_move(pointer: Finger, buttons: Int) {
+fn check_buttons(pointer: Finger, buttons: Int) {
   if buttons & 1 == 0 { @hand.lift(pointer) }
   if buttons == 0 { forget(pointer) }
 }

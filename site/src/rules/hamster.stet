@@ -11,6 +11,8 @@ import ./posture { Flight, FlightTicks, Posture, Trap, longest_flight, longest_s
 import ./scent { best_seed, can_smell, can_smell_fresh_seed, can_smell_seed, level_to_eat }
 import ./sneeze { Nose, aims_at_treble, recoil_ticks, spray }
 
+part sleep
+
 // With this many seeds in his cheeks, no hammer can lift him.
 pub const heavy_load = 100
 
@@ -28,7 +30,6 @@ const bed_x = 7.0
 pub const door_x: F64 = F64(floor_width) - reach
 
 const ticks_per_bite = 5
-const ticks_to_doze: Int = 12 * ticks_per_second
 const ticks_to_chew = 20
 const ticks_to_sulk = 100
 const shortest_fling = 30
@@ -56,7 +57,9 @@ pub type Hamster {
   pub readonly tiptoe_ticks: Int = 0,
   goal: Column? = none,
   footing: F64 = 0.0,
-  errand_ticks: Size = 0,
+  idle_ticks: Size = 0,
+  // This times his bites, and starts again with each meal and each landing.
+  eating_ticks: Size = 0,
   chew_ticks: Int = 0,
   sulk_ticks: Int = 0,
 }
@@ -80,25 +83,7 @@ pub spec fn Hamster.keeps_respite_of(self, before: Hamster) -> Bool {
   if is_caught { left <= 0 } else { @tiptoe_ticks >= left }
 }
 
-// The fewest ticks that can pass before he's asleep.
-pub spec fn Hamster.ticks_to_sleep(self) -> Int {
-  if @posture is :asleep { return 0 }
-  if @errand == :waiting { max(ticks_to_doze - @errand_ticks, 0) } else { ticks_to_doze }
-}
-
 pub fn Hamster.smells_seed(self) -> Bool { @goal is not none }
-
-// Over one tick, he gets at most a tick nearer to sleep. A landing or the smell of a seed starts
-// his wait again.
-pub spec fn Hamster.keeps_awake_from(self, before: Hamster) -> Bool {
-  if before.posture is :flung(_) and @posture is not :flung(_) {
-    @posture is :afoot and @is_sulking() and @ticks_to_sleep() == ticks_to_doze
-  } else if @smells_seed() {
-    @ticks_to_sleep() == ticks_to_doze
-  } else {
-    @ticks_to_sleep() >= before.ticks_to_sleep() - 1
-  }
-}
 
 pub fn Hamster.is_heavy(self) -> Bool { @cheeks >= heavy_load }
 
@@ -207,6 +192,7 @@ pub fn Hamster.step(edit self, edit mess: Mess, hammers: Hammers, is_latched: Bo
 
   claim if is_latched and not old @is_in_door() { not @is_in_door() }
 
+  before = self
   @chew_ticks = max(@chew_ticks - 1, 0)
   @sulk_ticks = max(@sulk_ticks - 1, 0)
   if @posture is :asleep | :afoot { @tiptoe_ticks = max(@tiptoe_ticks - 1, 0) }
@@ -221,8 +207,7 @@ pub fn Hamster.step(edit self, edit mess: Mess, hammers: Hammers, is_latched: Bo
     :home(ticks) => @posture = :home(ticks + 1)
   }
 
-  // Only time with nothing to smell brings him nearer to dozing off.
-  if @smells_seed() and @errand == :waiting { @errand_ticks = 0 }
+  @wait_for_sleep(before)
 }
 
 fn Hamster.fly(edit self, flight: Flight) {
@@ -232,7 +217,7 @@ fn Hamster.fly(edit self, flight: Flight) {
   } else {
     @posture = :afoot
     @landings += 1
-    @errand_ticks = 0
+    @eating_ticks = 0
 
     // If he sneezed on the way down, his sulk waits for that to be over.
     @sulk_ticks = @nose.atchoo_ticks_left() + ticks_to_sulk
@@ -292,8 +277,7 @@ fn Hamster.forage(edit self, edit mess: Mess) {
   claim @cheeks + mess.seed_count() == old (@cheeks + mess.seed_count())
 
   column = @goal else {
-    @carry_on(:waiting)
-    if @errand_ticks >= ticks_to_doze { @posture = :asleep }
+    @errand = :waiting
     return
   }
 
@@ -306,26 +290,22 @@ fn Hamster.forage(edit self, edit mess: Mess) {
   if offset.abs() > reach {
     @walk()
   } else if level_to_eat(mess, column) is some(level) {
-    @carry_on(:eating)
-    if @errand_ticks % ticks_per_bite == 1 {
+    @eating_ticks = if @errand == :eating { @eating_ticks + 1 } else { 0 }
+    @errand = :eating
+    if @eating_ticks % ticks_per_bite == 1 {
       _ = mess.heaps.remove_at(column, level)
       @cheeks += 1
       @chew_ticks = ticks_to_chew
     }
   } else {
-    @carry_on(:waiting)
+    @errand = :waiting
   }
-}
-
-fn Hamster.carry_on(edit self, errand: Errand) {
-  @errand_ticks = if errand == @errand { @errand_ticks + 1 } else { 0 }
-  @errand = errand
 }
 
 fn Hamster.walk(edit self) {
   claim if @facing == :bass { @x <= old @x } else { @x >= old @x }
 
-  @carry_on(:walking)
+  @errand = :walking
   @slide(@facing.sign * (if @is_heavy() { 0.08 } else { 0.13 }))
 }
 

@@ -30,17 +30,6 @@ fn Bench.run(edit self, ticks: Int) {
   }
 }
 
-test "he sleeps until he can smell a seed" {
-  var bench = Bench {}
-  bench.put(1, :seed, 44)
-  bench.put(1, :honey, 20)
-  bench.run(100)
-  expect bench.hamster.posture == :asleep
-  bench.put(1, :seed, 43)
-  bench.run(1)
-  expect bench.hamster.posture == :afoot
-}
-
 test "he follows a trail of seeds, pouches them all, and dozes off at its end" {
   var bench = Bench {}
   for column in [30, 60, 90] { bench.put(2, :seed, column) }
@@ -150,31 +139,6 @@ test "he's flung less high with a load, and lands on his feet in a sulk" {
 
   expect lowest < top < highest
   expect bench.hamster.posture == :afoot and bench.hamster.is_sulking()
-}
-
-test "a hammer that flings him in his sleep wakes him for twelve seconds" {
-  var bench = standing_at(60.0)
-  bench.run(720)
-  expect bench.hamster.posture == :asleep
-  bench.hamster.fling(bench.mess, edit bench.dice)
-  while bench.hamster.landings == 0 { bench.run(1) }
-  expect mood_of(bench.hamster) == :affronted
-  bench.run(719)
-  expect bench.hamster.posture == :afoot
-  bench.run(1)
-  expect bench.hamster.posture == :asleep
-}
-
-test "he dozes off just twelve seconds after he last smelled a seed, however drowsy he was" {
-  var bench = standing_at(60.0)
-  bench.run(each(0, 600, 719, 800))
-  bench.mess.pour(:seed, Point { x: 61.5, y: 20.0 }, edit bench.dice)
-  bench.run(each(1, 24, 800))
-  bench.mess = Mess {}
-  bench.run(719)
-  expect bench.hamster.posture == :afoot
-  bench.run(1)
-  expect bench.hamster.posture == :asleep
 }
 
 // A sneeze in the air doesn't lengthen his flight, so it can come just as he lands.

@@ -17,10 +17,12 @@ pub fn commentary_on(piano: Piano) -> Str {
   }
 
   // On the days when he needs a load, it urges chalk only for a sneeze that will do Friday's job.
+  // The marked hammers start at column 120, and he can sit on one from up to 6 tiles short of it.
+  spec is_at_marks = piano.hamster.x >= 120.0 - 6.0
   claim if piano.job.is_latched()
       and piano.day is :thursday | :friday
       and result.contains("chalk") {
-    piano.day == :friday and piano.hamster.cheeks >= 100 and piano.hamster.x >= 114.0
+    piano.day == :friday and piano.hamster.cheeks >= 100 and is_at_marks
   }
 
   // Unless the jar is empty, it asks for a sweep only while there's a warning.

@@ -72,6 +72,13 @@ pub fn Hamster.new() -> Hamster { Hamster {} }
 
 pub spec fn Hamster.seed_count(self) -> Int { @cheeks + @bowl }
 
+// He's never stuck for good, since each tick of a mishap brings him nearer to its end.
+pub spec fn Hamster.is_nearer_freedom_than(self, before: Hamster) -> Bool {
+  ticks_left = before.posture.ticks_to_freedom()
+  if ticks_left > 0 { @posture.ticks_to_freedom() < ticks_left }
+}
+
+// Each tick either empties his cheeks, or brings him nearer to the sneeze that will.
 pub spec fn Hamster.is_nearer_empty_than(self, before: Hamster) -> Bool {
   if before.cheeks > 0 { @cheeks == 0 or @nose.sneeze_in < before.nose.sneeze_in }
 }
@@ -168,10 +175,7 @@ pub fn Hamster.sniff(edit self, edit mess: Mess, edit dice: Dice) -> Size? {
 pub fn Hamster.step(edit self, edit mess: Mess, hammers: Hammers, is_latched: Bool) {
   claim @seed_count() + mess.seed_count() == old (@seed_count() + mess.seed_count())
   claim mess.heaps.are_no_higher_than(old mess.heaps)
-  claim if old @posture.ticks_to_freedom() > 0 {
-    @posture.ticks_to_freedom() < old @posture.ticks_to_freedom()
-  }
-
+  claim @is_nearer_freedom_than(old self)
   claim if can_smell_seed(old mess, old @x) { @smells_seed() }
 
   // While he can smell a fresh seed, he's after a fresh one, and eats no stale one.

@@ -21,18 +21,18 @@ pub type Job {
   pub readonly day: Day,
   pub readonly progress: Size = 0,
   // The hammer that each seed of his last sneeze has landed on, if that sneeze counts on Friday.
-  pub readonly landings: List<Key>? = none,
+  pub readonly hits: List<Key>? = none,
 }
   claim @progress <= target_of(@day)
   claim if @day == :friday {
-    @progress == (if @landings is some(keys) { min(hammers_among(keys), 18) } else { 0 })
+    @progress == (if @hits is some(keys) { min(hammers_among(keys), 18) } else { 0 })
   }
 
 pub fn Job.new(day: Day) -> Job { Job { day } }
 
 pub fn Job.is_latched(self) -> Bool { @progress < target_of(@day) }
 
-// Over one tick of Friday's job, a sneeze starts the landings again, and otherwise they're added
+// Over one tick of Friday's job, a sneeze starts the list of hits again, and otherwise it's added
 // to.
 pub spec fn Job.follows_sneeze_from(
   self,
@@ -44,14 +44,14 @@ pub spec fn Job.follows_sneeze_from(
   if earlier.day != :friday or not earlier.is_latched() { return true }
   if before.nose.is_winding_up() and not after.nose.is_winding_up() {
     if before.cheeks >= 100 and not aims_at_treble(before.x) {
-      @landings is some(keys) and keys.is_empty()
+      @hits is some(keys) and keys.is_empty()
     } else {
-      @landings is none
+      @hits is none
     }
-  } else if earlier.landings is some(so_far) {
-    @landings is some(keys) and keys == so_far + tripped
+  } else if earlier.hits is some(so_far) {
+    @hits is some(keys) and keys == so_far + tripped
   } else {
-    @landings is none
+    @hits is none
   }
 }
 
@@ -66,7 +66,7 @@ pub fn Job.step(edit self, notes: [Note], tripped: [Key], before: Hamster, after
     :monday | :tuesday => @progress
     :wednesday => if notes.all(note => note.is_muffled()) { @progress + notes.size } else { 0 }
     :thursday => if after.pins(thursdays_seat) { @progress + 1 } else { 0 }
-    :friday => follow_sneeze(edit @landings, tripped, before, after)
+    :friday => follow_sneeze(edit @hits, tripped, before, after)
   }
 
   // Several notes or seeds at once can go past the target.
@@ -75,19 +75,14 @@ pub fn Job.step(edit self, notes: [Note], tripped: [Key], before: Hamster, after
 
 // Returns how many hammers have been hit. A run is over long before he can sneeze again, so any
 // sneezed seed that lands is from his last sneeze.
-fn follow_sneeze(
-  edit landings: List<Key>?,
-  tripped: [Key],
-  before: Hamster,
-  after: Hamster,
-) -> Size {
+fn follow_sneeze(edit hits: List<Key>?, tripped: [Key], before: Hamster, after: Hamster) -> Size {
   if before.nose.is_winding_up() and not after.nose.is_winding_up() {
-    landings = if before.is_heavy() and not aims_at_treble(before.x) { List<Key>() } else { none }
-  } else if edit landings is some(keys) {
+    hits = if before.is_heavy() and not aims_at_treble(before.x) { List<Key>() } else { none }
+  } else if edit hits is some(keys) {
     keys.extend(tripped)
   }
 
-  if landings is some(keys) { hammers_among(keys) } else { 0 }
+  if hits is some(keys) { hammers_among(keys) } else { 0 }
 }
 
 pub fn hammers_among(keys: [Key]) -> Size {

@@ -61,7 +61,7 @@ pub fn lifts_on_friday(seed: u16, moves: [Move]) -> Bool {
   for move in moves {
     invariant piano.day == :friday and piano.job.is_latched() == not is_done
     invariant counts or landed.is_empty()
-    invariant is_done or piano.job.landings == (if counts { some(landed) } else { none })
+    invariant is_done or piano.job.hits == (if counts { some(landed) } else { none })
 
     before = piano.hamster
     landing = piano.mess.fliers.filter_map(tile => tile.hammer_it_trips())

@@ -14,6 +14,7 @@ import ./warnings { Warnings }
 
 part latch
 part promises
+part tick_specs
 
 pub const all_seeds = 500
 
@@ -128,61 +129,26 @@ fn Piano.tick(edit self) -> List<Note> {
   }
 
   claim every key: Key { @hammers.row[key].follows_on_from(old @hammers.row[key]) }
+  claim @keeps_hammers_rising(old self)
 
-  // A hammer that strikes flings every tile that lies on it.
+  // It flings all that lies on it.
   claim every note in result { @mess.is_bare(note.key) }
+  claim @flings_him_unless_heavy(old self, result)
 
-  // With 100 seeds he silences the notes that he sits on, and with fewer he's flung by them.
-  claim every note in result {
-    if (old @hamster).sits_on(note.key) {
-      old @hamster.cheeks < 100 and @hamster.posture is :flung(_)
-    }
-  }
-
-  // Any other key that's seen going down starts its hammer, unless that's rising or at its string.
-  claim every key: Key {
-    if @pressed_keys().has(key)
-        and not (old self).pressed_keys().has(key)
-        and old @hammers.row[key].swing >= strike_tick + contact_ticks
-        and not (old @hamster.cheeks >= 100 and (old @hamster).sits_on(key)) {
-      @hammers.row[key].swing == 1
-    }
-  }
-
-  // Nothing else can stop a hammer on its way up.
-  claim every key: Key {
-    if old @hammers.row[key].swing < strike_tick
-        and not (old @hamster.cheeks >= 100 and (old @hamster).sits_on(key)) {
-      @hammers.row[key].swing == old @hammers.row[key].swing + 1
-    }
-  }
-
-  // Unless he silences it, a key that the player has pressed sounds, or gets nearer to sounding.
-  claim every key in old @awaited {
-    (old @hamster.cheeks >= 100 and (old @hamster).sits_on(key))
-      or result.any(note => note.key == key)
-      or (@awaited.has(key)
-        and @hammers.row[key].ticks_to_strike() < old @hammers.row[key].ticks_to_strike())
-  }
-
-  // A press is over once it has sounded, and she keeps her pace whatever is pressed.
-  claim every key in @awaited { (old @awaited).has(key) and times_sounded(result, key) == 0 }
+  // She keeps her pace whatever the player presses, and a press is over once it has sounded.
+  claim @starts_hammers_of_her_keys(old self)
   claim if not old @is_in_run() { @tune_tick == old @tune_tick + 1 }
+  claim @brings_presses_nearer(old self, result)
+  claim every key in @awaited { (old @awaited).has(key) and times_sounded(result, key) == 0 }
 
-  // He's never stuck for good, since each tick of a mishap brings him nearer to its end.
-  claim if old @hamster.posture.ticks_to_freedom() > 0 {
-    @hamster.posture.ticks_to_freedom() < old @hamster.posture.ticks_to_freedom()
-  }
-
-  // Each tick either empties his cheeks, or brings him nearer to the sneeze that will.
+  // What promises.stet and latch.stet prove of a stretch of play rests on these.
+  claim @hamster.is_nearer_freedom_than(old @hamster)
   claim @hamster.is_nearer_empty_than(old @hamster)
   claim @hamster.keeps_respite_of(old @hamster)
   claim @hamster.keeps_awake_from(old @hamster)
-
   claim @warnings.follow_on_from(old @warnings, @mess)
-
-  spec landing = (old @mess.fliers).filter_map(tile => tile.hammer_it_trips())
-  claim @job.follows_sneeze_from(old @job, landing, old @hamster, @hamster)
+  spec trips = (old @mess.fliers).filter_map(tile => tile.hammer_it_trips())
+  claim @job.follows_sneeze_from(old @job, trips, old @hamster, @hamster)
 
   before = @hamster
   @play_tune()
@@ -278,9 +244,7 @@ fn Piano.move_hamster(edit self, notes: [Note]) {
   claim @hamster.is_nearer_empty_than(old @hamster)
   claim @hamster.keeps_respite_of(old @hamster)
   claim @hamster.keeps_awake_from(old @hamster)
-  claim if old @hamster.posture.ticks_to_freedom() > 0 {
-    @hamster.posture.ticks_to_freedom() < old @hamster.posture.ticks_to_freedom()
-  }
+  claim @hamster.is_nearer_freedom_than(old @hamster)
 
   if notes.any(note => @hamster.sits_on(note.key)) {
     @hamster.fling(@mess, edit @dice)

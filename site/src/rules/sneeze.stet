@@ -1,7 +1,7 @@
 // When the hamster sneezes, and where his seeds go.
 import ./dice { Dice }
 import ./flier { Flier, gravity, seeds_in }
-import ./layout { Key, Point, key_count, middle_of, ticks_per_second }
+import ./layout { Key, Point, all_keys, key_count, middle_of, ticks_per_second }
 
 // This is the "Ah… ah…".
 pub const wind_up_ticks = 50
@@ -83,9 +83,11 @@ pub fn spray(seeds: Size, from: Point, edit dice: Dice) -> List<Flier> {
 
 // The keys in front of him, from the nearest.
 fn keys_of_run(x: F64) -> List<Key> {
-  keys = List.filled_by(key_count, key => Key(key))
-  if aims_at_treble(x) { return keys.filter(key => middle_of(key) > x + clearance) }
-  keys.filter(key => middle_of(key) < x - clearance).reversed()
+  if aims_at_treble(x) {
+    return all_keys.filter(key => middle_of(key) > x + clearance)
+  }
+
+  all_keys.filter(key => middle_of(key) < x - clearance).reversed()
 }
 
 // It's aimed a hair below the felt, so that rounding can't make it land a tick late.

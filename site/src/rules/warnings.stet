@@ -20,16 +20,21 @@ pub spec fn Warnings.is_any_on(self) -> Bool { @heap_ticks > 0 or @chalk_ticks >
 // seconds to run, and loses a tick at most.
 pub spec fn Warnings.follow_on_from(self, before: Warnings, mess: Mess) -> Bool {
   if not (mess.has(:chalk) or mess.has(:seed)) { return not @is_any_on() }
-  (@heap_ticks == 120 or @heap_ticks == max(before.heap_ticks - 1, 0))
-    and (@chalk_ticks == 120 or @chalk_ticks == max(before.chalk_ticks - 1, 0))
+  two_seconds = 2 * 60
+  (@heap_ticks == two_seconds or @heap_ticks == max(before.heap_ticks - 1, 0))
+    and (@chalk_ticks == two_seconds or @chalk_ticks == max(before.chalk_ticks - 1, 0))
 }
 
 pub fn Warnings.step(edit self, mess: Mess) {
   claim @follow_on_from(old self, mess)
 
   // A heap of chalk or seeds that would shed honey from the top three hammers is always warned of.
-  claim every column in 120..135 {
-    if mess.heaps.height(column) >= 14 and not mess.heaps.has(column, :honey) { @heap_ticks == 120 }
+  spec first_marked_column = 120
+  spec two_seconds = 2 * 60
+  claim every column in first_marked_column..first_marked_column + 3 * 5 {
+    if mess.heaps.height(column) >= 14 and not mess.heaps.has(column, :honey) {
+      @heap_ticks == two_seconds
+    }
   }
 
   if not (mess.has(:chalk) or mess.has(:seed)) {

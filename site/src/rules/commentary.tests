@@ -1,10 +1,7 @@
 import ./day { Day }
 import ./heaps { Stuff }
+import ./helpers { drop }
 import ./layout { Point, middle_of, nearest_key }
-
-fn drop(edit piano: Piano, tiles: Int, stuff: Stuff, x: F64) {
-  for _ in 0..tiles { piano.pour(stuff, Point { x, y: 2.0 }) }
-}
 
 fn comes_to_say(edit piano: Piano, words: Str) -> Bool {
   for _ in 0..1000 {

@@ -1,6 +1,6 @@
 import ./day { Day }
 import ./heaps { Stuff }
-import ./helpers { drop }
+import ./helpers { drop, fed }
 import ./layout { Point, middle_of, nearest_key }
 
 fn comes_to_say(edit piano: Piano, words: Str) -> Bool {
@@ -102,13 +102,11 @@ test "it says what to do with a heavy hamster who's beside a latched door" {
     (:friday, "pinch of chalk"),
   )
 
-  var piano = Piano(1, day: day)
+  var piano = fed(100, day: day)
   for _ in 0..1000 {
     x = piano.hamster.x
     if x > 130.0 { break }
-    if piano.mess.loose_seeds() == 0 {
-      drop(edit piano, 1, :seed, if piano.hamster.is_heavy() { x + 30.0 } else { 4.0 })
-    }
+    if piano.mess.loose_seeds() == 0 { drop(edit piano, 1, :seed, x + 30.0) }
 
     _ = piano.advance(4)
   }
@@ -117,12 +115,7 @@ test "it says what to do with a heavy hamster who's beside a latched door" {
 }
 
 test "it doesn't ask for seeds or a sweep when he has them all" {
-  var piano = Piano(1, day: each(Day.thursday, :friday))
-  while piano.hamster.cheeks < 500 {
-    if piano.mess.loose_seeds() < 5 { drop(edit piano, 1, :seed, 4.0) }
-    _ = piano.advance(4)
-  }
-
+  piano = fed(500, day: each(Day.thursday, :friday))
   expect commentary_on(piano).contains("He has every seed")
 }
 

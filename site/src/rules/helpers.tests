@@ -24,6 +24,24 @@ pub fn drop(edit piano: Piano, tiles: Int, stuff: Stuff, x: F64) {
   for _ in 0..tiles { piano.pour(stuff, Point { x, y: 2.0 }) }
 }
 
+// A new piano, in which he has been fed just this many seeds in his bed, as fast as he can eat.
+pub fn fed(seeds: Int, day: Day = :monday, seed: u16 = 1) -> Piano {
+  var piano = Piano(seed, day: day)
+  while piano.hamster.cheeks < seeds {
+    loose = piano.mess.loose_seeds()
+    if loose < 5 and piano.hamster.cheeks + loose < seeds { drop(edit piano, 1, :seed, 4.0) }
+    run(edit piano, 1)
+  }
+
+  piano
+}
+
+// The tick is counted from the start of the game.
+pub fn run_until_tick(edit piano: Piano, tick: Int) {
+  expect piano.tally.ticks_at_large <= tick
+  run(edit piano, tick - piano.tally.ticks_at_large)
+}
+
 // A second's work on the day's job.
 fn work_on_job(edit piano: Piano) {
   x = piano.hamster.x

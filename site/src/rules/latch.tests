@@ -1,4 +1,4 @@
-import ./helpers { drop, lure_home, run }
+import ./helpers { drop, fed, lure_home, run }
 import ./layout { middle_of, ticks_per_second }
 
 // One tick of moving the tipped jar to and fro, which takes `crossing` ticks each way.
@@ -23,18 +23,6 @@ fn lead_to(edit piano: Piano, x: F64) {
   expect false
 }
 
-// He's still in his bed.
-fn fed(day: Day, seeds: u8) -> Piano {
-  var piano = Piano(1, day: day)
-  while piano.hamster.cheeks < seeds {
-    drop(edit piano, 1, :seed, 4.0)
-    run(edit piano, 6)
-    while piano.mess.loose_seeds() > 0 { run(edit piano, 1) }
-  }
-
-  piano
-}
-
 test "on Monday, a three-second trail of seeds gets him home" {
   var piano = Piano(u16(each(1..=12)))
   for tick in 0..180 {
@@ -47,7 +35,7 @@ test "on Monday, a three-second trail of seeds gets him home" {
 }
 
 test "he waits at a latched door without getting in or sticking, and can be lured away" {
-  var piano = fed(each(Day.tuesday, :wednesday, :thursday, :friday), each(0, 150))
+  var piano = fed(each(0, 150), day: each(Day.tuesday, :wednesday, :thursday, :friday))
   lead_to(edit piano, 137.5)
   for _ in 0..30 * ticks_per_second {
     run(edit piano, 1)
@@ -101,7 +89,7 @@ test "on Tuesday, sweeping keeps the count, and then keeps the latch up" {
 }
 
 test "on Tuesday, a run over the top three hammers doesn't count" {
-  var piano = fed(:tuesday, 200)
+  var piano = fed(200, day: :tuesday)
   drop(edit piano, 1, :chalk, 7.0)
   expect run(edit piano, 4 * ticks_per_second).count(note => note.key >= 21) == 6
   expect piano.job.progress == 0
@@ -124,7 +112,7 @@ test "on Wednesday, chalk spread to and fro lifts the latch within a minute, and
 
 // His last seed is on the 15th hammer, and he has sat there with it for four seconds.
 fn four_seconds_into_thursday() -> Piano {
-  var piano = fed(:thursday, 100)
+  var piano = fed(100, day: :thursday)
   lead_to(edit piano, 70.0)
   drop(edit piano, 1, :seed, middle_of(14))
   while not piano.hamster.sits_on(14) {
@@ -169,7 +157,7 @@ test "on Thursday, walking off or sneezing at four seconds puts the progress bac
 
 // Feeds him in his bed, and leads him to stand near `x` with just this many seeds.
 fn standing_with(day: Day, seeds: u8, x: F64) -> Piano {
-  var piano = fed(day, seeds - 12)
+  var piano = fed(seeds - 12, day: day)
   lead_to(edit piano, x + 5.0)
   while piano.hamster.cheeks < seeds or piano.hamster.posture != :afoot {
     if piano.mess.loose_seeds() == 0 and piano.hamster.cheeks < seeds {
@@ -232,7 +220,7 @@ fn try_friday_again(edit piano: Piano) {
 
 test "on Friday, a sneeze that's too small or from the wrong place leaves it for another try" {
   (seeds, x, progress) = each((u8(99), 122.5, 0), (120, 7.0, 0), (120, 87.5, 13))
-  var piano = if x == 7.0 { fed(:friday, seeds) } else { standing_with(:friday, seeds, x) }
+  var piano = if x == 7.0 { fed(seeds, day: :friday) } else { standing_with(:friday, seeds, x) }
   sneeze(edit piano)
   run(edit piano, 125)
   expect piano.tally.biggest_sneeze == seeds and not piano.is_in_run()

@@ -1,5 +1,5 @@
 import ./hamster { Facing }
-import ./helpers { drop, each_day, keys_of, lure_home, run, stars_of }
+import ./helpers { drop, each_day, fed, keys_of, lure_home, run, run_until_tick, stars_of }
 import ./layout { Column, middle_of, ticks_per_second }
 import ./mood { mood_of }
 import ./tune { tune_ticks }
@@ -53,14 +53,8 @@ test "the first note of a bar catapults a light hamster" {
 }
 
 test "a feast makes him heavy enough to silence the bass, until chalk makes him sneeze it out" {
-  var piano = Piano(1)
-
-  // It comes in two helpings, so that it doesn't spill off his bed.
-  for _ in 0..2 {
-    drop(edit piano, 60, :seed, 7.0)
-    run(edit piano, (tune_ticks(:monday) - 300) / 2)
-  }
-
+  var piano = fed(120)
+  run_until_tick(edit piano, tune_ticks(:monday) - 300)
   drop(edit piano, 1, :seed, middle_of(2))
   run(edit piano, 300)
   expect piano.hamster.is_heavy() and piano.hamster.sits_on(0)
@@ -79,13 +73,8 @@ test "a feast makes him heavy enough to silence the bass, until chalk makes him 
 }
 
 test "a note sounds if he has only just stepped off its hammer" {
-  var piano = Piano(1)
-  for _ in 0..2 {
-    drop(edit piano, 60, :seed, 7.0)
-    run(edit piano, 400)
-  }
-
-  run(edit piano, 1000)
+  var piano = fed(120)
+  run_until_tick(edit piano, 1800)
   expect piano.hamster.posture == :asleep
 
   // A rehearsal finds how long he takes to get past the bottom C, with which each verse begins.
@@ -96,7 +85,7 @@ test "a note sounds if he has only just stepped off its hammer" {
     ticks += 1
   }
 
-  run(edit piano, tune_ticks(:monday) - 1800 - ticks)
+  run_until_tick(edit piano, tune_ticks(:monday) - ticks)
   drop(edit piano, 1, :seed, 39.5)
   run(edit piano, ticks - 1)
   expect piano.hamster.pins(0)
@@ -212,16 +201,11 @@ test "in a flood that's never swept he keeps walking, and he can be lured home o
 
 // Feeds him in his bed, and once he has finished, leads him to a place with the last of the jar.
 fn holding_every_seed_at(x: F64, seed: u16, day: Day) -> Piano {
-  var piano = Piano(seed, day: day)
-  for second in 0..79 {
+  var piano = fed(500 - 32, day: day, seed: seed)
+  for second in 0..39 {
     // A hammer may have flung a seed behind him.
-    if second == 72 { piano.sweep() }
-    if piano.seeds_in_jar > 32 {
-      drop(edit piano, 12, :seed, 4.0)
-    } else if piano.hamster.cheeks >= 500 - 32 {
-      drop(edit piano, 1, :seed, min(piano.hamster.x + 10.0, x))
-    }
-
+    if second == 32 { piano.sweep() }
+    drop(edit piano, 1, :seed, min(piano.hamster.x + 10.0, x))
     run(edit piano, ticks_per_second)
   }
 
@@ -280,12 +264,7 @@ fn pour_lure(edit piano: Piano, x: F64) {
 
 // He's in the middle of a clean piano, and has begun on 140 seeds that he sneezed toward one end.
 fn eating_his_sneeze(toward: Facing, seed: u16) -> Piano {
-  var piano = Piano(seed)
-  for _ in 0..10 {
-    drop(edit piano, 12, :seed, 4.0)
-    run(edit piano, ticks_per_second)
-  }
-
+  var piano = fed(120, seed: seed)
   for _ in 0..20 {
     drop(
       edit piano,
@@ -482,11 +461,7 @@ test "the player's hammer flings him, and chalk muffles its note" {
 }
 
 test "he silences the player's note, and it doesn't sound once he has moved on" {
-  var piano = Piano(1, day: :tuesday)
-  while not piano.hamster.is_heavy() {
-    drop(edit piano, 12, :seed, 4.0)
-    run(edit piano, ticks_per_second)
-  }
+  var piano = fed(100, day: :tuesday)
 
   // Tuesday's tune never plays this F.
   drop(edit piano, 1, :seed, middle_of(4))

@@ -1,7 +1,8 @@
 import random
-import test_tabs { BrowserTab, css, open_blank_tab, wait }
+import test_tabs { BrowserTab, css, open_blank_tab, role, wait }
 import ./helpers {
-  chosen_jar, color_at, is_key_down, is_pressed, job_of, ledger, on_keys, pour, touch, x_of,
+  chosen_jar, color_at, is_key_down, is_pressed, job_of, ledger, on_keys, open_piano, pour, top_e,
+  touch,
 }
 
 with test_tabs
@@ -55,7 +56,7 @@ test "while one finger pours, another can choose a jar, sweep and pause, but can
 test "while one finger holds a key, another's tap works, unless it slides off the button" {
   set_time_limit(2m)
   tab = open_on_phone()
-  touch(tab, 1, x_of(23), on_keys)
+  touch(tab, 1, top_e, on_keys)
   tap(tab, "Chalk", 2)
   expect chosen_jar(tab) == "Chalk" and is_key_down(tab, 23)
 
@@ -69,6 +70,22 @@ test "while one finger holds a key, another's tap works, unless it slides off th
     tap(tab, "Pause", 1)
     expect is_pressed(tab, "Pause") == is_paused
   }
+}
+
+test "holding down P pauses just once" {
+  tab = open_piano()
+  tab.key_down("p")
+  tab.key_repeat("p")
+  tab.key_up("p")
+  expect tab.texts(role(:status)) == ["Assembly is paused."]
+}
+
+test "a button that has shrunk to its icon says what it is when it's pointed at" {
+  tab = open_piano()
+  tab.resize(900, 600)
+  tab.hover("Pause")
+  wait(500ms)
+  expect tab.has_text(role(:tooltip), "Pause")
 }
 
 type Gesture = tap | slide_off | slide_off_and_back | click | enter
@@ -106,7 +123,7 @@ test "any way of pressing a button works just once, wherever another finger is" 
     match rest {
       :nowhere => {}
       :strings => touch(tab, 1, 102.5, 30.0)
-      :key => touch(tab, 1, x_of(23), on_keys)
+      :key => touch(tab, 1, top_e, on_keys)
       :advice => tab.finger_down(css(".job"), 15.0, 10.0)
     }
 

@@ -7,6 +7,10 @@ import ./speaker { Speaker }
 // The middle of a key, and of its hammer. These figures are the tests' own, and not the layout's.
 pub fn x_of(key: Int) -> F64 { 17.5 + 5.0 * F64(key) }
 
+pub const top_c = x_of(21)
+pub const top_d = x_of(22)
+pub const top_e = x_of(23)
+
 // A height that's on the white keys, and below the black ones.
 pub const on_keys = -21.0
 
@@ -22,13 +26,19 @@ pub Silence is Speaker {
 
 pub fn keys_heard() -> List<Int> { Speaker.strike.calls.map(call => Int(call.args.key)) }
 
-// Tuesday's tune leaves the top three keys alone, so on that day these are all the player's.
 pub fn top_keys_heard() -> List<Int> { keys_heard().filter(key => key >= 21) }
 
 // Twenty frames a second is enough for the piano to keep time, and is quicker to test.
 pub fn open_piano() -> BrowserTab {
   tab = open_tab("/")
   tab.set_frame_rate(20)
+  tab
+}
+
+// Tuesday's tune leaves the top three keys alone, so all that they do is the player's doing.
+pub fn open_tuesday() -> BrowserTab {
+  tab = open_piano()
+  choose_day(tab, "Tuesday")
   tab
 }
 
@@ -78,6 +88,11 @@ pub fn point_at(tab: BrowserTab, x: F64, y: F64) {
   tab.point_at(css("canvas"), left, top)
 }
 
+pub fn press_at(tab: BrowserTab, x: F64, y: F64) {
+  point_at(tab, x, y)
+  tab.pointer_down()
+}
+
 pub fn touch(tab: BrowserTab, finger: Int, x: F64, y: F64) {
   (left, top) = pixel_of(tab, x, y)
   tab.finger_down(css("canvas"), left, top, finger: finger)
@@ -92,6 +107,12 @@ pub fn slide_finger(tab: BrowserTab, finger: Int, x: F64, y: F64) {
 pub fn is_key_down(tab: BrowserTab, key: Int) -> Bool {
   color = color_at(tab, x_of(key), -17.5)
   min(color.r, min(color.g, color.b)) < 170
+}
+
+// This waits for the next frame to be drawn.
+pub fn top_keys_down(tab: BrowserTab) -> List<Int> {
+  wait(50ms)
+  [21, 22, 23].filter(key => is_key_down(tab, key))
 }
 
 // This looks for its red rim.

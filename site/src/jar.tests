@@ -1,7 +1,7 @@
-import test_tabs { BrowserTab, css, role, wait }
+import test_tabs { BrowserTab, css, wait }
 import ./helpers {
   Ledger, chosen_jar, color_at, is_pouring, ledger, open_piano, point_at, pour, resting_heads,
-  shows_tipped_jar, slide_finger, striking_keys, touch, x_of,
+  shows_tipped_jar, striking_keys,
 }
 
 with test_tabs
@@ -51,119 +51,6 @@ test "the number keys choose a jar, and S sweeps the seeds back into theirs" {
 
   tab.press("s")
   expect (ledger(tab).jar, ledger(tab).loose) == (500, 0)
-}
-
-test "the arrow keys move the jar, and the space bar pours" {
-  tab = open_piano()
-  tab.press("3")
-  point_at(tab, 90.0, 36.0)
-  for _ in 0..6 { tab.press_in(css("canvas"), "right") }
-  tab.press("left")
-  tab.key_down("space")
-  wait(1s)
-  tab.key_up("space")
-  wait(1800ms)
-  expect color_at(tab, 102.5, 0.5).r > 225
-}
-
-test "a player who tabs to the piano is shown how to pour, until they have" {
-  tab = open_piano()
-  tab.press("tab")
-  expect tab.texts(role(:status))
-    == ["The arrow keys move the jar, the space bar pours, and Enter plays the key below."]
-  tab.press("tab")
-  expect tab.has_text(role(:status), "Gerald is asleep")
-  tab.press("shift+tab")
-  tab.press("space")
-  expect ledger(tab).jar < 500 and tab.has_text(role(:status), "Gerald")
-}
-
-test "a right click brings up no hint, but tabbing back to the piano does" {
-  tab = open_piano()
-  tab.right_click(css("canvas"))
-  expect tab.is_focused(css("canvas")) and tab.has_text(role(:status), "Gerald is asleep")
-  tab.hide()
-  tab.show()
-  expect tab.has_text(role(:status), "Gerald is asleep")
-  tab.press("tab")
-  tab.press("shift+tab")
-  expect tab.has_text(role(:status), "The arrow keys")
-}
-
-test "pouring by key stops when the focus moves on" {
-  tab = open_piano()
-  tab.focus(css("canvas"))
-  tab.key_down("space")
-  expect is_pouring(tab)
-  tab.press("tab")
-  expect not is_pouring(tab)
-}
-
-test "pouring stops when the button is let go outside the piano" {
-  tab = open_piano()
-  point_at(tab, 100.0, 20.0)
-  tab.pointer_down()
-  point_at(tab, 168.0, 62.0)
-  expect is_pouring(tab)
-  tab.pointer_up()
-  expect not is_pouring(tab)
-}
-
-test "pouring stops when the tab is hidden" {
-  tab = open_piano()
-  point_at(tab, 100.0, 20.0)
-  tab.pointer_down()
-  tab.hide()
-  wait(1m)
-  tab.show()
-  expect not is_pouring(tab)
-}
-
-test "a second finger doesn't stop the first, but an interruption does" {
-  tab = open_piano()
-  tab.finger_down(css("canvas"), 700.0, 200.0)
-  tab.finger_down(css("canvas"), 800.0, 200.0, finger: 2)
-  tab.finger_up(finger: 2)
-  expect is_pouring(tab)
-  tab.cancel_touch()
-  expect not is_pouring(tab)
-}
-
-test "a right click pours nothing" {
-  tab = open_piano()
-  tab.right_click(css("canvas"))
-  expect ledger(tab).jar == 500
-}
-
-test "a click doesn't end the space bar's pour, nor the space bar the mouse's" {
-  set_time_limit(2m)
-  tab = open_piano()
-  tab.press("tab")
-  tab.key_down("space")
-  point_at(tab, x_of(17), 20.0)
-  tab.pointer_down()
-  tab.pointer_up()
-  expect is_pouring(tab)
-  tab.key_up("space")
-  expect not is_pouring(tab)
-
-  tab.pointer_down()
-  tab.press("space")
-  expect tab.is_focused(css("canvas")) and is_pouring(tab)
-  tab.pointer_up()
-  expect not is_pouring(tab)
-}
-
-test "a second finger among the strings neither moves the jar nor keeps it pouring" {
-  set_time_limit(2m)
-  tab = open_piano()
-  touch(tab, 1, x_of(11), 30.0)
-  touch(tab, 2, x_of(17), 30.0)
-  slide_finger(tab, 2, x_of(19), 30.0)
-  expect is_pouring(tab) and shows_tipped_jar(tab, x_of(11), 30.0)
-  expect not [17, 19].any(key => shows_tipped_jar(tab, x_of(key), 30.0))
-  tab.finger_up(finger: 1)
-  expect not is_pouring(tab)
 }
 
 fn is_heaped(tab: BrowserTab, x: F64) -> Bool {

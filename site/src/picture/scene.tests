@@ -1,13 +1,26 @@
 // These read the picture back. The sky has little red in it, and all that they look for has plenty.
-import test_tabs { BrowserTab, TestColor, wait }
+import test_tabs { BrowserTab, TestColor, open_tab, wait }
 import ../helpers {
-  choose_day, color_at, job_of, ledger, lure_home, open_piano, pour, spread, x_of,
+  choose_day, color_at, job_of, ledger, lure_home, open_piano, pour, resting_heads, spread,
+  striking_keys, x_of,
 }
 
 with test_tabs
 
 fn is_sky(tab: BrowserTab, x: F64, y: F64) -> Bool {
   [0.0, 0.3, 0.6].all(nudge => color_at(tab, x, y + nudge).r < 150)
+}
+
+test "the hammers are drawn playing the tune" {
+  set_time_limit(2m)
+  heads = resting_heads()
+  tab = open_tab("/")
+  wait(110ms)
+  expect striking_keys(tab, heads) == [0, 14]
+  wait(300ms)
+  expect striking_keys(tab, heads).is_empty()
+  wait(233ms)
+  expect striking_keys(tab, heads) == [9, 11, 16]
 }
 
 test "he's drawn in the air when he's catapulted" {
